@@ -1,0 +1,19 @@
+# Notes
+
+## Open questions
+SPEC.md is a short brief, so these were decided without the owner.
+
+- **What is "the allowed adjustment"?** Here it's two limits in the rules file: how far a unit price may be from the nearest pretax price, and how far a line's total may be from what was paid for it. The invoice's total may not move at all.
+- **Which lines qualify for a discount?** All that were paid for, unless the rules mark the product as not discountable, or the discount lists the products and bundles that it's for.
+- **How does the new system take a free case?** Here it's a line at its pretax price, with a discount of the whole amount. That holds even for a product that isn't discountable.
+- **If the new system rounds tax once for an invoice, what does it add up first?** Here it's the lines that have the same IEPS rate and the same IVA rate. A system that pools IVA across IEPS rates can differ by a centavo or so on an invoice that mixes them.
+- **Are there fractional quantities, returns, withholdings, or IEPS by the liter?** It's assumed that there aren't. An invoice with a fractional or negative quantity is set aside, and the rules can only give a tax as a rate.
+- **What files do the two systems use?** No formats were given, so README.md defines them.
+
+## Rules that must always hold
+1. When the new system recalculates an accepted invoice, it gets what the customer paid, to the centavo.
+2. The customer gets just as many of each product as before, counting bundles and free cases.
+3. A discount falls only on lines that qualified for it, and never takes a line below nothing.
+4. No price or line moves by more than the allowed adjustment, and what was free stays free. An invoice that can't be matched that way is set aside.
+5. The account explains every centavo: what one line gains, others lose.
+6. No invoice is lost or imported twice by a run. Each is either imported whole or set aside with a reason.
