@@ -1,0 +1,53 @@
+// The replacement system's arithmetic: what it charges for lines that have pretax prices.
+import ./money { Fraction, Money, Quantity, UnitPrice, units_per_centavo }
+
+// A rate is a fraction. The limit catches a percentage that was given by mistake, such as 8 or 16.
+pub type Rate = Fraction where 0 <= it <= 5
+
+// IEPS is charged on the net amount, and IVA on the net amount plus IEPS.
+pub data Rates { iva: Rate, ieps: Rate = 0 }
+
+pub type PriceDecimals = Int where 2 <= it <= 6
+
+pub data Rounding { mode: Round, price_decimals: PriceDecimals }
+
+pub data Line { quantity: Quantity, unit_price: UnitPrice, discount: Money = 0, rates: Rates }
+
+pub data Totals { net: Money = 0, ieps: Money = 0, iva: Money = 0 }
+
+pub fn Totals.gross(self) -> Money { @net + @ieps + @iva }
+
+pub fn Totals.plus(self, other: Totals) -> Totals {
+  Totals { net: @net + other.net, ieps: @ieps + other.ieps, iva: @iva + other.iva }
+}
+
+// Returns the quantity times the unit price, to the centavo.
+pub fn Line.amount(self, mode: Round) -> Money {
+  claim (result.units * units_per_centavo - @unit_price.units * @quantity).abs() < units_per_centavo
+
+  Money.from_decimal(@unit_price * @quantity, mode) else panic("dropping places can't overflow")
+}
+
+pub fn Line.net(self, mode: Round) -> Money { @amount(mode) - @discount }
+
+fn tax_on(base: Money, rate: Rate, mode: Round) -> Money {
+  // Whatever the mode, rounding changes a tax by less than a centavo.
+  claim (result.units * 1_000_000 - base.units * rate.units).abs() < 1_000_000
+
+  base.mul(rate, mode) else panic("amounts and rates are limited where they're read")
+}
+
+pub fn Rates.charge(self, net: Money, mode: Round) -> Totals {
+  ieps = tax_on(net, @ieps, mode)
+  Totals { net, ieps, iva: tax_on(net + ieps, @iva, mode) }
+}
+
+// Returns the totals of an invoice that has these lines.
+pub fn recalculate(lines: [Line], rounding: Rounding) -> Totals {
+  var totals = Totals {}
+  for line in lines {
+    totals = totals.plus(line.rates.charge(line.net(rounding.mode), rounding.mode))
+  }
+
+  totals
+}

@@ -1,0 +1,31 @@
+const usual = Rounding { mode: :half_up, price_decimals: 2 }
+const general = Rates { iva: 0.16 }
+const beer = Rates { iva: 0.16, ieps: 0.265 }
+
+test "tax is charged after the discount" {
+  line = Line { quantity: 3, unit_price: 10.01, discount: 5, rates: general }
+  expect recalculate([line], usual) == Totals { net: 25.03, iva: 4.00 }
+}
+
+test "IVA is charged on top of IEPS" {
+  line = Line { quantity: 1, unit_price: 100, rates: beer }
+  expect recalculate([line], usual) == Totals { net: 100, ieps: 26.50, iva: 20.24 }
+}
+
+test "each line's tax is rounded by itself" {
+  line = Line { quantity: 1, unit_price: 0.03, rates: general }
+  expect recalculate([line, line], usual) == Totals { net: 0.06, iva: 0 }
+}
+
+test "the mode settles a tie in an amount and in a tax" {
+  line = Line { quantity: 5, unit_price: 0.025, rates: general }
+  expect line.amount(each(:half_up, :up)) == 0.13
+  expect line.amount(each(:half_even, :half_down, :down)) == 0.12
+  expect beer.charge(1, :half_up).ieps == 0.27
+  expect beer.charge(1, :half_even).ieps == 0.26
+}
+
+test "some totals can't be reached by one line" {
+  expect general.charge(85.34, :half_up).gross() == 98.99
+  expect general.charge(85.35, :half_up).gross() == 99.01
+}
