@@ -11,3 +11,8 @@ pub const units_per_centavo = 10_000
 // for the search to try higher prices.
 pub type Amount = Money where 0 <= it <= 1_000_000_000_000
 pub type Quantity = Int where 1 <= it <= 1_000_000_000_000
+
+// Returns none if the product is too large for an Amount.
+pub fn times(price: Amount, quantity: Quantity) -> Amount? {
+  Amount.of(Money.units(try price.units.checked_mul(quantity)))
+}

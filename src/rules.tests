@@ -1,0 +1,38 @@
+const example: [u8] = embed "../example/rules.json"
+
+// Returns what's wrong with the example rules, after this change to their text.
+fn problem_after(before: Str, after: Str) -> Text {
+  _ = parse(example.replace(before, after)) catch e { return e.message }
+  "nothing"
+}
+
+test "a product is its own only part" {
+  beer = Product { sku: "CERVEZA", rates: Rates { iva: 0.16, ieps: 0.265 }, is_discountable: false }
+  expect parse(example).catalog["CERVEZA"] == [Part { product: beer, quantity: 1, weight: 1 }]
+}
+
+test "a bundle's parts are weighted by what they'd sell for" {
+  rules = parse(example)
+  expect rules.catalog["FIESTA"].map(part => "{part.quantity} {part.product.sku} {part.weight}")
+    == ["12 CERVEZA 24000", "3 PAPAS 12000", "1 VASOS 4000"]
+}
+
+test "a mistake in the catalog is named" {
+  expect problem_after(`"tax": "food"`, `"tax": "fod"`) == "product ARROZ has the unknown tax fod"
+  expect problem_after("FIESTA", "ARROZ") == "ARROZ is both a product and a bundle"
+  expect problem_after(`"sku": "PAPAS"`, `"sku": "FIESTA"`)
+    == "FIESTA is in a bundle, but isn't a product"
+  expect problem_after(`"FIESTA"`, `"EMPTY": [], "FIESTA"`)
+    == "bundle EMPTY needs a product with a price above 0"
+  expect problem_after("20.00", "1000000000000")
+    == "a bundle holds over a trillion pesos of CERVEZA"
+}
+
+test "a value that's out of range, misspelled or repeated is refused" {
+  expect problem_after("0.08", "8") == `"taxes.*.ieps, line 7": must be 0 to 5`
+  expect problem_after("0.05", "-0.05") == `"allowed.line_total": must be 0 to 1000000000000`
+  expect problem_after("half_up", "nearest") == `"rounding.mode": isn't valid`
+  expect problem_after("discountable", "discountible")
+    == `"products.*": line 15: discountible isn't allowed here. Did you mean discountable?`
+  expect problem_after("JABON", "ARROZ") == `"products.*, line 13": appears twice`
+}
