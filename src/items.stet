@@ -1,0 +1,46 @@
+// Unpacks an old invoice's lines into items, each of which is a single product.
+import ./money { Amount, Money, Quantity }
+import ./old_system { Invoice }
+import ./refusal { Refusal }
+import ./rules { Product, Rules }
+
+pub data Item {
+  old_line: Size,  // the index of the line that it came from
+  product: Product,
+  quantity: Quantity,
+  listed: Money,  // its part of that line's amount, including tax and before any discount
+  is_free: Bool = false,
+}
+
+pub fn unpack(invoice: Invoice, rules: Rules) -> List<Item> {
+  var items = List<Item>(), listed_so_far: Amount = 0
+  for index, line in invoice.lines {
+    listed = money.times(line.price, line.quantity) else fail Refusal.too_large
+    listed_so_far = Amount.of(listed_so_far + listed) else fail Refusal.too_large
+    items.append(unpack_line(line, index, listed, rules))
+  }
+
+  items
+}
+
+fn unpack_line(line: old_system.Line, old_line: Size, listed: Money, rules: Rules) -> List<Item> {
+  // Unpacking a bundle neither loses a centavo nor invents one.
+  claim if succeeds { result.sum(item => item.listed) == listed }
+
+  parts = rules.catalog.get(line.sku) else fail Refusal.unknown_sku(line.sku)
+  shares =
+    listed.split_by_weights(parts.map(part => part.weight)) else panic("some part has a weight")
+  var items = List<Item>()
+  for index, part in parts {
+    quantity = Quantity.of(i128(line.quantity) * part.quantity) else fail Refusal.too_large
+    items.push(Item {
+      old_line,
+      product: part.product,
+      quantity,
+      listed: shares[index],
+      is_free: line.free,
+    })
+  }
+
+  items
+}

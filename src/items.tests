@@ -1,0 +1,34 @@
+import ./samples { example_rules, given, invoice_of, sold }
+
+fn unpacked(lines: [old_system.Line]) -> List<Text> {
+  unpack(invoice_of(lines), example_rules()).map(item => {
+    free = if item.is_free { " free" } else { "" }
+    "{item.old_line}: {item.quantity} {item.product.sku} {item.listed}{free}"
+  })
+}
+
+test "a bundle's amount is shared out by what its products would sell for" {
+  expect unpacked([sold(3, "JABON", 10), sold(2, "FIESTA", 350)])
+    == ["0: 3 JABON 30.00", "1: 24 CERVEZA 420.00", "1: 6 PAPAS 210.00", "1: 2 VASOS 70.00"]
+}
+
+test "an odd centavo goes to the product with the largest remainder" {
+  expect unpacked([sold(1, "FIESTA", 350.02)])
+    == ["0: 12 CERVEZA 210.01", "0: 3 PAPAS 105.01", "0: 1 VASOS 35.00"]
+}
+
+test "all of a free bundle is free" {
+  expect unpacked([given(1, "FIESTA", 10)])
+    == ["0: 12 CERVEZA 6.00 free", "0: 3 PAPAS 3.00 free", "0: 1 VASOS 1.00 free"]
+}
+
+test "an unknown code is refused" {
+  expect unpacked([sold(1, "jabon", 10)]) fails :unknown_sku("jabon")
+}
+
+test "what's too large to calculate is refused" {
+  trillion = 1_000_000_000_000
+  expect unpacked([given(trillion, "JABON", 1_000_000_000_000)]) fails :too_large
+  expect unpacked([given(trillion, "JABON", 1), sold(1, "ARROZ", 0.01)]) fails :too_large
+  expect unpacked([sold(trillion, "FIESTA", 0.01)]) fails :too_large
+}

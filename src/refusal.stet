@@ -1,0 +1,11 @@
+// The reasons that an invoice is set aside, and how each is explained to a clerk.
+
+pub type Refusal = unreadable(why: Text) | unknown_sku(sku: Text) | too_large
+
+pub fn Refusal.explanation(self) -> Text {
+  match self {
+    :unreadable(why) => "it can't be read: {why}"
+    :unknown_sku(sku) => "{sku} isn't a product or a bundle in the rules"
+    :too_large => "it lists over a trillion pesos, or over a trillion units on one line"
+  }
+}
