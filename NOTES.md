@@ -17,3 +17,9 @@ SPEC.md is a short brief, so these were decided without the owner.
 4. No price or line moves by more than the allowed adjustment, and what was free stays free. An invoice that can't be matched that way is set aside.
 5. The account explains every centavo: what one line gains, others lose.
 6. No invoice is lost or imported twice by a run. Each is either imported whole or set aside with a reason.
+
+## Other rules
+- A bundle's amount is shared out once for the whole line, and not once for each bundle.
+- When an amount is shared out, odd centavos go to the largest remainders, and in a tie to the earlier line.
+- A discount's `only` list is matched against the code on the old line. Listing a product doesn't cover that product inside a bundle.
+- Codes and invoice numbers are compared exactly, including case and spaces. An unknown code in an `only` list sets the invoice aside.

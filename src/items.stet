@@ -10,6 +10,17 @@ pub data Item {
   quantity: Quantity,
   listed: Money,  // its part of that line's amount, including tax and before any discount
   is_free: Bool = false,
+  shares: List<Share> = [],
+}
+
+// An item's part of one of the invoice's discounts, which is given by its index.
+pub data Share { discount: Size, amount: Money }
+
+pub fn Item.discount(self) -> Money { @shares.sum(share => share.amount) }
+
+// Returns the item's part of what the customer paid.
+pub fn Item.paid(self) -> Money {
+  if @is_free { 0 } else { @listed - @discount() }
 }
 
 pub fn unpack(invoice: Invoice, rules: Rules) -> List<Item> {
