@@ -23,3 +23,4 @@ SPEC.md is a short brief, so these were decided without the owner.
 - When an amount is shared out, odd centavos go to the largest remainders, and in a tie to the earlier line.
 - A discount's `only` list is matched against the code on the old line. Listing a product doesn't cover that product inside a bundle.
 - Codes and invoice numbers are compared exactly, including case and spaces. An unknown code in an `only` list sets the invoice aside.
+- A line that was paid for never becomes free, however large the allowed adjustment is. One that discounts used up is treated as a free case.

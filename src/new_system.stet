@@ -1,6 +1,8 @@
 // The replacement system's arithmetic: what it charges for lines that have pretax prices.
 import ./money { Fraction, Money, Quantity, UnitPrice, units_per_centavo }
 
+const trillion = 1_000_000_000_000
+
 // A rate is a fraction. The limit catches a percentage that was given by mistake, such as 8 or 16.
 pub type Rate = Fraction where 0 <= it <= 5
 
@@ -10,6 +12,9 @@ pub data Rates { iva: Rate, ieps: Rate = 0 }
 pub type PriceDecimals = Int where 2 <= it <= 6
 
 pub data Rounding { mode: Round, price_decimals: PriceDecimals }
+
+// Returns the smallest difference between two unit prices.
+pub fn Rounding.price_step(self) -> UnitPrice { UnitPrice.units(10.pow(6 - @price_decimals)) }
 
 pub data Line { quantity: Quantity, unit_price: UnitPrice, discount: Money = 0, rates: Rates }
 
@@ -41,6 +46,24 @@ pub fn Rates.charge(self, net: Money, mode: Round) -> Totals {
   ieps = tax_on(net, @ieps, mode)
   Totals { net, ieps, iva: tax_on(net + ieps, @iva, mode) }
 }
+
+// Returns the net amount that would come to `gross` if taxes weren't rounded.
+pub fn Rates.pretax_amount(self, gross: Money, mode: Round) -> Money {
+  gross.mul_div(trillion, @factor(), mode) else panic("taking out tax can't overflow")
+}
+
+// Returns the nearest pretax unit price that the new system can hold, for `quantity` units that
+// come to `gross`.
+pub fn Rates.pretax_price(self, gross: Money, quantity: Quantity, rounding: Rounding) -> UnitPrice {
+  step = rounding.price_step()
+  exact = i128(gross.units) * units_per_centavo * trillion
+  steps = exact.div_round(i128(@factor()) * quantity * step.units, :half_up)
+    else panic("the divisor is positive")
+  step * Int(steps)
+}
+
+// Returns what both taxes together multiply an amount by, in trillionths.
+fn Rates.factor(self) -> Int { (1 + @ieps).units * (1 + @iva).units }
 
 // Returns the totals of an invoice that has these lines.
 pub fn recalculate(lines: [Line], rounding: Rounding) -> Totals {

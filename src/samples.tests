@@ -1,6 +1,7 @@
 // Rules and invoices for the tests to share.
 import time
 import ./money { Amount, Quantity }
+import ./new_system
 import ./old_system { Discount, Invoice, Line }
 import ./rules { Rules }
 
@@ -25,4 +26,14 @@ pub fn invoice_of(lines: [Line], discounts: [Discount] = []) -> Invoice {
     discounts,
     total: charged - discounts.sum(discount => discount.amount),
   }
+}
+
+// Describes new lines, as in "2 x 8.62 - 0.50, 1 x 8.63".
+pub fn describe(lines: [new_system.Line]) -> Text {
+  texts = lines.map(line => {
+    discount = if line.discount == 0 { "" } else { " - {line.discount}" }
+    "{line.quantity} x {line.unit_price.text().without_trailing_zeros()}{discount}"
+  })
+
+  texts.join(", ")
 }

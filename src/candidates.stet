@@ -1,0 +1,107 @@
+// Lists the ways to price one item in the new system, within the allowed adjustment.
+import ./cost { Cost }
+import ./items { Item }
+import ./money { Money, UnitPrice, units_per_centavo }
+import ./new_system { Line, Rates, Rounding, Totals }
+import ./rules { Allowed, Rules }
+
+// The search moves a line no further than this, even if the rules allow it, since its work grows
+// with the square of the distance.
+const max_move: Money = 0.50
+
+// `charge` is what the new system would charge for an invoice that had only these lines.
+pub data Candidate { lines: List<Line>, charge: Totals, cost: Cost }
+
+// What an item's new lines should come close to.
+data Target {
+  quantity: money.Quantity,
+  rates: Rates,
+  paid: Money,
+  price: UnitPrice,
+  discounts: List<Money>,  // the item's discount without its tax, rounded each way
+  allowed: Allowed,
+  rounding: Rounding,
+}
+
+// The best candidate that has been found for each tax-inclusive total.
+type Found = Map<Money, Candidate>
+
+// Returns one candidate for each total that the item can be brought to.
+pub fn for_item(item: Item, rules: Rules) -> List<Candidate> {
+  target = Target.of(item, rules)
+  if target.paid == 0 { return [target.given_away()] }
+
+  var found: Found = Map()
+  target.try_single_lines(edit found)
+  found.values()
+}
+
+fn Target.of(item: Item, rules: Rules) -> Target {
+  rates = item.product.rates
+  var discounts: List<Money> = [rates.pretax_amount(item.discount(), :floor)]
+  discounts.push_unique(rates.pretax_amount(item.discount(), :ceiling))
+  Target {
+    quantity: item.quantity,
+    rates,
+    paid: item.paid(),
+    price: rates.pretax_price(item.listed, item.quantity, rules.rounding),
+    discounts,
+    allowed: Allowed { ..rules.allowed, line_total: min(rules.allowed.line_total, max_move) },
+    rounding: rules.rounding,
+  }
+}
+
+fn Target.line(self, quantity: money.Quantity, unit_price: UnitPrice) -> Line {
+  Line { quantity, unit_price, rates: @rates }
+}
+
+fn Target.given_away(self) -> Candidate {
+  var line = @line(@quantity, @price)
+  line.discount = line.amount(@rounding.mode)
+  Candidate { lines: [line], charge: Totals {}, cost: Cost {} }
+}
+
+// Returns the lowest and highest unit prices that are allowed and that the new system can hold.
+fn Target.price_range(self) -> (UnitPrice, UnitPrice) {
+  change = @allowed.unit_price - @allowed.unit_price % @rounding.price_step()
+  (max(@price - change, 0), @price + change)
+}
+
+// Returns the lowest and highest amounts, before discount and tax, that are worth trying. The extra
+// centavo allows for the rounding of taxes.
+fn Target.amount_range(self) -> (Money, Money) {
+  low = @rates.pretax_amount(@paid - @allowed.line_total, :floor) - 0.01
+  high = @rates.pretax_amount(@paid + @allowed.line_total, :ceiling) + 0.01
+  (low + @discounts[0], high + @discounts[@discounts.size - 1])
+}
+
+// With six decimals there can be thousands of allowed prices, and most give the same amount. So
+// this works back from each amount to the allowed prices on either side of it.
+fn Target.try_single_lines(self, edit found: Found) {
+  (low, high) = @amount_range()
+  (cheapest, dearest) = @price_range()
+  step = @rounding.price_step()
+  var prices: List<UnitPrice> = [@price]
+  for centavos in low.units..=high.units {
+    below = step * (centavos * units_per_centavo / (@quantity * step.units))
+    for price in [below, below + step] { prices.push_unique(price.clamp(cheapest, dearest)) }
+  }
+
+  for price in prices {
+    for discount in @discounts {
+      @consider([Line { ..@line(@quantity, price), discount }], edit found)
+    }
+  }
+}
+
+// Keeps these lines if their total is allowed, and nothing better has been found for it.
+fn Target.consider(self, lines: [Line], edit found: Found) {
+  charge = new_system.recalculate(lines, @rounding)
+  moved = (charge.gross() - @paid).abs()
+  if charge.net <= 0 or moved > @allowed.line_total { return }
+
+  price_change = lines.sum(line => (line.unit_price - @price).abs())
+  cost = Cost { splits: lines.size - 1, moved, price_change }
+  if found.get(charge.gross()) is some(best) and best.cost <= cost { return }
+  found[charge.gross()] = Candidate { lines, charge, cost }
+}
