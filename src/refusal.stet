@@ -6,6 +6,9 @@ pub type Refusal =
   | unknown_sku(sku: Text)
   | too_large
   | discount_too_large(name: Text, amount: Money, room: Money)
+  | wrong_total(stated: Money, owed: Money)
+  | no_price(old_line: Size, sku: Text, paid: Money)
+  | no_match(total: Money)
 
 pub fn Refusal.explanation(self) -> Text {
   match self {
@@ -14,5 +17,10 @@ pub fn Refusal.explanation(self) -> Text {
     :too_large => "it lists over a trillion pesos, or over a trillion units on one line"
     :discount_too_large(name, amount, room) =>
       "the discount {name} is {amount}, but only {room} is left on the lines that qualify"
+    :wrong_total(stated, owed) =>
+      "its total is {stated}, but its lines less its discounts come to {owed}"
+    :no_price(old_line, sku, paid) =>
+      "no allowed price brings {sku} on line {old_line + 1} close enough to {paid}"
+    :no_match(total) => "no prices within the allowed adjustment were found that come to {total}"
   }
 }

@@ -1,0 +1,31 @@
+import ./old_system { Discount }
+import ./samples { describe, example_rules, given, invoice_of, sold }
+
+fn converted(invoice: Invoice, limits: Rules) -> List<Text> {
+  convert(invoice, limits).map(entry => "{entry.item.product.sku} {describe(entry.lines)}")
+}
+
+test "prices that divide evenly aren't adjusted" {
+  lines = [sold(10, "JABON", 11.60), given(1, "JABON", 11.60), sold(1, "CERVEZA", 146.74)]
+  expect converted(invoice_of(lines, [Discount { name: "a", amount: 5.80 }]), example_rules())
+    == ["JABON 10 x 10 - 5.00", "JABON 1 x 10 - 10.00", "CERVEZA 1 x 100"]
+}
+
+test "a centavo that one line can't reach is moved to another" {
+  invoice = invoice_of([sold(1, "JABON", 99), sold(1, "ARROZ", 30)])
+  var limits = example_rules()
+  expect converted(invoice, limits) == ["JABON 1 x 85.34", "ARROZ 1 x 30.01"]
+
+  limits.allowed.line_total = 0
+  expect converted(invoice, limits) fails :no_price(0, "JABON", 99)
+}
+
+test "a free case can't take up a centavo" {
+  invoice = invoice_of([sold(1, "JABON", 99), given(1, "ARROZ", 30)])
+  expect converted(invoice, example_rules()) fails :no_match(99)
+}
+
+test "an old invoice that doesn't add up is set aside" {
+  invoice = Invoice { ..invoice_of([sold(1, "ARROZ", 30)]), total: 30.01 }
+  expect converted(invoice, example_rules()) fails :wrong_total(30.01, 30)
+}
