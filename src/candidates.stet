@@ -1,7 +1,7 @@
 // Lists the ways to price one item in the new system, within the allowed adjustment.
 import ./cost { Cost }
 import ./items { Item }
-import ./money { Money, UnitPrice, units_per_centavo }
+import ./money { Money, Quantity, UnitPrice, units_per_centavo }
 import ./new_system { Line, Rates, Rounding, Totals }
 import ./rules { Allowed, Rules }
 
@@ -9,12 +9,19 @@ import ./rules { Allowed, Rules }
 // with the square of the distance.
 const max_move: Money = 0.50
 
+// The prices on a split line are tried up to this many centavos from the nearest price.
+const max_split_change = 5
+
+// A line is split at one price by taking off at most this many units. The rounding of a 16% or 8%
+// tax repeats every 25 centavos, so larger parts would seldom reach a new total.
+const max_even_split = 25
+
 // `charge` is what the new system would charge for an invoice that had only these lines.
 pub data Candidate { lines: List<Line>, charge: Totals, cost: Cost }
 
 // What an item's new lines should come close to.
 data Target {
-  quantity: money.Quantity,
+  quantity: Quantity,
   rates: Rates,
   paid: Money,
   price: UnitPrice,
@@ -33,6 +40,7 @@ pub fn for_item(item: Item, rules: Rules) -> List<Candidate> {
 
   var found: Found = Map()
   target.try_single_lines(edit found)
+  target.try_splits(edit found)
   found.values()
 }
 
@@ -51,7 +59,7 @@ fn Target.of(item: Item, rules: Rules) -> Target {
   }
 }
 
-fn Target.line(self, quantity: money.Quantity, unit_price: UnitPrice) -> Line {
+fn Target.line(self, quantity: Quantity, unit_price: UnitPrice) -> Line {
   Line { quantity, unit_price, rates: @rates }
 }
 
@@ -91,6 +99,70 @@ fn Target.try_single_lines(self, edit found: Found) {
     for discount in @discounts {
       @consider([Line { ..@line(@quantity, price), discount }], edit found)
     }
+  }
+}
+
+fn Target.try_splits(self, edit found: Found) {
+  amounts = @amount_range()
+  prices = @split_prices()
+  for at, price in prices {
+    @try_even_splits(price, amounts, edit found)
+    for higher in prices[at + 1..] { @try_two_prices(price, higher, amounts, edit found) }
+  }
+}
+
+// Returns the prices that the parts of a split line may have, in rising order.
+fn Target.split_prices(self) -> List<UnitPrice> {
+  step = @rounding.price_step()
+  var prices: List<UnitPrice> = [@price - step, @price + step]
+  for centavos in -max_split_change..=max_split_change {
+    prices.push_unique(@price + UnitPrice.units(centavos * units_per_centavo))
+  }
+
+  (cheapest, dearest) = @price_range()
+  prices.filter(price => cheapest <= price <= dearest).sorted()
+}
+
+// Two lines at one price are rounded twice, so they can reach a total that one line skips.
+fn Target.try_even_splits(self, price: UnitPrice, amounts: (Money, Money), edit found: Found) {
+  (low, high) = amounts
+  if not (low - 0.01 <= @line(@quantity, price).amount(@rounding.mode) <= high + 0.01) { return }
+  for count in 1..=min(@quantity / 2, max_even_split) {
+    @try_split(@line(@quantity - count, price), @line(count, price), edit found)
+  }
+}
+
+// Tries raising just enough units to the higher price to make each of the amounts.
+fn Target.try_two_prices(
+  self,
+  price: UnitPrice,
+  higher: UnitPrice,
+  amounts: (Money, Money),
+  edit found: Found,
+) {
+  (low, high) = amounts
+  base = price.units * @quantity
+  gap = (higher - price).units
+  fewest = max(((low - 0.01).units * units_per_centavo - base).floor_div(gap), 1)
+  most = min(((high + 0.01).units * units_per_centavo - base).ceil_div(gap), @quantity - 1)
+  count_per_centavo = units_per_centavo.ceil_div(gap)
+  for count in fewest..=most by count_per_centavo {
+    @try_split(@line(@quantity - count, price), @line(count, higher), edit found)
+  }
+}
+
+// The two lines share the discount in proportion to their amounts.
+fn Target.try_split(self, first: Line, second: Line, edit found: Found) {
+  first_amount = first.amount(@rounding.mode)
+  amount = first_amount + second.amount(@rounding.mode)
+  for discount in @discounts {
+    if discount >= amount { continue }
+    share = discount.mul_div(first_amount.units, amount.units, :half_up)
+      else panic("a share is at most the whole")
+    @consider(
+      [Line { ..first, discount: share }, Line { ..second, discount: discount - share }],
+      edit found,
+    )
   }
 }
 

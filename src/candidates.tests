@@ -52,3 +52,79 @@ test "what cost nothing keeps its price and is discounted in full" {
 test "what was paid for never becomes free" {
   expect ways(soap(1, 0.01), allowing(1, 0.01)) == ["1 x 0.01 = 0.01", "1 x 0.02 = 0.02"]
 }
+
+test "a split makes up what rounding the price lost" {
+  expect ways(soap(30, 300), allowing(0.02, 0), lines: 2) == ["28 x 8.62, 2 x 8.63 = 300.00"]
+  expect ways(soap(100, 1000, 116), allowing(0.02, 0), lines: 2)
+    == ["93 x 8.62 - 92.99, 7 x 8.63 - 7.01 = 884.00"]
+}
+
+test "a split can use the last decimal of a price" {
+  expect ways(soap(1_000_000, 10_000_000), allowing(0.000001, 0, decimals: 6), lines: 2)
+    == ["340000 x 8.620689, 660000 x 8.62069 = 10000000.00"]
+}
+
+test "a split at one price reaches a total that one line skips" {
+  expect ways(soap(2, 99), allowing(0, 0)).is_empty()
+  expect ways(soap(2, 99), allowing(0, 0), lines: 2) == ["1 x 42.67, 1 x 42.67 = 99.00"]
+}
+
+test "some totals are out of reach of two lines" {
+  expect ways(soap(100, 1000), allowing(0.02, 0), lines: 2).is_empty()
+}
+
+type Few = Int where 1 <= it <= 50
+type Leeway = Int where 0 <= it <= 5
+
+test "with two decimals, every total that one or two lines can reach is found" (
+  quantity: Few,
+  centavos: u16,
+  has_ieps: Bool,
+  mode: Round,
+  price_leeway: Leeway,
+  leeway: Leeway,
+) {
+  var item = soap(quantity, Money.units(Int(centavos) + 1))
+  if has_ieps { item.product.rates.ieps = 0.265 }
+  var limits = allowing(UnitPrice.units(price_leeway * 10_000), Money.units(leeway))
+  limits.rounding.mode = mode
+
+  var fewest_lines = Map<Money, Int>()
+  for lines in every_pricing(item, price_leeway) {
+    total = new_system.recalculate(lines, limits.rounding).gross()
+    if total > 0 and (total - item.listed).abs() <= limits.allowed.line_total {
+      fewest_lines[total] = min(fewest_lines.get(total) else 2, lines.size)
+    }
+  }
+
+  expect Map.of(for_item(item, limits), way => (way.charge.gross(), Int(way.lines.size)))
+    == fewest_lines
+}
+
+fn every_pricing(item: Item, leeway: Int) -> List<List<Line>> {
+  rates = item.product.rates
+  factor = if rates.ieps == 0 { 11_600 } else { 14_674 }
+  nearest = (item.listed.units * 20_000 / (factor * item.quantity) + 1) / 2
+  var whole_lines = List<Line>(), pricings = List<List<Line>>()
+  for price in max(nearest - leeway, 0)..=nearest + leeway {
+    whole_lines.push(Line {
+      quantity: item.quantity,
+      unit_price: UnitPrice.units(price * 10_000),
+      rates,
+    })
+  }
+
+  for first in whole_lines {
+    pricings.push([first])
+    for second in whole_lines {
+      for count in 1..item.quantity {
+        pricings.push([
+          Line { ..first, quantity: count },
+          Line { ..second, quantity: item.quantity - count },
+        ])
+      }
+    }
+  }
+
+  pricings
+}

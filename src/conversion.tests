@@ -29,3 +29,12 @@ test "an old invoice that doesn't add up is set aside" {
   invoice = Invoice { ..invoice_of([sold(1, "ARROZ", 30)]), total: 30.01 }
   expect converted(invoice, example_rules()) fails :wrong_total(30.01, 30)
 }
+
+test "a line is split only if moving centavos isn't enough" {
+  invoice = invoice_of([sold(30, "JABON", 10), sold(1, "ARROZ", 30)])
+  var limits = example_rules()
+  expect converted(invoice, limits) == ["JABON 30 x 8.62", "ARROZ 1 x 30.02"]
+
+  limits.allowed.line_total = 0.01
+  expect converted(invoice, limits) == ["JABON 28 x 8.62, 2 x 8.63", "ARROZ 1 x 30"]
+}
