@@ -12,9 +12,9 @@ const max_move: Money = 0.50
 // The prices on a split line are tried up to this many centavos from the nearest price.
 const max_split_change = 5
 
-// A line is split at one price by taking off at most this many units. The rounding of a 16% or 8%
+// A line is divided at one price by taking off at most this many units. The rounding of a 16% or 8%
 // tax repeats every 25 centavos, so larger parts would seldom reach a new total.
-const max_even_split = 25
+const max_division = 25
 
 // `charge` is what the new system would charge for an invoice that had only these lines.
 pub data Candidate { lines: List<Line>, charge: Totals, cost: Cost }
@@ -40,7 +40,8 @@ pub fn for_item(item: Item, rules: Rules) -> List<Candidate> {
 
   var found: Found = Map()
   target.try_single_lines(edit found)
-  target.try_splits(edit found)
+  target.each_split((first, second) => target.try_lines([first, second], edit found))
+  if not found.has(target.paid) { target.try_three_lines(edit found) }
   found.values()
 }
 
@@ -95,19 +96,37 @@ fn Target.try_single_lines(self, edit found: Found) {
     for price in [below, below + step] { prices.push_unique(price.clamp(cheapest, dearest)) }
   }
 
-  for price in prices {
-    for discount in @discounts {
-      @consider([Line { ..@line(@quantity, price), discount }], edit found)
-    }
+  for price in prices { @try_lines([@line(@quantity, price)], edit found) }
+}
+
+// Each line's tax is rounded by itself, so dividing one can reach a total that it skips.
+fn each_division(line: Line, visit: fn(Line, Line)) {
+  for count in 1..=min(line.quantity / 2, max_division) {
+    visit(Line { ..line, quantity: line.quantity - count }, Line { ..line, quantity: count })
   }
 }
 
-fn Target.try_splits(self, edit found: Found) {
-  amounts = @amount_range()
+// Visits pairs of undiscounted lines that hold the whole quantity and about the right amount.
+fn Target.each_split(self, visit: fn(Line, Line)) {
+  (low, high) = @amount_range()
+
+  // The extra centavos allow for the rounding of each line's amount.
+  least = (low - 0.02).units * units_per_centavo
+  most = (high + 0.02).units * units_per_centavo
   prices = @split_prices()
   for at, price in prices {
-    @try_even_splits(price, amounts, edit found)
-    for higher in prices[at + 1..] { @try_two_prices(price, higher, amounts, edit found) }
+    base = price.units * @quantity
+    if least <= base <= most { each_division(@line(@quantity, price), visit) }
+
+    // Raise just enough units to a higher price to add each centavo.
+    for higher in prices[at + 1..] {
+      gap = (higher - price).units
+      first = max((least - base).ceil_div(gap), 1)
+      last = min((most - base).floor_div(gap), @quantity - 1)
+      for count in first..=last by units_per_centavo.ceil_div(gap) {
+        visit(@line(@quantity - count, price), @line(count, higher))
+      }
+    }
   }
 }
 
@@ -123,46 +142,24 @@ fn Target.split_prices(self) -> List<UnitPrice> {
   prices.filter(price => cheapest <= price <= dearest).sorted()
 }
 
-// Two lines at one price are rounded twice, so they can reach a total that one line skips.
-fn Target.try_even_splits(self, price: UnitPrice, amounts: (Money, Money), edit found: Found) {
-  (low, high) = amounts
-  if not (low - 0.01 <= @line(@quantity, price).amount(@rounding.mode) <= high + 0.01) { return }
-  for count in 1..=min(@quantity / 2, max_even_split) {
-    @try_split(@line(@quantity - count, price), @line(count, price), edit found)
-  }
+// Some ordinary totals need three lines, such as 100 units at 10.00 with 16% IVA. There are many
+// ways to make three, so they're only tried for the exact total.
+fn Target.try_three_lines(self, edit found: Found) {
+  exact = Target { ..self, allowed: Allowed { ..@allowed, line_total: 0 } }
+  exact.each_split((first, second) => {
+    each_division(first, (a, b) => exact.try_lines([a, b, second], edit found))
+    each_division(second, (a, b) => exact.try_lines([first, a, b], edit found))
+  })
 }
 
-// Tries raising just enough units to the higher price to make each of the amounts.
-fn Target.try_two_prices(
-  self,
-  price: UnitPrice,
-  higher: UnitPrice,
-  amounts: (Money, Money),
-  edit found: Found,
-) {
-  (low, high) = amounts
-  base = price.units * @quantity
-  gap = (higher - price).units
-  fewest = max(((low - 0.01).units * units_per_centavo - base).floor_div(gap), 1)
-  most = min(((high + 0.01).units * units_per_centavo - base).ceil_div(gap), @quantity - 1)
-  count_per_centavo = units_per_centavo.ceil_div(gap)
-  for count in fewest..=most by count_per_centavo {
-    @try_split(@line(@quantity - count, price), @line(count, higher), edit found)
-  }
-}
-
-// The two lines share the discount in proportion to their amounts.
-fn Target.try_split(self, first: Line, second: Line, edit found: Found) {
-  first_amount = first.amount(@rounding.mode)
-  amount = first_amount + second.amount(@rounding.mode)
+// Tries these lines with each discount, which they share in proportion to their amounts.
+fn Target.try_lines(self, take lines: List<Line>, edit found: Found) {
+  amounts = lines.map(line => line.amount(@rounding.mode).units)
   for discount in @discounts {
-    if discount >= amount { continue }
-    share = discount.mul_div(first_amount.units, amount.units, :half_up)
-      else panic("a share is at most the whole")
-    @consider(
-      [Line { ..first, discount: share }, Line { ..second, discount: discount - share }],
-      edit found,
-    )
+    if discount.units >= amounts.sum() { continue }  // What was paid for may not become free.
+    shares = discount.split_by_weights(amounts) else panic("some amount is positive")
+    for at, share in shares { lines[at].discount = share }
+    @consider(lines, edit found)
   }
 }
 
@@ -170,7 +167,7 @@ fn Target.try_split(self, first: Line, second: Line, edit found: Found) {
 fn Target.consider(self, lines: [Line], edit found: Found) {
   charge = new_system.recalculate(lines, @rounding)
   moved = (charge.gross() - @paid).abs()
-  if charge.net <= 0 or moved > @allowed.line_total { return }
+  if moved > @allowed.line_total { return }
 
   price_change = lines.sum(line => (line.unit_price - @price).abs())
   cost = Cost { splits: lines.size - 1, moved, price_change }

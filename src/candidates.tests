@@ -69,8 +69,10 @@ test "a split at one price reaches a total that one line skips" {
   expect ways(soap(2, 99), allowing(0, 0), lines: 2) == ["1 x 42.67, 1 x 42.67 = 99.00"]
 }
 
-test "some totals are out of reach of two lines" {
+test "three lines reach a total that's out of reach of two" {
   expect ways(soap(100, 1000), allowing(0.02, 0), lines: 2).is_empty()
+  expect ways(soap(100, 1000), allowing(0.02, 0), lines: 3)
+    == ["86 x 8.62, 7 x 8.62, 7 x 8.63 = 1000.00"]
 }
 
 type Few = Int where 1 <= it <= 50
@@ -97,8 +99,8 @@ test "with two decimals, every total that one or two lines can reach is found" (
     }
   }
 
-  expect Map.of(for_item(item, limits), way => (way.charge.gross(), Int(way.lines.size)))
-    == fewest_lines
+  found = for_item(item, limits).filter(way => way.lines.size <= 2)
+  expect Map.of(found, way => (way.charge.gross(), Int(way.lines.size))) == fewest_lines
 }
 
 fn every_pricing(item: Item, leeway: Int) -> List<List<Line>> {
@@ -127,4 +129,11 @@ fn every_pricing(item: Item, leeway: Int) -> List<List<Line>> {
   }
 
   pricings
+}
+
+test "a case of 24 can be matched by itself, at any price up to ten pesos" {
+  limits = allowing(0.02, 0)
+  for centavos in 1..=1000 {
+    expect for_item(soap(24, Money.units(24 * centavos)), limits).size == 1
+  }
 }

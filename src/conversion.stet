@@ -7,7 +7,7 @@ import ./refusal { Refusal }
 import ./rules { Rules }
 import ./search
 
-// An item, with the one or two lines that stand for it in the new system.
+// An item, with the lines that stand for it in the new system.
 pub data Entry { item: Item, lines: List<Line> }
 
 pub fn convert(invoice: Invoice, rules: Rules) -> List<Entry> {
