@@ -24,3 +24,4 @@ SPEC.md is a short brief, so these were decided without the owner.
 - A discount's `only` list is matched against the code on the old line. Listing a product doesn't cover that product inside a bundle.
 - Codes and invoice numbers are compared exactly, including case and spaces. An unknown code in an `only` list sets the invoice aside.
 - A line that was paid for never becomes free, however large the allowed adjustment is. One that discounts used up is treated as a free case.
+- When tax is rounded per invoice, a line's total is what the new system would charge for that line alone. That's what the allowed adjustment limits.

@@ -1,5 +1,5 @@
 {
-  "rounding": {"mode": "half_up", "price_decimals": 2},
+  "rounding": {"mode": "half_up", "price_decimals": 2, "tax": "per_line"},
   "allowed": {"unit_price": 0.02, "line_total": 0.05},
   "taxes": {
     "general": {"iva": 0.16},

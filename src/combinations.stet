@@ -46,6 +46,16 @@ fn Combinations.add(edit self, choices: [Choice]) {
   @costs = costs
 }
 
+// Returns each sum that can be reached, with its least cost.
+pub fn Combinations.sums(self) -> List<Choice> {
+  var sums = List<Choice>()
+  for at, reached in @costs {
+    if reached is some(cost) { sums.push(Choice { offset: @low + at, cost }) }
+  }
+
+  sums
+}
+
 // Returns the index to pick from each list, or none if no picks add up to `sum`.
 pub fn Combinations.picks_for(self, sum: Int) -> List<Size>? {
   if @costs.get(sum - @low) is not some(some(_)) { return none }

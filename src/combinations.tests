@@ -21,7 +21,9 @@ test "the picks are as cheap as the best of every combination" (offers: Offers, 
 
   best = ways.filter(way => way.offset == sum).min_by(way => way.cost)
 
-  picks = Combinations.of(lists).picks_for(sum) else {
+  combinations = Combinations.of(lists)
+  expect combinations.sums().filter(way => way.offset == sum).first() == best
+  picks = combinations.picks_for(sum) else {
     expect best is none
     return
   }

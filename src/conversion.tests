@@ -38,3 +38,21 @@ test "a line is split only if moving centavos isn't enough" {
   limits.allowed.line_total = 0.01
   expect converted(invoice, limits) == ["JABON 28 x 8.62, 2 x 8.63", "ARROZ 1 x 30"]
 }
+
+test "when tax is rounded per invoice, lines with the same rates are matched together" {
+  // By themselves, these lines are each 86.21 + 13.79. Taxed together they'd come to 300.01.
+  invoice = invoice_of(List.filled(3, sold(1, "JABON", 100)))
+  var limits = example_rules()
+  expect converted(invoice, limits) == ["JABON 1 x 86.21", "JABON 1 x 86.21", "JABON 1 x 86.21"]
+
+  limits.rounding.tax = :per_invoice
+  expect converted(invoice, limits) == ["JABON 1 x 86.2", "JABON 1 x 86.21", "JABON 1 x 86.21"]
+}
+
+test "when tax is rounded per invoice, only other rates can make up a skipped total" {
+  var limits = example_rules()
+  limits.rounding.tax = :per_invoice
+  expect converted(invoice_of([sold(2, "JABON", 49.50)]), limits) fails :no_match(99)
+  expect converted(invoice_of([sold(2, "JABON", 49.50), sold(1, "ARROZ", 30)]), limits)
+    == ["JABON 2 x 42.67", "ARROZ 1 x 30.01"]
+}

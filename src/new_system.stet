@@ -11,7 +11,10 @@ pub data Rates { iva: Rate, ieps: Rate = 0 }
 
 pub type PriceDecimals = Int where 2 <= it <= 6
 
-pub data Rounding { mode: Round, price_decimals: PriceDecimals }
+// With `per_invoice`, the lines that have the same rates are added up and then taxed once.
+pub type TaxRounding = per_line | per_invoice
+
+pub data Rounding { mode: Round, price_decimals: PriceDecimals, tax: TaxRounding }
 
 // Returns the smallest difference between two unit prices.
 pub fn Rounding.price_step(self) -> UnitPrice { UnitPrice.units(10.pow(6 - @price_decimals)) }
@@ -67,9 +70,17 @@ fn Rates.factor(self) -> Int { (1 + @ieps).units * (1 + @iva).units }
 
 // Returns the totals of an invoice that has these lines.
 pub fn recalculate(lines: [Line], rounding: Rounding) -> Totals {
+  mode = rounding.mode
   var totals = Totals {}
-  for line in lines {
-    totals = totals.plus(line.rates.charge(line.net(rounding.mode), rounding.mode))
+  match rounding.tax {
+    :per_line => for line in lines {
+      totals = totals.plus(line.rates.charge(line.net(mode), mode))
+    }
+    :per_invoice => {
+      var nets = Map<Rates, Money>()
+      for line in lines { nets.get_or_insert(line.rates, 0) += line.net(mode) }
+      for rates, net in nets { totals = totals.plus(rates.charge(net, mode)) }
+    }
   }
 
   totals

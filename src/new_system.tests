@@ -1,4 +1,4 @@
-const usual = Rounding { mode: :half_up, price_decimals: 2 }
+const usual = Rounding { mode: :half_up, price_decimals: 2, tax: :per_line }
 const general = Rates { iva: 0.16 }
 const beer = Rates { iva: 0.16, ieps: 0.265 }
 
@@ -15,6 +15,13 @@ test "IVA is charged on top of IEPS" {
 test "each line's tax is rounded by itself" {
   line = Line { quantity: 1, unit_price: 0.03, rates: general }
   expect recalculate([line, line], usual) == Totals { net: 0.06, iva: 0 }
+}
+
+test "per invoice, tax is rounded once for the lines that have the same rates" {
+  line = Line { quantity: 1, unit_price: 0.03, rates: general }
+  lines = [line, Line { quantity: 1, unit_price: 100, rates: beer }, line]
+  expect recalculate(lines, Rounding { ..usual, tax: :per_invoice })
+    == Totals { net: 100.06, ieps: 26.50, iva: 20.25 }
 }
 
 test "the mode settles a tie in an amount and in a tax" {
