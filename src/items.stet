@@ -18,10 +18,12 @@ pub data Share { discount: Size, amount: Money }
 
 pub fn Item.discount(self) -> Money { @shares.sum(share => share.amount) }
 
-// Returns the item's part of what the customer paid.
-pub fn Item.paid(self) -> Money {
-  if @is_free { 0 } else { @listed - @discount() }
+pub fn Item.given_away(self) -> Money {
+  if @is_free { @listed } else { 0 }
 }
+
+// Returns the item's part of what the customer paid.
+pub fn Item.paid(self) -> Money { @listed - @given_away() - @discount() }
 
 pub fn unpack(invoice: Invoice, rules: Rules) -> List<Item> {
   var items = List<Item>(), listed_so_far: Amount = 0

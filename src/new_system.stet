@@ -29,6 +29,10 @@ pub fn Totals.plus(self, other: Totals) -> Totals {
   Totals { net: @net + other.net, ieps: @ieps + other.ieps, iva: @iva + other.iva }
 }
 
+pub fn Totals.minus(self, other: Totals) -> Totals {
+  Totals { net: @net - other.net, ieps: @ieps - other.ieps, iva: @iva - other.iva }
+}
+
 // Returns the quantity times the unit price, to the centavo.
 pub fn Line.amount(self, mode: Round) -> Money {
   claim (result.units * units_per_centavo - @unit_price.units * @quantity).abs() < units_per_centavo

@@ -1,0 +1,102 @@
+// The rows of account.csv, which show a clerk how each old amount became a new one.
+import csv
+import ./entry { Entry, recalculate }
+import ./import_file
+import ./money { Money }
+import ./new_system { Rounding, Totals }
+import ./old_system { Invoice }
+
+pub data Row {
+  invoice: Text,
+  old_line: Int? = none,
+  old_sku: Text = "",
+  sku: Text = "",
+  quantity: Int? = none,
+  listed: Money = 0,
+  free: Money = 0,
+  discount: Money = 0,
+  paid: Money = 0,
+  moved: Money,
+  new_total: Money,
+  net: Money,
+  ieps: Money,
+  iva: Money,
+  note: Text,
+}
+
+pub Row is csv.Csv
+
+spec fn Row.adds_up(self) -> Bool {
+  @listed - @free - @discount == @paid
+    and @paid + @moved == @new_total
+    and @net + @ieps + @iva == @new_total
+}
+
+// Returns a row for each entry, and one more if taxing them together changes the tax.
+pub fn rows(invoice: Invoice, entries: [Entry], rounding: Rounding) -> List<Row> {
+  claim every row in result { row.adds_up() }
+
+  // Nothing is left out: the rows come to the whole of both invoices.
+  claim result.sum(row => row.paid) == entries.sum(entry => entry.item.paid())
+  claim result.sum(row => row.new_total) == recalculate(entries, rounding).gross()
+
+  totals = recalculate(entries, rounding)
+  var found = List<Row>(), unexplained = totals, next_line = 1
+  for entry in entries {
+    invariant found.sum(row => row.new_total) + unexplained.gross() == totals.gross()
+
+    charge = entry.charge(rounding)
+    found.push(entry_row(invoice, entry, charge, explain(invoice, entry, next_line, rounding)))
+    unexplained = unexplained.minus(charge)
+    next_line += entry.lines.size
+  }
+
+  if unexplained != Totals {} { found.push(rounding_row(invoice, unexplained)) }
+  found
+}
+
+fn entry_row(invoice: Invoice, entry: Entry, charge: Totals, take note: Text) -> Row {
+  item = entry.item
+  Row {
+    invoice: invoice.id,
+    old_line: item.old_line + 1,
+    old_sku: invoice.lines[item.old_line].sku,
+    sku: item.product.sku,
+    quantity: item.quantity,
+    listed: item.listed,
+    free: item.given_away(),
+    discount: item.discount(),
+    paid: item.paid(),
+    moved: charge.gross() - item.paid(),
+    new_total: charge.gross(),
+    net: charge.net,
+    ieps: charge.ieps,
+    iva: charge.iva,
+    note,
+  }
+}
+
+fn rounding_row(invoice: Invoice, difference: Totals) -> Row {
+  Row {
+    invoice: invoice.id,
+    moved: difference.gross(),
+    new_total: difference.gross(),
+    net: difference.net,
+    ieps: difference.ieps,
+    iva: difference.iva,
+    note: "from rounding tax per invoice",
+  }
+}
+
+// Names the entry's discounts, and then its new lines, which are numbered from `first_line`.
+fn explain(invoice: Invoice, entry: Entry, first_line: Int, rounding: Rounding) -> Text {
+  var parts =
+    entry.item.shares.map(share => "{share.amount} of {invoice.discounts[share.discount].name}")
+  for at, line in entry.lines {
+    price = import_file.price_text(line.unit_price, rounding)
+    discount = if line.discount == 0 { "" } else { " less {line.discount}" }
+    parts.push("new line {first_line + at} is {line.quantity} at {price}{discount}")
+  }
+
+  parts.join("; ")
+}
