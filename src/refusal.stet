@@ -3,6 +3,7 @@ import ./money { Money }
 
 pub type Refusal =
   | unreadable(why: Text)
+  | repeated_id
   | unknown_sku(sku: Text)
   | too_large
   | discount_too_large(name: Text, amount: Money, room: Money)
@@ -13,6 +14,7 @@ pub type Refusal =
 pub fn Refusal.explanation(self) -> Text {
   match self {
     :unreadable(why) => "it can't be read: {why}"
+    :repeated_id => "another invoice in the file has the same id"
     :unknown_sku(sku) => "{sku} isn't a product or a bundle in the rules"
     :too_large => "it lists over a trillion pesos, or over a trillion units on one line"
     :discount_too_large(name, amount, room) =>

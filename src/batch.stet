@@ -1,0 +1,102 @@
+// Converts a whole file of old invoices, which has one on each line.
+import csv
+import json
+import ./account
+import ./conversion
+import ./import_file
+import ./old_system
+import ./refusal { Refusal }
+import ./rules { Rules }
+
+// Excel needs this at the start of a file, or it garbles accents.
+const byte_order_mark = "\u{feff}"
+
+pub data OutputFile { name: Text, contents: List<u8> }
+pub data Outcome { accepted: Int, set_aside: Int, files: List<OutputFile> }
+
+// One line of the input. It has an `id` if that much of it can be read.
+data Record { number: Int, source: [u8], id: Text? }
+
+data SetAsideRow is csv.Csv { input_line: Int, invoice: Text?, reason: Text }
+
+type Outputs {
+  imported: csv.Writer = csv.Writer.for_programs(','),
+  account: csv.Writer = csv.Writer.for_people(','),
+  reasons: csv.Writer = csv.Writer.for_people(','),
+  originals: List<u8> = [],
+}
+
+pub fn convert(input: [u8], rules: Rules) -> Outcome {
+  records = records_in(input)
+  var uses_of_id = Map<Text, Int>()
+  for record in records {
+    if record.id is some(id) { uses_of_id.increment(id) }
+  }
+
+  var outputs = Outputs.new(), set_aside = 0
+  for record in records {
+    is_repeated = record.id is some(id) and uses_of_id[id] > 1
+    outputs.accept(record, is_repeated, rules) catch refusal {
+      outputs.set_aside(record, refusal)
+      set_aside += 1
+    }
+  }
+
+  Outcome { accepted: records.size - set_aside, set_aside, files: outputs.into_files() }
+}
+
+fn records_in(input: [u8]) -> List<Record> {
+  var records = List<Record>(), number = 0
+  for source in (input.strip_prefix(byte_order_mark) else input).split('\n') {
+    number += 1
+    if not source.trim().is_empty() { records.push(Record { number, source, id: id_in(source) }) }
+  }
+
+  records
+}
+
+fn id_in(source: [u8]) -> Text? {
+  document = json.parse(source) catch _ { return none }  // `accept` reports what's wrong with it.
+  document.at("id").as_text()
+}
+
+fn Outputs.new() -> Outputs {
+  var outputs = Outputs {}
+  outputs.imported.write_header<import_file.Row>()
+  outputs.account.write_header<account.Row>()
+  outputs.reasons.write_header<SetAsideRow>()
+  outputs
+}
+
+fn Outputs.accept(edit self, record: Record, is_repeated: Bool, rules: Rules) {
+  // No part of an invoice that's set aside is imported.
+  claim if fails { identical(self, old self) }
+
+  invoice = old_system.parse(record.source)
+  if is_repeated { fail Refusal.repeated_id }
+  entries = conversion.convert(invoice, rules)
+  write_rows(edit @imported, import_file.rows(invoice, entries, rules.rounding))
+  write_rows(edit @account, account.rows(invoice, entries, rules.rounding))
+}
+
+fn Outputs.set_aside(edit self, record: Record, refusal: Refusal) {
+  row = SetAsideRow { input_line: record.number, invoice: record.id, reason: refusal.explanation() }
+  write_rows(edit @reasons, [row])
+  @originals.extend(record.source)
+  @originals.push('\n')
+}
+
+fn write_rows<Row: csv.Csv>(edit writer: csv.Writer, rows: [Row]) {
+  for row in rows {
+    writer.write_record(row) catch _ { panic("each field fits in one cell") }
+  }
+}
+
+fn Outputs.into_files(take self) -> List<OutputFile> {
+  [
+    OutputFile { name: "import.csv", contents: @imported.take_text().into_bytes() },
+    OutputFile { name: "account.csv", contents: concat([byte_order_mark, @account.take_text()]) },
+    OutputFile { name: "set-aside.csv", contents: concat([byte_order_mark, @reasons.take_text()]) },
+    OutputFile { name: "set-aside.jsonl", contents: @originals },
+  ]
+}

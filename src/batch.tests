@@ -1,0 +1,59 @@
+import ./samples { example_rules }
+
+fn soap_invoice(id: Str, price: Str) -> Text {
+  template = `{"id":"ID","date":"2026-11-03","customer":"Peña, S.A.","total":PRICE,`
+    + `"lines":[{"sku":"JABON","quantity":1,"price":PRICE}]}`
+  template.replace("ID", id).replace("PRICE", price) + "\n"
+}
+
+fn Outcome.text_of(self, name: Str) -> Text {
+  file = @files.first_where(file => file.name == name) else panic("there's no such file")
+  file.contents.utf8_lossy()
+}
+
+fn Outcome.rows_of(self, name: Str) -> List<Text> {
+  text = @text_of(name)
+  text.lines()[1..].map(line => Text(line))
+}
+
+test "an invoice that's set aside is explained and kept, and the rest go on" {
+  unmatched = soap_invoice("A", "99") + "oops\n"
+  outcome = convert(unmatched + soap_invoice("B", "116"), example_rules())
+  expect (outcome.accepted, outcome.set_aside) == (1, 2)
+  expect outcome.rows_of("import.csv")
+    == [`B,2026-11-03,"Peña, S.A.",116.00,1,JABON,1,100.00,0.00,0.000000,0.160000`]
+  expect outcome.rows_of("account.csv").size == 1
+  expect outcome.text_of("set-aside.jsonl") == unmatched
+
+  reasons = outcome.rows_of("set-aside.csv")
+  expect reasons[0] == "1,A,no prices within the allowed adjustment were found that come to 99.00"
+  expect reasons[1].starts_with("2,,") and reasons[1].contains("it can't be read")
+}
+
+test "invoices with the same id are all set aside, even if one can't be read" {
+  input = soap_invoice("A", "116") + soap_invoice("A", each("116", "232", "-1"))
+  outcome = convert(input, example_rules())
+  expect outcome.rows_of("import.csv").is_empty() and outcome.set_aside == 2
+  expect outcome.rows_of("set-aside.csv")[0] == "1,A,another invoice in the file has the same id"
+}
+
+test "blank lines, CR LF and a byte-order mark are allowed" {
+  input = "\u{feff}{soap_invoice("A", "116")}\n{soap_invoice("B", "99")}".replace("\n", "\r\n")
+  outcome = convert(input, example_rules())
+  expect (outcome.accepted, outcome.set_aside) == (1, 1)
+  expect outcome.rows_of("set-aside.csv")[0].starts_with("3,B,")
+}
+
+test "a spreadsheet can't run an id as a formula" {
+  outcome = convert(soap_invoice("=A", "116") + soap_invoice("=B", "99"), example_rules())
+  expect outcome.text_of("account.csv").contains("'=A")
+  expect outcome.text_of("set-aside.csv").contains("'=B")
+}
+
+test "damage to one invoice leaves the next alone" (position: u8, new_byte: u8?) {
+  var damaged = soap_invoice("A", "116").into_bytes()
+  at = Int(position) % damaged.size
+  if new_byte is some(byte) { damaged[at] = byte } else { damaged.truncate(at) }
+  outcome = convert(concat([damaged, "\n", soap_invoice("next", "116")]), example_rules())
+  expect outcome.rows_of("import.csv").any(row => row.starts_with("next,"))
+}
