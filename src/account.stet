@@ -98,5 +98,5 @@ fn explain(invoice: Invoice, entry: Entry, first_line: Int, rounding: Rounding) 
     parts.push("new line {first_line + at} is {line.quantity} at {price}{discount}")
   }
 
-  parts.join("; ")
+  parts.join(", ")
 }

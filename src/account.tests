@@ -20,7 +20,7 @@ test "the notes name each discount and each new line" {
   expect account.map(row => "{row.listed} {row.free} {row.discount}")
     == ["1000.00 0.00 116.00", "60.00 60.00 0.00"]
   expect account[0].note
-    == "100.00 of volumen; 16.00 of contado; new line 1 is 93 at 8.62 less 92.99; "
+    == "100.00 of volumen, 16.00 of contado, new line 1 is 93 at 8.62 less 92.99, "
       + "new line 2 is 7 at 8.63 less 7.01"
   expect account[1].note == "new line 3 is 2 at 30.00 less 60.00"
 }

@@ -1,0 +1,78 @@
+// These tests run the real main on a simulated machine.
+import server/scenarios {
+  CommandResult, check_all_or_nothing, check_concurrent, read_file, run_command, write_file,
+}
+import ./samples { rules_text }
+
+const invoices: [u8] = embed "../example/invoices.jsonl"
+const usual = "invoices --rules rules --out out"
+
+fn with_tool(scene: fn()) {
+  files: [(Str, [u8])] = [
+    ("invoices", invoices),
+    ("first", invoices.cut('\n').0),
+    ("rules", rules_text),
+  ]
+  scenarios.run(main, autostart: false, files: files, scene)
+}
+
+test "the example is converted" with scenarios {
+  with_tool(() => {
+    expect run_command(usual) == CommandResult { exit_code: 1, stdout: "2 accepted, 1 set aside\n" }
+    imported = read_file("out/import.csv") else panic("it's missing")
+    expect imported.lines()[1..] == [
+      "A-1001,2026-11-03,Abarrotes Peña,1636.00,1,JABON,94,8.62,40.51,0.000000,0.160000",
+      "A-1001,2026-11-03,Abarrotes Peña,1636.00,2,JABON,6,8.63,2.59,0.000000,0.160000",
+      "A-1001,2026-11-03,Abarrotes Peña,1636.00,3,JABON,10,8.62,86.20,0.000000,0.160000",
+      "A-1001,2026-11-03,Abarrotes Peña,1636.00,4,CERVEZA,10,11.92,0.00,0.265000,0.160000",
+      "A-1001,2026-11-03,Abarrotes Peña,1636.00,5,CERVEZA,14,11.93,0.00,0.265000,0.160000",
+      "A-1001,2026-11-03,Abarrotes Peña,1636.00,6,PAPAS,6,32.41,9.73,0.080000,0.000000",
+      "A-1001,2026-11-03,Abarrotes Peña,1636.00,7,VASOS,2,30.17,3.01,0.000000,0.160000",
+      "A-1002,2026-11-03,Tienda Lupita,129.00,1,JABON,1,85.34,0.00,0.000000,0.160000",
+      "A-1002,2026-11-03,Tienda Lupita,129.00,2,ARROZ,1,30.01,0.00,0.000000,0.000000",
+    ]
+  })
+}
+
+test "the exit code is 0 if nothing is set aside" with scenarios {
+  (input, accepted) = each((invoices.cut('\n').0, 1), ("".bytes, 0))
+  with_tool(() => {
+    expect run_command("- --rules rules --out out", input: input)
+      == CommandResult { stdout: "{accepted} accepted, 0 set aside\n" }
+  })
+}
+
+test "nothing is written if a file can't be used" with scenarios {
+  with_tool(() => {
+    expect run_command(each("x --rules rules --out out", "invoices --rules x --out out"))
+      == CommandResult { exit_code: 2, stderr: "netlines: \"x\": no such file or folder\n" }
+    write_file("rules", rules_text.replace("FIESTA", "ARROZ"))
+    expect run_command(usual) == CommandResult {
+      exit_code: 2,
+      stderr: "netlines: in the rules: ARROZ is both a product and a bundle\n",
+    }
+
+    expect read_file("out/import.csv") is none
+  })
+}
+
+test "an earlier run's results aren't replaced" with scenarios {
+  with_tool(() => {
+    _ = run_command("first --rules rules --out out")
+    earlier = read_file("out/import.csv")
+    expect run_command(usual) == CommandResult {
+      exit_code: 3,
+      stderr: "netlines: couldn't save the results: out: it already exists\n",
+    }
+
+    expect read_file("out/import.csv") == earlier
+  })
+}
+
+test "whatever fails, all of the results are saved or none" with scenarios {
+  with_tool(() => check_all_or_nothing("first --rules rules --out out"))
+}
+
+test "two runs at once don't mix their results" with scenarios {
+  with_tool(() => check_concurrent("first --rules rules --out out", usual, busy: ["busy"]))
+}
