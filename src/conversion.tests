@@ -1,4 +1,7 @@
+import ./money { Money }
+import ./new_system { Rates, Rounding }
 import ./old_system { Discount }
+import ./rules { Allowed, Part, Product }
 import ./samples { describe, example_rules, given, invoice_of, sold }
 
 fn converted(invoice: Invoice, limits: Rules) -> List<Text> {
@@ -55,4 +58,59 @@ test "when tax is rounded per invoice, only other rates can make up a skipped to
   expect converted(invoice_of([sold(2, "JABON", 49.50)]), limits) fails :no_match(99)
   expect converted(invoice_of([sold(2, "JABON", 49.50), sold(1, "ARROZ", 30)]), limits)
     == ["JABON 2 x 42.67", "ARROZ 1 x 30.01"]
+}
+
+type Sku = soap | rice | beer | party
+type Scale = Int where 0 <= it <= 14
+type Percent = Int where 0 <= it <= 100
+
+// The scales are powers of ten, so that tiny and huge lines are as likely as ordinary ones.
+data Sale { sku: Sku, count: u8, count_scale: Scale, centavos: u8, price_scale: Scale, free: Bool }
+type Sales = List<Sale> where 1 <= it.size <= 4
+
+fn Sale.line(self) -> old_system.Line {
+  old_system.Line {
+    sku: ["JABON", "ARROZ", "CERVEZA", "FIESTA"][Int(@sku)],
+    quantity: min(1 + Int(@count) * 10.pow(@count_scale), 1_000_000_000_000),
+    price: Money.units(min(Int(@centavos) * 10.pow(@price_scale), 100_000_000_000_000)),
+    free: @free,
+  }
+}
+
+test "under any rules, an invoice passes the checks or is refused" (
+  sales: Sales,
+  percent: Percent,
+  rounding: Rounding,
+  allowed: Allowed,
+  rates: Rates,
+) {
+  var limits = Rules { ..example_rules(), rounding, allowed }
+  product = Product { sku: "JABON", rates, is_discountable: true }
+  limits.catalog["JABON"] = [Part { product, quantity: 1, weight: 1 }]
+  var invoice = Invoice {
+    ..invoice_of([sold(1, "ARROZ", 0)]),
+    lines: sales.map(sale => sale.line()),
+  }
+
+  unpacked = items.unpack(invoice, limits) catch :too_large { return }
+  room = unpacked.filter(item => item.product.is_discountable).sum(item => item.paid())
+  amount = (room * percent).div(100, :down)
+  invoice.discounts = [Discount { name: "a", amount }]
+  invoice.total = unpacked.sum(item => item.paid()) - amount
+
+  entries = convert(invoice, limits) catch refusal {
+    expect refusal is :no_match(_) | :no_price(_, _, _)
+    return
+  }
+
+  expect recalculate(entries, rounding).gross() == invoice.total
+}
+
+test "the largest amount and quantity are converted" {
+  var limits = example_rules()
+  limits.rounding.price_decimals = each(2, 6)
+  limits.rounding.tax = each(:per_line, :per_invoice)
+  line = each(sold(1_000_000_000_000, "JABON", 1), sold(1, "ARROZ", 1_000_000_000_000))
+  expect recalculate(convert(invoice_of([line]), limits), limits.rounding).gross()
+    == 1_000_000_000_000
 }
