@@ -7,11 +7,45 @@ import ./refusal { Refusal }
 import ./rules { Rules }
 import ./search
 
+spec fn new_units(entries: [Entry], sku: Text) -> Int {
+  entries.sum(entry => if entry.item.product.sku == sku {
+    entry.lines.sum(line => line.quantity)
+  } else {
+    0
+  })
+}
+
 pub fn convert(invoice: Invoice, rules: Rules) -> List<Entry> {
   // The new system gets what the customer paid.
   claim if succeeds { recalculate(result, rules.rounding).gross() == invoice.total }
+  claim if succeeds { result.sum(entry => entry.item.paid()) == invoice.total }
   claim if succeeds {
     every entry in result { entry.is_faithful(rules) }
+  }
+
+  // The customer gets just as many of each product.
+  claim if succeeds {
+    every sku: Text {
+      new_units(result, sku) == invoice.lines.sum(line => items.old_units(line, sku, rules))
+    }
+  }
+
+  // Discounts fall only where they were meant to.
+  claim if succeeds {
+    every entry in result {
+      invoice.lines.get(entry.item.old_line) is some(line)
+        and entry.item.comes_from(line, rules)
+        and not discounts.has_stray_share(entry.item, invoice)
+    }
+  }
+
+  // They're spread in full, and take no item below nothing.
+  claim if succeeds {
+    result.sum(entry => entry.item.discount()) == invoice.discounts.sum(discount => discount.amount)
+  }
+
+  claim if succeeds {
+    every entry in result { entry.item.paid() >= 0 }
   }
 
   var unpacked = items.unpack(invoice, rules)
@@ -26,5 +60,18 @@ pub fn convert(invoice: Invoice, rules: Rules) -> List<Entry> {
     panic("the search proposed lines that break the rules")
   }
 
+  prove every sku: Text { new_units(entries, sku) == items.units(unpacked, sku) } by {
+    same_units(entries, unpacked, sku)
+  }
+
   entries
+}
+
+proof fn same_units(entries: [Entry], unpacked: [items.Item], sku: Text) {
+  require entries.size == unpacked.size
+  require every at, entry in entries {
+    entry.item == unpacked[at] and entry.lines.sum(line => line.quantity) == entry.item.quantity
+  }
+
+  claim new_units(entries, sku) == items.units(unpacked, sku)
 }

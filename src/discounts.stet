@@ -1,11 +1,46 @@
 // Spreads the discounts at the bottom of an invoice over the items that qualified for them.
 import ./items { Item, Share }
+import ./money { Money }
 import ./old_system { Discount, Invoice }
 import ./refusal { Refusal }
 import ./rules { Rules }
 
+// Whether the item has a share of a discount that wasn't meant for it.
+pub spec fn has_stray_share(item: Item, invoice: Invoice) -> Bool {
+  any share in item.shares { is_excluded(item, invoice, share.discount) }
+}
+
+spec fn is_excluded(item: Item, invoice: Invoice, index: Int) -> Bool {
+  line = invoice.lines.get(item.old_line) else return true
+  discount = invoice.discounts.get(index) else return true
+  line.free
+    or not item.product.is_discountable
+    or (discount.only is some(skus) and not skus.has(line.sku))
+}
+
+spec fn total_discount(items: [Item]) -> Money {
+  items.sum(item => item.shares.sum(share => share.amount))
+}
+
+spec fn only_shares_differ(before: [Item], after: [Item]) -> Bool {
+  after.size == before.size
+    and every at, item in after { item == Item { ..before[at], shares: item.shares } }
+}
+
 // Spreads each discount in turn, in proportion to what the earlier ones left to pay.
 pub fn spread(edit items: List<Item>, invoice: Invoice, rules: Rules) {
+  claim only_shares_differ(old items, items)
+  claim if (old items).all(item => item.paid() >= 0) { items.all(item => item.paid() >= 0) }
+  claim every at, item in items {
+    if has_stray_share(item, invoice) { has_stray_share((old items)[at], invoice) }
+  }
+
+  // The discounts are given in full.
+  claim if succeeds {
+    total_discount(items)
+      == total_discount(old items) + invoice.discounts.sum(discount => discount.amount)
+  }
+
   for index, discount in invoice.discounts {
     // A misspelled code would otherwise move its part of the discount to the other lines.
     if discount.only is some(skus)
@@ -18,12 +53,23 @@ pub fn spread(edit items: List<Item>, invoice: Invoice, rules: Rules) {
 }
 
 fn qualifies(item: Item, invoice: Invoice, discount: Discount) -> Bool {
-  if item.is_free or not item.product.is_discountable { return false }
+  line = invoice.lines[item.old_line]
+  if line.free or not item.product.is_discountable { return false }
   skus = discount.only else return true
-  skus.has(invoice.lines[item.old_line].sku)
+  skus.has(line.sku)
 }
 
 fn spread_one(edit items: List<Item>, invoice: Invoice, index: Size) {
+  claim only_shares_differ(old items, items)
+  claim if (old items).all(item => item.paid() >= 0) { items.all(item => item.paid() >= 0) }
+  claim every at, item in items {
+    if has_stray_share(item, invoice) { has_stray_share((old items)[at], invoice) }
+  }
+
+  claim if succeeds {
+    total_discount(items) == total_discount(old items) + invoice.discounts[index].amount
+  }
+
   discount = invoice.discounts[index]
   balances = items.map(item => if qualifies(item, invoice, discount) { item.paid() } else { 0 })
   room = balances.sum()

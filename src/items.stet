@@ -25,7 +25,44 @@ pub fn Item.given_away(self) -> Money {
 // Returns the item's part of what the customer paid.
 pub fn Item.paid(self) -> Money { @listed - @given_away() - @discount() }
 
+// How many of a product an old line holds, whether loose or in bundles, and whether free or not.
+pub spec fn old_units(line: old_system.Line, sku: Text, rules: Rules) -> Int {
+  parts = rules.catalog.get(line.sku) else return 0
+  parts.sum(part => if part.product.sku == sku { line.quantity * part.quantity } else { 0 })
+}
+
+pub spec fn units(items: [Item], sku: Text) -> Int {
+  items.sum(item => if item.product.sku == sku { item.quantity } else { 0 })
+}
+
+// Whether the item is one of this line's products, and is free just when the line was.
+pub spec fn Item.comes_from(self, line: old_system.Line, rules: Rules) -> Bool {
+  @is_free == line.free
+    and rules.catalog.get(line.sku) is some(parts)
+    and any part in parts { part.product == @product }
+}
+
+spec fn Item.is_as_listed(self) -> Bool { @listed >= 0 and @shares.is_empty() }
+
 pub fn unpack(invoice: Invoice, rules: Rules) -> List<Item> {
+  claim if succeeds {
+    result.sum(item => item.listed) == invoice.lines.sum(line => line.price * line.quantity)
+  }
+
+  claim if succeeds {
+    every sku: Text {
+      units(result, sku) == invoice.lines.sum(line => old_units(line, sku, rules))
+    }
+  }
+
+  claim if succeeds {
+    every item in result {
+      invoice.lines.get(item.old_line) is some(line)
+        and item.comes_from(line, rules)
+        and item.is_as_listed()
+    }
+  }
+
   var items = List<Item>(), listed_so_far: Amount = 0
   for index, line in invoice.lines {
     listed = money.times(line.price, line.quantity) else fail Refusal.too_large
@@ -36,9 +73,18 @@ pub fn unpack(invoice: Invoice, rules: Rules) -> List<Item> {
   items
 }
 
-fn unpack_line(line: old_system.Line, old_line: Size, listed: Money, rules: Rules) -> List<Item> {
+fn unpack_line(line: old_system.Line, old_line: Size, listed: Amount, rules: Rules) -> List<Item> {
   // Unpacking a bundle neither loses a centavo nor invents one.
   claim if succeeds { result.sum(item => item.listed) == listed }
+  claim if succeeds {
+    every sku: Text { units(result, sku) == old_units(line, sku, rules) }
+  }
+
+  claim if succeeds {
+    every item in result {
+      item.old_line == old_line and item.comes_from(line, rules) and item.is_as_listed()
+    }
+  }
 
   parts = rules.catalog.get(line.sku) else fail Refusal.unknown_sku(line.sku)
   shares =
