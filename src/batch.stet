@@ -80,6 +80,8 @@ fn Outputs.accept(edit self, record: Record, is_repeated: Bool, rules: Rules) {
 }
 
 fn Outputs.set_aside(edit self, record: Record, refusal: Refusal) {
+  claim identical(@imported, old @imported) and identical(@account, old @account)
+
   row = SetAsideRow { input_line: record.number, invoice: record.id, reason: refusal.explanation() }
   write_rows(edit @reasons, [row])
   @originals.extend(record.source)

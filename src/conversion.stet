@@ -45,6 +45,12 @@ pub fn convert(invoice: Invoice, rules: Rules) -> List<Entry> {
   }
 
   claim if succeeds {
+    every index, discount in invoice.discounts {
+      discounts.spread_of(result.map(entry => entry.item), index) == discount.amount
+    }
+  }
+
+  claim if succeeds {
     every entry in result { entry.item.paid() >= 0 }
   }
 

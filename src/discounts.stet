@@ -22,6 +22,15 @@ spec fn total_discount(items: [Item]) -> Money {
   items.sum(item => item.shares.sum(share => share.amount))
 }
 
+// How much of one discount the items have between them.
+pub spec fn spread_of(items: [Item], index: Int) -> Money {
+  items.sum(item => item.shares.sum(share => if share.discount == index {
+    share.amount
+  } else {
+    0
+  }))
+}
+
 spec fn only_shares_differ(before: [Item], after: [Item]) -> Bool {
   after.size == before.size
     and every at, item in after { item == Item { ..before[at], shares: item.shares } }
@@ -41,7 +50,18 @@ pub fn spread(edit items: List<Item>, invoice: Invoice, rules: Rules) {
       == total_discount(old items) + invoice.discounts.sum(discount => discount.amount)
   }
 
+  claim if succeeds {
+    every index, discount in invoice.discounts {
+      spread_of(items, index) == spread_of(old items, index) + discount.amount
+    }
+  }
+
   for index, discount in invoice.discounts {
+    invariant every other, listed in invoice.discounts {
+      spread_of(items, other) - spread_of(old items, other)
+        == if other < index { listed.amount } else { 0 }
+    }
+
     // A misspelled code would otherwise move its part of the discount to the other lines.
     if discount.only is some(skus)
         and skus.first_where(sku => not rules.catalog.has(sku)) is some(unknown) {
@@ -70,6 +90,13 @@ fn spread_one(edit items: List<Item>, invoice: Invoice, index: Size) {
     total_discount(items) == total_discount(old items) + invoice.discounts[index].amount
   }
 
+  claim if succeeds {
+    every other: Int {
+      spread_of(items, other) - spread_of(old items, other)
+        == if other == index { invoice.discounts[index].amount } else { 0 }
+    }
+  }
+
   discount = invoice.discounts[index]
   balances = items.map(item => if qualifies(item, invoice, discount) { item.paid() } else { 0 })
   room = balances.sum()
@@ -80,6 +107,11 @@ fn spread_one(edit items: List<Item>, invoice: Invoice, index: Size) {
   amounts = discount.amount.split_by_weights(balances.map(balance => balance.units))
     else panic("there's room for the discount, so some balance is positive")
   for at, amount in amounts {
+    invariant every other: Int {
+      spread_of(items, other) - spread_of(old items, other)
+        == if other == index { amounts[..at].sum() } else { 0 }
+    }
+
     if amount != 0 { items[at].shares.push(Share { discount: index, amount }) }
   }
 }
