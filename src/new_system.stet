@@ -1,4 +1,5 @@
 // The replacement system's arithmetic: what it charges for lines that have pretax prices.
+import ./formulas
 import ./money { Fraction, Money, Quantity, UnitPrice, units_per_centavo }
 
 const trillion = 1_000_000_000_000
@@ -17,7 +18,11 @@ pub type TaxRounding = per_line | per_invoice
 pub data Rounding { mode: Round, price_decimals: PriceDecimals, tax: TaxRounding }
 
 // Returns the smallest difference between two unit prices.
-pub fn Rounding.price_step(self) -> UnitPrice { UnitPrice.units(10.pow(6 - @price_decimals)) }
+pub fn Rounding.price_step(self) -> UnitPrice {
+  claim result.units == formulas.price_step(self)
+
+  UnitPrice.units(10.pow(6 - @price_decimals))
+}
 
 pub data Line { quantity: Quantity, unit_price: UnitPrice, discount: Money = 0, rates: Rates }
 
@@ -35,6 +40,7 @@ pub fn Totals.minus(self, other: Totals) -> Totals {
 
 // Returns the quantity times the unit price, to the centavo.
 pub fn Line.amount(self, mode: Round) -> Money {
+  claim result.units == formulas.amount(self, mode)
   claim (result.units * units_per_centavo - @unit_price.units * @quantity).abs() < units_per_centavo
 
   Money.from_decimal(@unit_price * @quantity, mode) else panic("dropping places can't overflow")
@@ -43,6 +49,8 @@ pub fn Line.amount(self, mode: Round) -> Money {
 pub fn Line.net(self, mode: Round) -> Money { @amount(mode) - @discount }
 
 fn tax_on(base: Money, rate: Rate, mode: Round) -> Money {
+  claim result.units == formulas.tax(base.units, rate.units, mode)
+
   // Whatever the mode, rounding changes a tax by less than a centavo.
   claim (result.units * 1_000_000 - base.units * rate.units).abs() < 1_000_000
 
@@ -50,23 +58,48 @@ fn tax_on(base: Money, rate: Rate, mode: Round) -> Money {
 }
 
 pub fn Rates.charge(self, net: Money, mode: Round) -> Totals {
+  claim result.net == net and result.ieps.units == formulas.tax(net.units, @ieps.units, mode)
+  claim (result.net + result.ieps + result.iva).units == formulas.with_tax(net.units, self, mode)
+
   ieps = tax_on(net, @ieps, mode)
   Totals { net, ieps, iva: tax_on(net + ieps, @iva, mode) }
 }
 
 // Returns the net amount that would come to `gross` if taxes weren't rounded.
 pub fn Rates.pretax_amount(self, gross: Money, mode: Round) -> Money {
+  claim result.units == formulas.without_tax(gross.units, self, mode)
+
+  // With its tax put back, it's less than one taxed centavo from `gross`.
+  claim formulas.with_exact_tax(result.units - 1, self)
+    < gross.units * 1_000_000_000_000
+    < formulas.with_exact_tax(result.units + 1, self)
+
   gross.mul_div(trillion, @factor(), mode) else panic("taking out tax can't overflow")
 }
 
 // Returns the nearest pretax unit price that the new system can hold, for `quantity` units that
 // come to `gross`.
 pub fn Rates.pretax_price(self, gross: Money, quantity: Quantity, rounding: Rounding) -> UnitPrice {
+  claim result.units == formulas.nearest_price(gross.units, quantity, self, rounding)
+
+  // With its tax put back, it misses `gross` by at most half of what the next price would add.
+  claim 2
+      * (
+        formulas.with_exact_tax(result.units * quantity, self)
+          - gross.units * 10_000 * 1_000_000_000_000
+      ).abs()
+    <= formulas.with_exact_tax(formulas.price_step(rounding) * quantity, self)
+
   step = rounding.price_step()
   exact = i128(gross.units) * units_per_centavo * trillion
-  steps = exact.div_round(i128(@factor()) * quantity * step.units, :half_up)
-    else panic("the divisor is positive")
-  step * Int(steps)
+  step * Int(divide_half_up(exact, i128(@factor()) * quantity * step.units))
+}
+
+fn divide_half_up(numerator: i128, denominator: i128) -> i128 {
+  require denominator > 0
+  claim result == formulas.rounded(numerator, denominator, :half_up)
+
+  numerator.div_round(denominator, :half_up) else panic("the denominator is positive")
 }
 
 // Returns what both taxes together multiply an amount by, in trillionths.
@@ -74,6 +107,8 @@ fn Rates.factor(self) -> Int { (1 + @ieps).units * (1 + @iva).units }
 
 // Returns the totals of an invoice that has these lines.
 pub fn recalculate(lines: [Line], rounding: Rounding) -> Totals {
+  claim (result.net + result.ieps + result.iva).units == formulas.total(lines, rounding)
+
   mode = rounding.mode
   var totals = Totals {}
   match rounding.tax {
@@ -82,8 +117,21 @@ pub fn recalculate(lines: [Line], rounding: Rounding) -> Totals {
     }
     :per_invoice => {
       var nets = Map<Rates, Money>()
-      for line in lines { nets.get_or_insert(line.rates, 0) += line.net(mode) }
+      for at, line in lines {
+        invariant nets.keys() == formulas.distinct_rates(lines[..at])
+        invariant every rates: Rates {
+          (nets.get(rates) else 0).units == formulas.pooled_net(lines[..at], rates, mode)
+        }
+
+        nets.get_or_insert(line.rates, 0) += line.net(mode)
+      }
+
+      prove every rates, net in nets { net.units == formulas.pooled_net(lines, rates, mode) }
       for rates, net in nets { totals = totals.plus(rates.charge(net, mode)) }
+      prove (totals.net + totals.ieps + totals.iva).units
+        == nets.entry_list().sum(pool => formulas.with_tax(pool.value.units, pool.key, mode))
+      prove (totals.net + totals.ieps + totals.iva).units == nets.keys()
+        .sum(rates => formulas.with_tax(formulas.pooled_net(lines, rates, mode), rates, mode))
     }
   }
 
