@@ -1,19 +1,11 @@
 // Converts one old invoice, or says why it has to be set aside.
 import ./discounts
-import ./entry { Entry, recalculate }
+import ./entry { Entry, new_units, recalculate }
 import ./items
 import ./old_system { Invoice }
 import ./refusal { Refusal }
 import ./rules { Rules }
 import ./search
-
-spec fn new_units(entries: [Entry], sku: Text) -> Int {
-  entries.sum(entry => if entry.item.product.sku == sku {
-    entry.lines.sum(line => line.quantity)
-  } else {
-    0
-  })
-}
 
 pub fn convert(invoice: Invoice, rules: Rules) -> List<Entry> {
   // The new system gets what the customer paid.

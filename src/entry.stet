@@ -7,6 +7,13 @@ import ./rules { Rules }
 // An item, with the lines that stand for it in the new system.
 pub data Entry { item: Item, lines: List<Line> }
 
+// How many of a product the entry's new lines hold.
+pub spec fn Entry.units(self, sku: Text) -> Int {
+  if @item.product.sku == sku { @lines.sum(line => line.quantity) } else { 0 }
+}
+
+pub spec fn new_units(entries: [Entry], sku: Text) -> Int { entries.sum(entry => entry.units(sku)) }
+
 // Returns what the new system charges for an invoice with all of these entries' lines.
 pub fn recalculate(entries: [Entry], rounding: Rounding) -> Totals {
   new_system.recalculate(entries.flat_map(entry => entry.lines), rounding)

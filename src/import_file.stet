@@ -1,9 +1,11 @@
 // The rows of import.csv, which the new system reads.
 import csv
+import decimal
 import time
-import ./entry { Entry }
-import ./money { Fraction, Money, UnitPrice }
-import ./new_system { Rounding }
+import ./entry { Entry, new_units }
+import ./formulas
+import ./money { Money, Quantity, UnitPrice }
+import ./new_system { Line, Rate, Rates, Rounding }
 import ./old_system { Invoice }
 
 pub data Row {
@@ -13,33 +15,86 @@ pub data Row {
   invoice_total: Money,
   line: Int,
   sku: Text,
-  quantity: Int,
+  quantity: Quantity,
   unit_price: Text,
   discount: Money,
-  ieps_rate: Fraction,
-  iva_rate: Fraction,
+  ieps_rate: Rate,
+  iva_rate: Rate,
 }
 
 pub Row is csv.Csv
 
+// The line that the new system reads from a row. A price that it can't read comes out negative.
+pub spec fn Row.as_line(self, rounding: Rounding) -> Line {
+  opaque
+  steps = decimal.read(@unit_price, rounding.price_decimals) else -1
+  Line {
+    quantity: @quantity,
+    unit_price: UnitPrice.units(steps.checked_mul(formulas.price_step(rounding)) else -1),
+    discount: @discount,
+    rates: Rates { iva: @iva_rate, ieps: @ieps_rate },
+  }
+}
+
+pub spec fn Row.is_headed_as(self, invoice: Invoice) -> Bool {
+  @invoice == invoice.id
+    and @date == invoice.date
+    and @customer == invoice.customer
+    and @invoice_total == invoice.total
+}
+
+pub spec fn units(imported: [Row], sku: Text) -> Int {
+  imported.sum(row => if row.sku == sku { row.quantity } else { 0 })
+}
+
 pub fn rows(invoice: Invoice, entries: [Entry], rounding: Rounding) -> List<Row> {
+  // The new system reads back just the lines that were checked, each under its own product.
+  claim result.map(row => row.as_line(rounding)) == entries.flat_map(entry => entry.lines)
+  claim result.map(row => row.sku)
+    == entries.flat_map(entry => entry.lines.map(_ => entry.item.product.sku))
+  claim every at, row in result { row.line == at + 1 and row.is_headed_as(invoice) }
+  claim every sku: Text { units(result, sku) == new_units(entries, sku) }
+  claim every row in result {
+    any entry in entries {
+      row.sku == entry.item.product.sku and entry.lines.has(row.as_line(rounding))
+    }
+  }
+
   var found = List<Row>()
   for entry in entries {
-    for line in entry.lines {
-      found.push(Row {
-        invoice: invoice.id,
-        date: invoice.date,
-        customer: invoice.customer,
-        invoice_total: invoice.total,
-        line: found.size + 1,
-        sku: entry.item.product.sku,
-        quantity: line.quantity,
-        unit_price: price_text(line.unit_price, rounding),
-        discount: line.discount,
-        ieps_rate: line.rates.ieps,
-        iva_rate: line.rates.iva,
-      })
+    found.append(entry_rows(invoice, entry, found.size + 1, rounding))
+  }
+
+  found
+}
+
+fn entry_rows(invoice: Invoice, entry: Entry, first_line: Size, rounding: Rounding) -> List<Row> {
+  claim result.map(row => row.as_line(rounding)) == entry.lines
+  claim result.map(row => row.sku) == entry.lines.map(_ => entry.item.product.sku)
+  claim every at, row in result {
+    row.line == first_line + at and row.is_headed_as(invoice) and row.sku == entry.item.product.sku
+  }
+
+  claim every sku: Text { units(result, sku) == entry.units(sku) }
+
+  var found = List<Row>()
+  for at, line in entry.lines {
+    row = Row {
+      invoice: invoice.id,
+      date: invoice.date,
+      customer: invoice.customer,
+      invoice_total: invoice.total,
+      line: first_line + at,
+      sku: entry.item.product.sku,
+      quantity: line.quantity,
+      unit_price: price_text(line.unit_price, rounding),
+      discount: line.discount,
+      ieps_rate: line.rates.ieps,
+      iva_rate: line.rates.iva,
     }
+
+    prove row.as_line(rounding) == line
+    found.push(row)
   }
 
   found
@@ -48,7 +103,8 @@ pub fn rows(invoice: Invoice, entries: [Entry], rounding: Rounding) -> List<Row>
 // Writes a price with just the decimals that the new system takes.
 pub fn price_text(price: UnitPrice, rounding: Rounding) -> Text {
   require price % rounding.price_step() == 0
+  claim decimal.read(result, rounding.price_decimals) is some(steps)
+    and steps * formulas.price_step(rounding) == price.units
 
-  text = price.text()
-  text[..text.size - (6 - rounding.price_decimals)]
+  decimal.text(price.units / rounding.price_step().units, rounding.price_decimals)
 }

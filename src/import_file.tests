@@ -23,3 +23,13 @@ test "a price has as many decimals as the new system takes" {
   (price_decimals, text) = each((2, "8.60"), (4, "8.6000"), (6, "8.600000"))
   expect price_text(8.6, Rounding { mode: :half_up, price_decimals, tax: :per_line }) == text
 }
+
+// The proofs stop at the rows, so this covers the step from a row to its text.
+test "a row reads back from the file, whatever its names hold" (row: Row) {
+  odd = each("", `"a", b`, "a\r\nb", "=1+1", " 007 ")
+  written = Row { ..row, invoice: odd + row.invoice, customer: row.customer + odd }
+  var writer = csv.Writer.for_programs(',')
+  writer.write_header<Row>()
+  writer.write_record(written)
+  expect csv.decode<Row>(writer.take_text(), ',') == [written]
+}
