@@ -26,7 +26,7 @@ pub data Row {
 
 pub Row is csv.Csv
 
-spec fn Row.adds_up(self) -> Bool {
+pub spec fn Row.adds_up(self) -> Bool {
   @listed - @free - @discount == @paid
     and @paid + @moved == @new_total
     and @net + @ieps + @iva == @new_total
@@ -34,11 +34,15 @@ spec fn Row.adds_up(self) -> Bool {
 
 // Returns a row for each entry, and one more if taxing them together changes the tax.
 pub fn rows(invoice: Invoice, entries: [Entry], rounding: Rounding) -> List<Row> {
-  claim every row in result { row.adds_up() }
+  claim every row in result { row.invoice == invoice.id and row.adds_up() }
 
   // Nothing is left out: the rows come to the whole of both invoices.
   claim result.sum(row => row.paid) == entries.sum(entry => entry.item.paid())
   claim result.sum(row => row.new_total) == recalculate(entries, rounding).gross()
+  claim result.sum(row => row.listed) == entries.sum(entry => entry.item.listed)
+  claim result.sum(row => row.discount) == entries.sum(entry => entry.item.discount())
+  claim result.sum(row => row.moved)
+    == result.sum(row => row.new_total) - result.sum(row => row.paid)
 
   totals = recalculate(entries, rounding)
   var found = List<Row>(), unexplained = totals, next_line = 1

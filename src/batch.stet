@@ -1,8 +1,8 @@
 // Converts a whole file of old invoices, which has one on each line.
 import csv
 import json
+import ./accepted
 import ./account
-import ./conversion
 import ./import_file
 import ./old_system
 import ./refusal { Refusal }
@@ -74,9 +74,9 @@ fn Outputs.accept(edit self, record: Record, is_repeated: Bool, rules: Rules) {
 
   invoice = old_system.parse(record.source)
   if is_repeated { fail Refusal.repeated_id }
-  entries = conversion.convert(invoice, rules)
-  write_rows(edit @imported, import_file.rows(invoice, entries, rules.rounding))
-  write_rows(edit @account, account.rows(invoice, entries, rules.rounding))
+  rows = accepted.rows(invoice, rules)
+  write_rows(edit @imported, rows.imported)
+  write_rows(edit @account, rows.account)
 }
 
 fn Outputs.set_aside(edit self, record: Record, refusal: Refusal) {

@@ -15,6 +15,10 @@ pub fn convert(invoice: Invoice, rules: Rules) -> List<Entry> {
     every entry in result { entry.is_faithful(rules) }
   }
 
+  claim if succeeds {
+    result.sum(entry => entry.item.listed) == invoice.lines.sum(line => line.price * line.quantity)
+  }
+
   // The customer gets just as many of each product.
   claim if succeeds {
     every sku: Text {
@@ -58,6 +62,11 @@ pub fn convert(invoice: Invoice, rules: Rules) -> List<Entry> {
     panic("the search proposed lines that break the rules")
   }
 
+  // These steps only make the proof quicker.
+  prove entries.map(entry => entry.item) == unpacked
+  prove entries.sum(entry => entry.item.listed) == unpacked.sum(item => item.listed)
+  prove entries.sum(entry => entry.item.shares.sum(share => share.amount))
+    == unpacked.sum(item => item.shares.sum(share => share.amount))
   prove every sku: Text { new_units(entries, sku) == items.units(unpacked, sku) } by {
     same_units(entries, unpacked, sku)
   }
