@@ -1,21 +1,15 @@
 // Converts a whole file of old invoices, which has one on each line.
 import csv
-import json
 import ./accepted
 import ./account
 import ./import_file
 import ./old_system
+import ./records { Record, byte_order_mark, records_in }
 import ./refusal { Refusal }
 import ./rules { Rules }
 
-// Excel needs this at the start of a file, or it garbles accents.
-const byte_order_mark = "\u{feff}"
-
 pub data OutputFile { name: Text, contents: List<u8> }
 pub data Outcome { accepted: Int, set_aside: Int, files: List<OutputFile> }
-
-// One line of the input. It has an `id` if that much of it can be read.
-data Record { number: Int, source: [u8], id: Text? }
 
 data SetAsideRow is csv.Csv { input_line: Int, invoice: Text?, reason: Text }
 
@@ -43,21 +37,6 @@ pub fn convert(input: [u8], rules: Rules) -> Outcome {
   }
 
   Outcome { accepted: records.size - set_aside, set_aside, files: outputs.into_files() }
-}
-
-fn records_in(input: [u8]) -> List<Record> {
-  var records = List<Record>(), number = 0
-  for source in (input.strip_prefix(byte_order_mark) else input).split('\n') {
-    number += 1
-    if not source.trim().is_empty() { records.push(Record { number, source, id: id_in(source) }) }
-  }
-
-  records
-}
-
-fn id_in(source: [u8]) -> Text? {
-  document = json.parse(source) catch _ { return none }  // `accept` reports what's wrong with it.
-  document.at("id").as_text()
 }
 
 fn Outputs.new() -> Outputs {
