@@ -11,6 +11,10 @@ import ./rules { Product, Rules }
 
 pub data Rows { imported: List<Row>, account: List<account.Row> }
 
+pub spec fn Rows.are_all_for(self, id: Text) -> Bool {
+  @imported.all(row => row.invoice == id) and @account.all(row => row.invoice == id)
+}
+
 // Whether these rows are the whole of the old invoice, as the new system reads them.
 pub spec fn is_import_of(imported: [Row], invoice: Invoice, rules: Rules) -> Bool {
   opaque
@@ -72,6 +76,7 @@ pub spec fn is_account_of(explained: [account.Row], invoice: Invoice) -> Bool {
 }
 
 pub fn rows(invoice: Invoice, rules: Rules) -> Rows {
+  claim if succeeds { result.are_all_for(invoice.id) }
   claim if succeeds { is_import_of(result.imported, invoice, rules) }
   claim if succeeds { is_account_of(result.account, invoice) }
 

@@ -57,3 +57,51 @@ test "damage to one invoice leaves the next alone" (position: u8, new_byte: u8?)
   outcome = convert(concat([damaged, "\n", soap_invoice("next", "116")]), example_rules())
   expect outcome.rows_of("import.csv").any(row => row.starts_with("next,"))
 }
+
+// The first two are one id, spelled two ways. The others only look like it.
+table Id  | written: Str | meant: Str {
+  plain   | "A"          | "A"
+  escaped | `\u0041`     | "A"
+  lower   | "a"          | "a"
+  spaced  | "A "         | "A "
+}
+
+type Kind = matched | unmatched | negative | garbled | blank
+data InputLine { id: Id, kind: Kind }
+type InputLines = List<InputLine> where it.size <= 8
+
+fn InputLine.text(self) -> Text {
+  match @kind {
+    :matched => soap_invoice(@id.written, "116")
+    :unmatched => soap_invoice(@id.written, "99")
+    :negative => soap_invoice(@id.written, "-1")
+    :garbled => "oops\n"
+    :blank => " \n"
+  }
+}
+
+fn Outcome.first_column(self, name: Str) -> List<Text> {
+  csv.rows(@text_of(name), ',')[1..].map(row => row[0])
+}
+
+// The proofs stop at the rows, so this looks at the files themselves.
+test "each line of the input ends up in the right file, once" (lines: InputLines) {
+  var ids = List<Text>(), numbers = List<Text>(), originals = ""
+  for at, line in lines {
+    same_id = lines.count(
+      other => other.id.meant == line.id.meant and other.kind is :matched | :unmatched | :negative
+    )
+    if line.kind is :matched and same_id == 1 {
+      ids.push(line.id.meant)
+    } else if line.kind is not :blank {
+      numbers.push("{at + 1}")
+      originals.add(line.text())
+    }
+  }
+
+  outcome = convert(lines.map(line => line.text()).join(""), example_rules())
+  expect outcome.first_column("import.csv") == ids and outcome.first_column("account.csv") == ids
+  expect outcome.first_column("set-aside.csv") == numbers
+  expect outcome.text_of("set-aside.jsonl") == originals
+  expect (outcome.accepted, outcome.set_aside) == (ids.size, numbers.size)
+}

@@ -1,14 +1,24 @@
-// Divides a file of old invoices into its lines, and finds the id on each.
+// Divides a file of old invoices into its lines, and reads each.
 import json
-import ./old_system
+import ./old_system { Invoice }
+import ./refusal { Refusal }
 
 // Excel needs this at the start of a file, or it garbles accents.
 pub const byte_order_mark = "\u{feff}"
 
+pub type Contents = invoice(Invoice) | unreadable(Refusal)
+
 // One line of the input. It has an `id` if that much of it can be read.
-pub type Record { pub readonly number: Int, pub readonly source: [u8], pub readonly id: Text? }
+pub type Record {
+  pub readonly number: Int,
+  pub readonly source: [u8],
+  pub readonly contents: Contents,
+  pub readonly id: Text?,
+}
+  claim if old_system.parse(@source) returns invoice { @contents == :invoice(invoice) }
+
   // Repeats are looked for under the very id that an invoice would be imported with.
-  claim if old_system.parse(@source) returns invoice { @id == invoice.id }
+  claim if @contents is :invoice(invoice) { @id == invoice.id }
 
 pub spec fn lines_of(input: [u8]) -> [List<u8>] {
   (input.strip_prefix(byte_order_mark) else input).parts('\n')
@@ -35,17 +45,20 @@ pub fn records_in(input: [u8]) -> List<Record> {
     invariant every record in records { record.number <= number }
 
     number += 1
-    if not source.trim().is_empty() { records.push(Record { number, source, id: id_in(source) }) }
+    if not source.trim().is_empty() { records.push(Record.read(number, source)) }
   }
 
   records
 }
 
-fn id_in(source: [u8]) -> Text? {
-  claim if old_system.parse(source) returns invoice { result == invoice.id }
+fn Record.read(number: Int, source: [u8]) -> Record {
+  claim result.number == number and result.source == source
 
-  parsed = old_system.parse(source) catch _ { return id_in_unreadable(source) }
-  parsed.id
+  invoice = old_system.parse(source) catch refusal {
+    return Record { number, source, contents: :unreadable(refusal), id: id_in_unreadable(source) }
+  }
+
+  Record { number, source, id: invoice.id, contents: :invoice(invoice) }
 }
 
 fn id_in_unreadable(source: [u8]) -> Text? {
