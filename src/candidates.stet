@@ -25,31 +25,51 @@ data Target {
   rates: Rates,
   paid: Money,
   price: UnitPrice,
+  split_prices: List<UnitPrice> = [],
   discounts: List<Money>,  // the item's discount without its tax, rounded each way
   allowed: Allowed,
   rounding: Rounding,
 }
 
-// The best candidate that has been found for each tax-inclusive total.
-type Found = Map<Money, Candidate>
-
-// Returns one candidate for each total that the item can be brought to.
+// Returns the best candidate for each total that the item can be brought to.
 pub fn for_item(item: Item, rules: Rules) -> List<Candidate> {
   target = Target.of(item, rules)
   if target.paid == 0 { return [target.given_away()] }
 
-  var found: Found = Map()
-  target.try_single_lines(edit found)
-  target.each_split((first, second) => target.try_lines([first, second], edit found))
-  if not found.has(target.paid) { target.try_three_lines(edit found) }
-  found.values()
+  // What was paid for may not become free.
+  lowest = max(target.paid - target.allowed.line_total, 0.01)
+  highest = target.paid + target.allowed.line_total
+  var found = List<Candidate>()
+  for centavos in lowest.units..=highest.units {
+    if target.best_for(Money.units(centavos)) is some(best) { found.push(best) }
+  }
+
+  found
+}
+
+// Fewer lines are always better, so more are only tried for a total that fewer can't reach.
+fn Target.best_for(self, total: Money) -> Candidate? {
+  var best: Candidate? = none
+  @each_single_line(total, line => @try_lines([line], total, edit best))
+  if best is not none { return best }
+
+  @each_split(total, 2, (first, second) => @try_lines([first, second], total, edit best))
+  if best is not none { return best }
+
+  // Some ordinary totals need three lines, such as 100 units at 10.00 with 16% IVA.
+  @each_split(total, 3, (first, second) => {
+    each_division(first, (a, b) => @try_lines([a, b, second], total, edit best))
+    each_division(second, (a, b) => @try_lines([first, a, b], total, edit best))
+  })
+
+  best
 }
 
 fn Target.of(item: Item, rules: Rules) -> Target {
   rates = item.product.rates
   var discounts: List<Money> = [rates.pretax_amount(item.discount(), :floor)]
   discounts.push_unique(rates.pretax_amount(item.discount(), :ceiling))
-  Target {
+  var target = Target {
     quantity: item.quantity,
     rates,
     paid: item.paid(),
@@ -58,6 +78,9 @@ fn Target.of(item: Item, rules: Rules) -> Target {
     allowed: Allowed { ..rules.allowed, line_total: min(rules.allowed.line_total, max_move) },
     rounding: rules.rounding,
   }
+
+  target.split_prices = target.list_split_prices()
+  target
 }
 
 fn Target.line(self, quantity: Quantity, unit_price: UnitPrice) -> Line {
@@ -76,27 +99,34 @@ fn Target.price_range(self) -> (UnitPrice, UnitPrice) {
   (max(@price - change, 0), @price + change)
 }
 
-// Returns the lowest and highest amounts, before discount and tax, that are worth trying. The extra
-// centavo allows for the rounding of taxes.
-fn Target.amount_range(self) -> (Money, Money) {
-  low = @rates.pretax_amount(@paid - @allowed.line_total, :floor) - 0.01
-  high = @rates.pretax_amount(@paid + @allowed.line_total, :ceiling) + 0.01
-  (low + @discounts[0], high + @discounts[@discounts.size - 1])
+// Returns the least and the most that this many lines can hold and still come to `total`, or none
+// if they can't. Both are before rounding, discount and tax, in a UnitPrice's smallest units.
+fn Target.amount_range(self, total: Money, line_count: Int) -> (Int, Int)? {
+  (low, high) = try @rates.net_range(total, line_count, @rounding)
+
+  // With two decimals, a line's amount is never rounded.
+  slack = if @rounding.price_decimals == 2 { 0 } else { line_count * units_per_centavo / 2 }
+  (loss, gain) = @rounding.error_in_half_centavos()
+  least = (low + @discounts[0]).units * units_per_centavo - gain * slack
+  most = (high + @discounts[@discounts.size - 1]).units * units_per_centavo + loss * slack
+  (least, most)
 }
 
-// With six decimals there can be thousands of allowed prices, and most give the same amount. So
-// this works back from each amount to the allowed prices on either side of it.
-fn Target.try_single_lines(self, edit found: Found) {
-  (low, high) = @amount_range()
-  (cheapest, dearest) = @price_range()
+// With six decimals, thousands of allowed prices can give the same total. So this works back from
+// the total to the nearest of them. A price at the very edge may round the other way, so its
+// neighbors are visited too.
+fn Target.each_single_line(self, total: Money, visit: fn(Line)) {
+  (least, most) = @amount_range(total, 1) else return
   step = @rounding.price_step()
-  var prices: List<UnitPrice> = [@price]
-  for centavos in low.units..=high.units {
-    below = step * (centavos * units_per_centavo / (@quantity * step.units))
-    for price in [below, below + step] { prices.push_unique(price.clamp(cheapest, dearest)) }
-  }
+  (cheapest, dearest) = @price_range()
+  low = max(step * least.ceil_div(@quantity * step.units), cheapest)
+  high = min(step * most.floor_div(@quantity * step.units), dearest)
+  if low > high { return }
 
-  for price in prices { @try_lines([@line(@quantity, price)], edit found) }
+  nearest = @price.clamp(low, high)
+  for price in [nearest, nearest - step, nearest + step] {
+    if low <= price <= high { visit(@line(@quantity, price)) }
+  }
 }
 
 // Each line's tax is rounded by itself, so dividing one can reach a total that it skips.
@@ -106,32 +136,41 @@ fn each_division(line: Line, visit: fn(Line, Line)) {
   }
 }
 
-// Visits pairs of undiscounted lines that hold the whole quantity and about the right amount.
-fn Target.each_split(self, visit: fn(Line, Line)) {
-  (low, high) = @amount_range()
-
-  // The extra centavos allow for the rounding of each line's amount.
-  least = (low - 0.02).units * units_per_centavo
-  most = (high + 0.02).units * units_per_centavo
-  prices = @split_prices()
-  for at, price in prices {
+// Visits pairs of undiscounted lines that hold the whole quantity, and that might come to `total`
+// once they're made into `line_count` lines.
+fn Target.each_split(self, total: Money, line_count: Int, visit: fn(Line, Line)) {
+  if @quantity < line_count { return }
+  (least, most) = @amount_range(total, line_count) else return
+  for at, price in @split_prices {
     base = price.units * @quantity
-    if least <= base <= most { each_division(@line(@quantity, price), visit) }
+    if base > most { return }
+    if base >= least { each_division(@line(@quantity, price), visit) }
 
     // Raise just enough units to a higher price to add each centavo.
-    for higher in prices[at + 1..] {
+    for higher in @split_prices[at + 1..] {
       gap = (higher - price).units
+      if base + gap * @quantity <= least { continue }
       first = max((least - base).ceil_div(gap), 1)
       last = min((most - base).floor_div(gap), @quantity - 1)
-      for count in first..=last by units_per_centavo.ceil_div(gap) {
+      stride = units_per_centavo.ceil_div(gap)
+      @each_count(first, last, stride, count => {
         visit(@line(@quantity - count, price), @line(count, higher))
-      }
+      })
     }
   }
 }
 
+// Visits the counts from `first` to `last` that are `stride` apart, and all of those that leave
+// only a few units on either line, since each of those rounds in its own way.
+fn Target.each_count(self, first: Int, last: Int, stride: Int, visit: fn(Int)) {
+  for count in first..=last by stride { visit(count) }
+  if stride == 1 { return }
+  for count in first..=min(last, max_division) { visit(count) }
+  for count in max(first, @quantity - max_division)..=last { visit(count) }
+}
+
 // Returns the prices that the parts of a split line may have, in rising order.
-fn Target.split_prices(self) -> List<UnitPrice> {
+fn Target.list_split_prices(self) -> List<UnitPrice> {
   step = @rounding.price_step()
   var prices: List<UnitPrice> = [@price - step, @price + step]
   for centavos in -max_split_change..=max_split_change {
@@ -142,35 +181,45 @@ fn Target.split_prices(self) -> List<UnitPrice> {
   prices.filter(price => cheapest <= price <= dearest).sorted()
 }
 
-// Some ordinary totals need three lines, such as 100 units at 10.00 with 16% IVA. There are many
-// ways to make three, so they're only tried for the exact total.
-fn Target.try_three_lines(self, edit found: Found) {
-  exact = Target { ..self, allowed: Allowed { ..@allowed, line_total: 0 } }
-  exact.each_split((first, second) => {
-    each_division(first, (a, b) => exact.try_lines([a, b, second], edit found))
-    each_division(second, (a, b) => exact.try_lines([first, a, b], edit found))
-  })
-}
+// Tries these lines with each discount, which they share in proportion to their amounts. They're
+// kept if they come to `total`, and their prices are nearer than the best so far.
+fn Target.try_lines(self, undiscounted: [Line], total: Money, edit best: Candidate?) {
+  cost = Cost {
+    splits: undiscounted.size - 1,
+    moved: (total - @paid).abs(),
+    price_change: undiscounted.sum(line => (line.unit_price - @price).abs()),
+  }
 
-// Tries these lines with each discount, which they share in proportion to their amounts.
-fn Target.try_lines(self, take lines: List<Line>, edit found: Found) {
-  amounts = lines.map(line => line.amount(@rounding.mode).units)
+  if best is some(rival) and rival.cost <= cost { return }
+
+  amounts = undiscounted.map(line => line.amount(@rounding.mode).units)
   for discount in @discounts {
-    if discount.units >= amounts.sum() { continue }  // What was paid for may not become free.
-    shares = discount.split_by_weights(amounts) else panic("some amount is positive")
-    for at, share in shares { lines[at].discount = share }
-    @consider(lines, edit found)
+    if discount.units >= amounts.sum() { continue }
+
+    // In a tie, the earlier line gets the odd centavo, so each line has a turn at being first.
+    turns = if has_tie(discount, amounts) { amounts.size } else { 1 }
+    for first in 0..turns {
+      var lines = copy undiscounted
+      lines.rotate_left(first)
+      if discount > 0 { share_out(discount, edit lines, @rounding.mode) }
+      charge = new_system.recalculate(lines, @rounding)
+      if charge.gross() == total {
+        best = Candidate { lines, charge, cost }
+        return
+      }
+    }
   }
 }
 
-// Keeps these lines if their total is allowed, and nothing better has been found for it.
-fn Target.consider(self, lines: [Line], edit found: Found) {
-  charge = new_system.recalculate(lines, @rounding)
-  moved = (charge.gross() - @paid).abs()
-  if moved > @allowed.line_total { return }
+// Whether two of the lines would have the same claim to an odd centavo of the discount.
+fn has_tie(discount: Money, amounts: [Int]) -> Bool {
+  if discount == 0 { return false }
+  remainders = amounts.map(amount => i128(discount.units) * amount % amounts.sum())
+  remainders.any(remainder => remainder > 0 and remainders.count(other => other == remainder) > 1)
+}
 
-  price_change = lines.sum(line => (line.unit_price - @price).abs())
-  cost = Cost { splits: lines.size - 1, moved, price_change }
-  if found.get(charge.gross()) is some(best) and best.cost <= cost { return }
-  found[charge.gross()] = Candidate { lines, charge, cost }
+fn share_out(discount: Money, edit lines: List<Line>, mode: Round) {
+  amounts = lines.map(line => line.amount(mode).units)
+  shares = discount.split_by_weights(amounts) else panic("some amount is positive")
+  for at, share in shares { lines[at].discount = share }
 }

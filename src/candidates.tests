@@ -75,6 +75,50 @@ test "three lines reach a total that's out of reach of two" {
     == ["86 x 8.62, 7 x 8.62, 7 x 8.63 = 1000.00"]
 }
 
+// The comparison with brute force, in search.tests, found the next five cases.
+fn with_ieps(take item: Item, ieps: new_system.Rate) -> Item {
+  item.product.rates.ieps = ieps
+  item
+}
+
+fn rounded(take limits: Rules, mode: Round) -> Rules {
+  limits.rounding.mode = mode
+  limits
+}
+
+test "of the prices that give one total, the nearest is taken" {
+  expect ways(soap(1, 116), allowing(0.02, 0.01, decimals: 4))
+    == ["1 x 99.9949 = 115.99", "1 x 100 = 116.00", "1 x 100.005 = 116.01"]
+}
+
+test "a split is found though all of its taxes round the same way" {
+  limits = rounded(allowing(0, 0), :up)
+  expect ways(with_ieps(soap(9, 152.73), 0.265), limits, lines: 3)
+    == ["3 x 11.56, 3 x 11.56, 3 x 11.56 = 152.73"]
+}
+
+test "a split is found where the two prices are less than a centavo apart" {
+  expect ways(with_ieps(soap(4, 23.96), 0.265), allowing(0.001, 0, decimals: 3), lines: 2)
+    == ["2 x 4.082, 2 x 4.083 = 23.96"]
+}
+
+test "three lines can also take up a centavo for another line" {
+  limits = rounded(allowing(0.01, 0.01), :down)
+  expect ways(with_ieps(soap(8, 278.40), 1.6), limits, lines: 3)
+    .has("4 x 11.54, 2 x 11.54, 2 x 11.54 = 278.41")
+}
+
+test "a tie for a discount's odd centavo is tried each way" {
+  limits = rounded(allowing(0, 0), :up)
+  expect ways(with_ieps(soap(6, 212.04, 129.84), 0.265), limits, lines: 3)
+    == ["1 x 24.08 - 14.75, 1 x 24.08 - 14.75, 4 x 24.08 - 58.98 = 82.20"]
+}
+
+test "whatever the rules allow, a line moves by up to 0.50" {
+  totals = for_item(soap(24, 240), allowing(100, 100)).map(way => way.charge.gross())
+  expect totals.size == 101 and totals.min() == 239.50 and totals.max() == 240.50
+}
+
 type Few = Int where 1 <= it <= 50
 type Leeway = Int where 0 <= it <= 5
 

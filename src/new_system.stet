@@ -24,6 +24,15 @@ pub fn Rounding.price_step(self) -> UnitPrice {
   UnitPrice.units(10.pow(6 - @price_decimals))
 }
 
+// Returns the most that rounding a positive amount can take off, and the most that it can add.
+pub fn Rounding.error_in_half_centavos(self) -> (Int, Int) {
+  match @mode {
+    :half_up | :half_even | :half_down => (1, 1)
+    :up | :ceiling => (0, 2)
+    :down | :floor => (2, 0)
+  }
+}
+
 pub data Line { quantity: Quantity, unit_price: UnitPrice, discount: Money = 0, rates: Rates }
 
 pub data Totals { net: Money = 0, ieps: Money = 0, iva: Money = 0 }
@@ -92,14 +101,39 @@ pub fn Rates.pretax_price(self, gross: Money, quantity: Quantity, rounding: Roun
 
   step = rounding.price_step()
   exact = i128(gross.units) * units_per_centavo * trillion
-  step * Int(divide_half_up(exact, i128(@factor()) * quantity * step.units))
+  step * Int(divide(exact, i128(@factor()) * quantity * step.units, :half_up))
 }
 
-fn divide_half_up(numerator: i128, denominator: i128) -> i128 {
+fn divide(numerator: i128, denominator: i128, mode: Round) -> i128 {
   require denominator > 0
-  claim result == formulas.rounded(numerator, denominator, :half_up)
+  claim result == formulas.rounded(numerator, denominator, mode)
 
-  numerator.div_round(denominator, :half_up) else panic("the denominator is positive")
+  numerator.div_round(denominator, mode) else panic("the denominator is positive")
+}
+
+// Returns a range that holds the net amount of any `line_count` lines that come to `gross`, or none
+// if no lines could.
+pub fn Rates.net_range(self, gross: Money, line_count: Int, rounding: Rounding) -> (Money, Money)? {
+  times_taxed = if rounding.tax is :per_line { line_count } else { 1 }
+
+  // Each tax is rounded, and IVA is then charged on what IEPS was rounded by.
+  ieps_error = if @ieps > 0 { (1 + @iva).units * 1_000_000 } else { 0 }
+  iva_error = if @iva > 0 { trillion } else { 0 }
+  slack = times_taxed * (ieps_error + iva_error) / 2
+  (loss, gain) = rounding.error_in_half_centavos()
+  exact = i128(gross.units) * trillion
+  low = Int(divide(exact - gain * slack, @factor(), :ceiling))
+  high = Int(divide(exact + loss * slack, @factor(), :floor))
+  if low > high { return none }
+  if times_taxed > 1 { return (Money.units(low), Money.units(high)) }
+
+  // When it's taxed once, each net amount has a total of its own.
+  for centavos in low..=high {
+    net = Money.units(centavos)
+    if @charge(net, rounding.mode).gross() == gross { return (net, net) }
+  }
+
+  none
 }
 
 // Returns what both taxes together multiply an amount by, in trillionths.

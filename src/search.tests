@@ -1,0 +1,216 @@
+// Compares the conversion of whole invoices with brute force, which shares none of the search's
+// code. It does use the arithmetic and the checks on an entry, which have claims of their own.
+import random
+import ./conversion
+import ./discounts
+import ./entry { Entry }
+import ./money { UnitPrice }
+import ./new_system { Rounding, TaxRounding }
+import ./old_system { Discount, Invoice }
+import ./rules { Allowed, Part, Product }
+import ./samples { invoice_of }
+
+// Returns every way to write `quantity` units as exactly `count` lines.
+fn every_division(
+  quantity: Int,
+  count: Int,
+  prices: [UnitPrice],
+  rates: Rates,
+) -> List<List<Line>> {
+  if count == 1 {
+    return prices.map(unit_price => List.filled(1, Line { quantity, unit_price, rates }))
+  }
+
+  var divisions = List<List<Line>>()
+  for unit_price in prices {
+    for first in 1..quantity {
+      for rest in every_division(quantity - first, count - 1, prices, rates) {
+        divisions.push([Line { quantity: first, unit_price, rates }] + rest)
+      }
+    }
+  }
+
+  divisions
+}
+
+fn nearest_price(item: Item, limits: Rules) -> UnitPrice {
+  item.product.rates.pretax_price(item.listed, item.quantity, limits.rounding)
+}
+
+// README.md's bounds on the prices of a split line.
+fn is_within_bounds(lines: [Line], nearest: UnitPrice, step: UnitPrice) -> Bool {
+  Set.of(lines.map(line => line.unit_price)).size <= 2 and lines.all(line => {
+    change = (line.unit_price - nearest).abs()
+    change == step or (change % 0.01 == 0 and change <= 0.05)
+  })
+}
+
+// Returns every allowed pricing of up to `most_lines` lines, which share the discount by amount.
+fn every_pricing(item: Item, limits: Rules, most_lines: Int) -> List<Entry> {
+  rates = item.product.rates
+  mode = limits.rounding.mode
+  nearest = nearest_price(item, limits)
+  if item.paid() == 0 {
+    line = Line { quantity: item.quantity, unit_price: nearest, rates }
+    return [Entry { item, lines: [Line { ..line, discount: line.amount(mode) }] }]
+  }
+
+  step = limits.rounding.price_step()
+  reach = limits.allowed.unit_price.units / step.units
+  prices =
+    List.filled_by(2 * reach + 1, at => nearest + step * (at - reach)).filter(price => price >= 0)
+  var pricings = List<Entry>()
+  for count in 1..=most_lines {
+    for lines in every_division(item.quantity, count, prices, rates) {
+      if count > 1 and not is_within_bounds(lines, nearest, step) { continue }
+      for direction in [Round.floor, :ceiling] {
+        discount = rates.pretax_amount(item.discount(), direction)
+        shares = discount.split_by_weights(lines.map(line => line.amount(mode).units)) else continue
+        pricing = Entry {
+          item,
+          lines: List.filled_by(count, at => Line { ..lines[at], discount: shares[at] }),
+        }
+
+        if pricing.is_faithful(limits) { pricings.push(pricing) }
+      }
+    }
+  }
+
+  pricings
+}
+
+// README.md's order of preference: splits, then centavos moved, then distance from the nearest
+// price.
+fn cost_of(entries: [Entry], limits: Rules) -> (Int, Money, UnitPrice) {
+  (
+    entries.sum(each => each.lines.size - 1),
+    entries.sum(each => (each.charge(limits.rounding).gross() - each.item.paid()).abs()),
+    entries.sum(
+      each => each.lines.sum(line => (line.unit_price - nearest_price(each.item, limits)).abs())
+    ),
+  )
+}
+
+// Returns the best of all the conversions that come to the invoice's total.
+fn best_match(invoice: Invoice, limits: Rules, most_lines: Int) -> List<Entry>? {
+  var unpacked = items.unpack(invoice, limits)
+  discounts.spread(edit unpacked, invoice, limits)
+  var conversions: List<List<Entry>> = [[]]
+  for item in unpacked {
+    // Pricings that are charged the same can stand in for each other, so only the best is kept.
+    var best = Map<new_system.Totals, Entry>()
+    for pricing in every_pricing(item, limits, most_lines) {
+      edit kept = best.get_or_insert(pricing.charge(limits.rounding), pricing)
+      if cost_of([pricing], limits) < cost_of([kept], limits) { kept = pricing }
+    }
+
+    conversions = conversions.flat_map(start => best.values().map(pricing => start + [pricing]))
+  }
+
+  conversions.retain(
+    entries => entry.recalculate(entries, limits.rounding).gross() == invoice.total
+  )
+  conversions.min_by(entries => cost_of(entries, limits))
+}
+
+const usual_rates: List<Rates> = [
+  Rates { iva: 0.16 },
+  Rates { iva: 0 },
+  Rates { iva: 0, ieps: 0.08 },
+  Rates { iva: 0.08, ieps: 0.03 },
+  Rates { iva: 0.16, ieps: 0.265 },
+  Rates { iva: 0.16, ieps: 1.6 },
+]
+
+// How large an invoice brute force can manage. `price_steps` bounds the allowed change in a price.
+data Scope { most_lines: Int, quantity: Int, price_steps: Int, old_lines: Int }
+
+// A and B have the same rates, so they're pooled. AC is a bundle.
+fn draw_rules(edit rng: random.Rng, tax: TaxRounding, scope: Scope) -> Rules {
+  pooled = usual_rates[rng.below(usual_rates.size)]
+  other = usual_rates[rng.below(usual_rates.size)]
+  var catalog = Map<Text, rules.Parts>()
+  for (sku, rates) in [("A", pooled), ("B", pooled), ("C", other)] {
+    product = Product { sku, rates, is_discountable: sku != "B" }
+    catalog[sku] = [Part { product, quantity: 1, weight: 1 + rng.below(9) }]
+  }
+
+  catalog["AC"] = catalog["A"] + catalog["C"]
+  mode = Round.all[rng.below(Round.all.size)]
+  rounding = Rounding { mode, price_decimals: [2, 2, 2, 3, 3, 4, 5, 6][rng.below(8)], tax }
+  unit_price = UnitPrice.units(rng.below((scope.price_steps + 1) * rounding.price_step().units))
+  Rules {
+    rounding,
+    allowed: Allowed { unit_price, line_total: Money.units(rng.below(4)) },
+    catalog,
+  }
+}
+
+fn draw_invoice(edit rng: random.Rng, limits: Rules, scope: Scope) -> Invoice {
+  lines = List.filled_by(1 + rng.below(scope.old_lines), at => old_system.Line {
+    sku: ["A", "B", "C", "AC"][rng.below(if at == 0 { 4 } else { 3 })],
+    quantity: 1 + rng.below(scope.quantity),
+    price: Money.units(rng.below(if rng.below(8) == 0 { 5 } else { 50_000 })),
+    free: rng.below(10) == 0,
+  })
+
+  unpacked = items.unpack(invoice_of(lines), limits)
+  room = unpacked.filter(item => item.product.is_discountable).sum(item => item.paid())
+  amount = if rng.below(2) == 0 { 0 } else { rng.below(room.units + 1) }
+  invoice_of(lines, [Discount { name: "a", amount: Money.units(amount) }])
+}
+
+// Drawing from a seed spreads the prices evenly, where generated ones would mostly be tiny.
+fn compare_with_brute_force(seed: u32, scope: Scope) {
+  var rng = random.new(seed)
+  for tax in TaxRounding.all {
+    limits = draw_rules(edit rng, tax, scope)
+    invoice = draw_invoice(edit rng, limits, scope)
+    least = best_match(invoice, limits, scope.most_lines).map(best => cost_of(best, limits))
+    found = conversion.convert(invoice, limits) catch refusal {
+      expect least is none and refusal is :no_match(_) | :no_price(_, _, _)
+      continue
+    }
+
+    if found.all(each => each.lines.size <= scope.most_lines) {
+      expect least == cost_of(found, limits)
+    } else if least is some(cost) {
+      expect cost_of(found, limits) <= cost  // It used more lines than brute force tried.
+    }
+  }
+}
+
+test "an invoice gets its best match, and is set aside only if it has none" (seed: u32) {
+  set_time_limit(120s)
+  compare_with_brute_force(seed, Scope { most_lines: 3, quantity: 8, price_steps: 2, old_lines: 3 })
+}
+
+test "the same holds for up to 50 units on two lines" (seed: u32) {
+  set_time_limit(120s)
+  compare_with_brute_force(seed, Scope {
+    most_lines: 2,
+    quantity: 50,
+    price_steps: 2,
+    old_lines: 2,
+  })
+}
+
+test "the same holds for prices beyond the bounds on a split line" (seed: u32) {
+  set_time_limit(120s)
+  compare_with_brute_force(seed, Scope {
+    most_lines: 2,
+    quantity: 4,
+    price_steps: 12,
+    old_lines: 2,
+  })
+}
+
+test "the same holds for larger pools, quantities and price changes, unsplit" (seed: u32) {
+  set_time_limit(120s)
+  compare_with_brute_force(seed, Scope {
+    most_lines: 1,
+    quantity: 200,
+    price_steps: 300,
+    old_lines: 4,
+  })
+}
