@@ -19,6 +19,14 @@ pub fn convert(invoice: Invoice, rules: Rules) -> List<Entry> {
     result.sum(entry => entry.item.listed) == invoice.lines.sum(line => line.price * line.quantity)
   }
 
+  // Nothing moves by more than is allowed, and each line that's paid for gets its own discount.
+  claim if succeeds {
+    every entry in result {
+      entry.is_near_original(rules)
+        and (entry.item.is_free or entry.item.centavos_paid() == 0 or entry.passes_on_discount())
+    }
+  }
+
   // The customer gets just as many of each product.
   claim if succeeds {
     every sku: Text {
@@ -50,9 +58,19 @@ pub fn convert(invoice: Invoice, rules: Rules) -> List<Entry> {
     every entry in result { entry.item.paid() >= 0 }
   }
 
+  // An invoice is said not to add up only if it doesn't.
+  claim if fails :wrong_total(_, _) {
+    invoice.total
+      != invoice.lines.sum(line => if line.free { 0 } else { line.price * line.quantity })
+        - invoice.discounts.sum(discount => discount.amount)
+  }
+
   var unpacked = items.unpack(invoice, rules)
+  spec as_listed = unpacked
   discounts.spread(edit unpacked, invoice, rules)
   owed = unpacked.sum(item => item.paid())
+  prove owed.units == unpacked.sum(item => item.centavos_paid())
+  proof paid_is_charged_less_discounts(as_listed, unpacked)
   if owed != invoice.total { fail Refusal.wrong_total(invoice.total, owed) }
 
   lines = search.find_lines(unpacked, rules)
@@ -81,4 +99,18 @@ proof fn same_units(entries: [Entry], unpacked: [items.Item], sku: Text) {
   }
 
   claim new_units(entries, sku) == items.units(unpacked, sku)
+}
+
+proof fn paid_is_charged_less_discounts(as_listed: [items.Item], discounted: [items.Item]) {
+  require discounted.size == as_listed.size
+  require every at, item in as_listed {
+    item.shares.is_empty()
+      and discounted[at].listed == item.listed
+      and discounted[at].is_free == item.is_free
+  }
+
+  claim as_listed.sum(item => item.shares.sum(share => share.amount)) == 0
+  claim discounted.sum(item => item.centavos_paid())
+    == as_listed.sum(item => if item.is_free { 0 } else { item.listed }).units
+      - discounted.sum(item => item.shares.sum(share => share.amount)).units
 }

@@ -1,6 +1,6 @@
 // Spreads the discounts at the bottom of an invoice over the items that qualified for them.
 import ./items { Item, Share }
-import ./money { Money }
+import ./money { Money, is_in_proportion }
 import ./old_system { Discount, Invoice }
 import ./refusal { Refusal }
 import ./rules { Rules }
@@ -31,6 +31,15 @@ pub spec fn spread_of(items: [Item], index: Int) -> Money {
   }))
 }
 
+// What's left to pay on the item, if it qualifies for this discount.
+spec fn room_on(item: Item, invoice: Invoice, index: Int) -> Int {
+  if is_excluded(item, invoice, index) { 0 } else { item.centavos_paid() }
+}
+
+spec fn room_for(items: [Item], invoice: Invoice, index: Int) -> Int {
+  items.sum(item => room_on(item, invoice, index))
+}
+
 spec fn only_shares_differ(before: [Item], after: [Item]) -> Bool {
   after.size == before.size
     and every at, item in after { item == Item { ..before[at], shares: item.shares } }
@@ -43,6 +52,8 @@ pub fn spread(edit items: List<Item>, invoice: Invoice, rules: Rules) {
   claim every at, item in items {
     if has_stray_share(item, invoice) { has_stray_share((old items)[at], invoice) }
   }
+
+  claim succeeds or fails :unknown_sku(_) or fails :discount_too_large(_, _, _)
 
   // The discounts are given in full.
   claim if succeeds {
@@ -97,15 +108,7 @@ fn spread_one(edit items: List<Item>, invoice: Invoice, index: Size) {
     }
   }
 
-  discount = invoice.discounts[index]
-  balances = items.map(item => if qualifies(item, invoice, discount) { item.paid() } else { 0 })
-  room = balances.sum()
-  if discount.amount > room {
-    fail Refusal.discount_too_large(discount.name, discount.amount, room)
-  }
-
-  amounts = discount.amount.split_by_weights(balances.map(balance => balance.units))
-    else panic("there's room for the discount, so some balance is positive")
+  amounts = shares_of(items, invoice, index)
   for at, amount in amounts {
     invariant every other: Int {
       spread_of(items, other) - spread_of(old items, other)
@@ -114,4 +117,38 @@ fn spread_one(edit items: List<Item>, invoice: Invoice, index: Size) {
 
     if amount != 0 { items[at].shares.push(Share { discount: index, amount }) }
   }
+}
+
+// Returns each item's share of a discount, which has to be above 0.
+fn shares_of(items: [Item], invoice: Invoice, index: Size) -> List<Money> {
+  require index < invoice.discounts.size
+
+  // It's refused only if it's more than what's left on the items that qualify.
+  claim succeeds == (invoice.discounts[index].amount.units <= room_for(items, invoice, index))
+
+  claim if succeeds { result.sum() == invoice.discounts[index].amount }
+
+  // No item that qualifies is passed over, or gets more than its part.
+  claim if succeeds {
+    result.size == items.size and every at, item in items {
+      is_in_proportion(
+        result[at].units,
+        invoice.discounts[index].amount.units,
+        room_on(item, invoice, index),
+        room_for(items, invoice, index),
+      )
+    }
+  }
+
+  discount = invoice.discounts[index]
+  balances = items.map(item => if qualifies(item, invoice, discount) { item.paid() } else { 0 })
+  room = balances.sum()
+  prove every at, item in items { balances[at].units == room_on(item, invoice, index) }
+  prove room.units == room_for(items, invoice, index)
+  if discount.amount > room {
+    fail Refusal.discount_too_large(discount.name, discount.amount, room)
+  }
+
+  discount.amount.split_by_weights(balances.map(balance => balance.units))
+    else panic("there's room for the discount, so some balance is positive")
 }

@@ -1,4 +1,5 @@
 // The checks that the search's answer has to pass before an invoice is accepted.
+import ./formulas
 import ./items { Item }
 import ./money { Money }
 import ./new_system { Line, Rounding, Totals }
@@ -14,6 +15,29 @@ pub spec fn Entry.units(self, sku: Text) -> Int {
 
 pub spec fn new_units(entries: [Entry], sku: Text) -> Int { entries.sum(entry => entry.units(sku)) }
 
+// The allowed adjustment, measured by the formulas alone.
+pub spec fn Entry.is_near_original(self, rules: Rules) -> Bool {
+  opaque
+  nearest =
+    formulas.nearest_price(@item.listed.units, @item.quantity, @item.product.rates, rules.rounding)
+  total = formulas.total(@lines, rules.rounding)
+  (total - @item.centavos_paid()).abs() <= rules.allowed.line_total.units
+    and (total == 0) == (@item.centavos_paid() == 0)
+    and every line in @lines {
+      line.unit_price >= 0
+        and (line.unit_price.units - nearest).abs() <= rules.allowed.unit_price.units
+    }
+}
+
+// With its tax put back, the lines' discount is less than one taxed centavo from the item's own.
+pub spec fn Entry.passes_on_discount(self) -> Bool {
+  opaque
+  given = @lines.sum(line => line.discount).units
+  formulas.with_exact_tax(given - 1, @item.product.rates)
+    < @item.shares.sum(share => share.amount).units * 1_000_000_000_000
+    < formulas.with_exact_tax(given + 1, @item.product.rates)
+}
+
 // Returns what the new system charges for an invoice with all of these entries' lines.
 pub fn recalculate(entries: [Entry], rounding: Rounding) -> Totals {
   new_system.recalculate(entries.flat_map(entry => entry.lines), rounding)
@@ -26,6 +50,8 @@ pub fn Entry.keeps_quantity(self) -> Bool { @lines.sum(line => line.quantity) ==
 
 // What cost nothing is discounted in full. Anything else keeps its own discount, without the tax.
 pub fn Entry.keeps_discount(self, mode: Round) -> Bool {
+  claim if result and not @item.is_free and @item.centavos_paid() != 0 { @passes_on_discount() }
+
   if not @lines.all(line => 0 <= line.discount <= line.amount(mode)) { return false }
   if not @item.is_free and @item.shares.is_empty() { return @lines.all(line => line.discount == 0) }
   if @item.paid() == 0 { return @lines.all(line => line.net(mode) == 0) }
@@ -37,6 +63,8 @@ pub fn Entry.keeps_discount(self, mode: Round) -> Bool {
 }
 
 pub fn Entry.is_within_limits(self, rules: Rules) -> Bool {
+  claim if result { @is_near_original(rules) }
+
   rates = @item.product.rates
   nearest = rates.pretax_price(@item.listed, @item.quantity, rules.rounding)
   total = @charge(rules.rounding).gross()

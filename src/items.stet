@@ -1,5 +1,5 @@
 // Unpacks an old invoice's lines into items, each of which is a single product.
-import ./money { Amount, Money, Quantity }
+import ./money { Amount, Money, Quantity, is_in_proportion }
 import ./old_system { Invoice }
 import ./refusal { Refusal }
 import ./rules { Product, Rules }
@@ -23,7 +23,15 @@ pub fn Item.given_away(self) -> Money {
 }
 
 // Returns the item's part of what the customer paid.
-pub fn Item.paid(self) -> Money { @listed - @given_away() - @discount() }
+pub fn Item.paid(self) -> Money {
+  claim result.units == @centavos_paid()
+
+  @listed - @given_away() - @discount()
+}
+
+pub spec fn Item.centavos_paid(self) -> Int {
+  (if @is_free { 0 } else { @listed.units }) - @shares.sum(share => share.amount).units
+}
 
 // How many of a product an old line holds, whether loose or in bundles, and whether free or not.
 pub spec fn old_units(line: old_system.Line, sku: Text, rules: Rules) -> Int {
@@ -44,9 +52,25 @@ pub spec fn Item.comes_from(self, line: old_system.Line, rules: Rules) -> Bool {
 
 spec fn Item.is_as_listed(self) -> Bool { @listed >= 0 and @shares.is_empty() }
 
+spec fn can_unpack(line: old_system.Line, rules: Rules) -> Bool {
+  rules.catalog.get(line.sku) is some(parts)
+    and every part in parts { line.quantity * part.quantity <= 1_000_000_000_000 }
+}
+
 pub fn unpack(invoice: Invoice, rules: Rules) -> List<Item> {
+  // It refuses only an unknown code, or what's over README.md's limits.
+  claim succeeds or fails :unknown_sku(_) or fails :too_large
+  claim succeeds
+    == (invoice.lines.sum(line => line.price * line.quantity) <= 1_000_000_000_000
+      and every line in invoice.lines { can_unpack(line, rules) })
+
   claim if succeeds {
     result.sum(item => item.listed) == invoice.lines.sum(line => line.price * line.quantity)
+  }
+
+  claim if succeeds {
+    result.sum(item => if item.is_free { 0 } else { item.listed })
+      == invoice.lines.sum(line => if line.free { 0 } else { line.price * line.quantity })
   }
 
   claim if succeeds {
@@ -85,6 +109,21 @@ fn unpack_line(line: old_system.Line, old_line: Size, listed: Amount, rules: Rul
       item.old_line == old_line and item.comes_from(line, rules) and item.is_as_listed()
     }
   }
+
+  // Each product gets its exact proportion, to within a centavo.
+  claim if succeeds and rules.catalog.get(line.sku) is some(contents) {
+    result.size == contents.size and every at, part in contents {
+      result[at].product == part.product
+        and is_in_proportion(
+          result[at].listed.units,
+          listed.units,
+          part.weight,
+          contents.sum(each => each.weight),
+        )
+    }
+  }
+
+  claim succeeds == can_unpack(line, rules)
 
   parts = rules.catalog.get(line.sku) else fail Refusal.unknown_sku(line.sku)
   shares =

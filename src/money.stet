@@ -16,3 +16,8 @@ pub type Quantity = Int where 1 <= it <= 1_000_000_000_000
 pub fn times(price: Amount, quantity: Quantity) -> Amount? {
   Amount.of(Money.units(try price.units.checked_mul(quantity)))
 }
+
+// Whether `share` is less than a centavo from `amount * weight / whole`.
+pub spec fn is_in_proportion(share: Int, amount: Int, weight: Int, whole: Int) -> Bool {
+  (share * whole - amount * weight).abs() < whole
+}

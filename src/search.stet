@@ -9,6 +9,8 @@ import ./rules { Rules }
 
 // Returns the lines for each item, in order.
 pub fn find_lines(items: [Item], rules: Rules) -> List<List<Line>> {
+  claim succeeds or fails :no_price(_, _, _) or fails :no_match(_)
+
   ways = items.map(item => candidates.for_item(item, rules))
   if ways.find_where(found => found.is_empty()) is some(at) {
     fail Refusal.no_price(items[at].old_line, items[at].product.sku, items[at].paid())
