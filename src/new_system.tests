@@ -36,3 +36,17 @@ test "some totals can't be reached by one line" {
   expect general.charge(85.34, :half_up).gross() == 98.99
   expect general.charge(85.35, :half_up).gross() == 99.01
 }
+
+type Nets = List<money.Amount> where 1 <= it.size <= 3
+
+// The search looks only inside this range, so one that's too narrow would lose matches.
+test "under any rates, the lines' net amount is in the range for their total" (
+  nets: Nets,
+  rates: Rates,
+  rounding: Rounding,
+) {
+  lines =
+    nets.map(net => Line { quantity: 1, unit_price: UnitPrice.units(net.units * 10_000), rates })
+  range = rates.net_range(recalculate(lines, rounding).gross(), lines.size, rounding)
+  expect range is some((low, high)) and low <= nets.sum() <= high
+}

@@ -27,12 +27,16 @@ pub fn find_lines(items: [Item], rules: Rules) -> List<List<Line>> {
 
 // The invoice's total is the sum of its lines' totals, so their moves have to cancel out.
 fn pick_per_line(items: [Item], ways: [List<Candidate>]) -> List<Size>? {
-  lists = List.filled_by(items.size, at => {
+  claim if combinations.is_possible(moves(items, ways), 0) { result is not none }
+
+  Combinations.of(moves(items, ways)).picks_for(0)
+}
+
+fn moves(items: [Item], ways: [List<Candidate>]) -> List<List<Choice>> {
+  List.filled_by(items.size, at => {
     paid = items[at].paid()
     ways[at].map(way => Choice { offset: (way.charge.gross() - paid).units, cost: way.cost })
   })
-
-  Combinations.of(lists).picks_for(0)
 }
 
 // The items that are taxed together, and the net amounts that they can add up to. Each of `nets` is
