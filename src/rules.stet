@@ -44,21 +44,71 @@ RulesFile is Json
 
 pub fn parse(source: [u8]) -> Rules {
   file = json.decode_strict<RulesFile>(source) catch e { fail InvalidRules { message: "{e}" } }
-  var catalog = Map<Text, Parts>()
-  for sku, _ in file.products {
-    catalog[sku] = [Part { product: file.product(sku), quantity: 1, weight: 1 }]
+  Rules { rounding: file.rounding, allowed: file.allowed, catalog: file.catalog() }
+}
+
+// Whether the product has the rates and the right to discounts that the file gives this code.
+spec fn RulesFile.describes(self, sku: Text, product: Product) -> Bool {
+  @products.get(sku) is some(entry)
+    and product.sku == sku
+    and @taxes.get(entry.tax) == product.rates
+    and product.is_discountable == entry.discountable
+}
+
+// Whether these parts are what the file says that a code stands for.
+spec fn RulesFile.lists(self, sku: Text, parts: [Part]) -> Bool {
+  opaque
+  if @products.has(sku) {
+    return parts.size == 1 and parts[0].quantity == 1 and @describes(sku, parts[0].product)
   }
 
-  for sku, entries in file.bundles {
+  entries = @bundles.get(sku) else return false
+  @are_parts_of(entries, parts)
+}
+
+spec fn RulesFile.are_parts_of(self, entries: [PartEntry], parts: [Part]) -> Bool {
+  parts.size == entries.size and every at, entry in entries {
+    @describes(entry.sku, parts[at].product)
+      and parts[at].quantity == entry.quantity
+      and parts[at].weight == entry.price.units * entry.quantity
+  }
+}
+
+fn RulesFile.catalog(self) -> Map<Text, Parts> {
+  // The claims on quantities, rates and discounts all take the catalog's word.
+  claim if succeeds {
+    every sku, parts in result { @lists(sku, parts) }
+  }
+
+  claim if succeeds {
+    every sku: Text { result.has(sku) == (@products.has(sku) or @bundles.has(sku)) }
+  }
+
+  var catalog = Map<Text, Parts>()
+  for sku, _ in @products {
+    invariant every code, parts in catalog { @lists(code, parts) }
+    invariant every code: Text {
+      catalog.has(code) == (@products.has(code) and not _rest.has(code))
+    }
+
+    catalog[sku] = [Part { product: @product(sku), quantity: 1, weight: 1 }]
+  }
+
+  for sku, entries in @bundles {
+    invariant every code, parts in catalog { @lists(code, parts) }
+    invariant every code: Text {
+      catalog.has(code) == (@products.has(code) or (@bundles.has(code) and not _rest.has(code)))
+    }
+
     if catalog.has(sku) {
       fail InvalidRules { message: "{sku} is both a product and a bundle" }
     }
 
-    catalog[sku] = Parts.of(entries.map(entry => file.bundle_part(entry)))
+    catalog[sku] = Parts.of(@bundle_parts(entries))
       else fail InvalidRules { message: "bundle {sku} needs a product with a price above 0" }
   }
 
-  Rules { rounding: file.rounding, allowed: file.allowed, catalog }
+  catalog
 }
 
 fn RulesFile.product(self, sku: Str) -> Product {
@@ -69,8 +119,15 @@ fn RulesFile.product(self, sku: Str) -> Product {
   Product { sku, rates, is_discountable: entry.discountable }
 }
 
-fn RulesFile.bundle_part(self, entry: PartEntry) -> Part {
-  worth = money.times(entry.price, entry.quantity)
-    else fail InvalidRules { message: "a bundle holds over a trillion pesos of {entry.sku}" }
-  Part { product: @product(entry.sku), quantity: entry.quantity, weight: worth.units }
+fn RulesFile.bundle_parts(self, entries: [PartEntry]) -> List<Part> {
+  claim if succeeds { @are_parts_of(entries, result) }
+
+  var parts = List<Part>()
+  for entry in entries {
+    worth = money.times(entry.price, entry.quantity)
+      else fail InvalidRules { message: "a bundle holds over a trillion pesos of {entry.sku}" }
+    parts.push(Part { product: @product(entry.sku), quantity: entry.quantity, weight: worth.units })
+  }
+
+  parts
 }
