@@ -1,6 +1,7 @@
 // The rows of account.csv, which show a clerk how each old amount became a new one.
 import csv
 import ./entry { Entry, recalculate }
+import ./formulas
 import ./import_file
 import ./money { Money }
 import ./new_system { Rounding, Totals }
@@ -32,9 +33,25 @@ pub spec fn Row.adds_up(self) -> Bool {
     and @net + @ieps + @iva == @new_total
 }
 
+// Whether the row shows this entry's own figures, and not just some that add up.
+spec fn Row.describes(self, entry: Entry, invoice: Invoice, rounding: Rounding) -> Bool {
+  item = entry.item
+  invoice.lines.get(item.old_line) is some(line)
+    and @old_line == item.old_line + 1
+    and @old_sku == line.sku
+    and @sku == item.product.sku
+    and @quantity == item.quantity
+    and @listed == item.listed
+    and @free == (if item.is_free { item.listed } else { 0 })
+    and @paid.units == item.centavos_paid()
+    and @new_total.units == formulas.total(entry.lines, rounding)
+}
+
 // Returns a row for each entry, and one more if taxing them together changes the tax.
 pub fn rows(invoice: Invoice, entries: [Entry], rounding: Rounding) -> List<Row> {
   claim every row in result { row.invoice == invoice.id and row.adds_up() }
+  claim entries.size <= result.size <= entries.size + 1
+    and every at, entry in entries { result[at].describes(entry, invoice, rounding) }
 
   // Nothing is left out: the rows come to the whole of both invoices.
   claim result.sum(row => row.paid) == entries.sum(entry => entry.item.paid())

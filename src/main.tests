@@ -1,6 +1,7 @@
 // These tests run the real main on a simulated machine.
 import server/scenarios {
-  CommandResult, check_all_or_nothing, check_concurrent, read_file, run_command, write_file,
+  CommandResult, check_all_or_nothing, check_concurrent, read_file, read_file_bytes, run_command,
+  write_file,
 }
 import ./samples { rules_text }
 
@@ -31,6 +32,24 @@ test "the example is converted" with scenarios {
       "A-1002,2026-11-03,Tienda Lupita,129.00,1,JABON,1,85.34,0.00,0.000000,0.160000",
       "A-1002,2026-11-03,Tienda Lupita,129.00,2,ARROZ,1,30.01,0.00,0.000000,0.000000",
     ]
+  })
+}
+
+test "the account and what's set aside are saved beside the import" with scenarios {
+  with_tool(() => {
+    _ = run_command(usual)
+    account = read_file("out/account.csv") else panic("it's missing")
+    expect account.starts_with(
+      "\u{feff}invoice,old_line,old_sku,sku,quantity,listed,free,discount,paid,moved,"
+        + "new_total,net,ieps,iva,note\r\n"
+    )
+    expect account.lines()[3].starts_with(
+      "A-1001,3,FIESTA,CERVEZA,24,420.00,0.00,0.00,420.00,0.00,420.00,286.22,75.85,57.93,"
+    )
+    expect read_file("out/set-aside.csv")
+      == "\u{feff}input_line,invoice,reason\r\n"
+        + "3,A-1003,no prices within the allowed adjustment were found that come to 99.00\r\n"
+    expect read_file_bytes("out/set-aside.jsonl") == concat([invoices.lines()[2], "\n"])
   })
 }
 
