@@ -114,6 +114,11 @@ test "a tie for a discount's odd centavo is tried each way" {
     == ["1 x 24.08 - 14.75, 1 x 24.08 - 14.75, 4 x 24.08 - 58.98 = 82.20"]
 }
 
+test "the third line may have the higher price" {
+  expect ways(soap(40, 882), allowing(0.01, 0), lines: 3)
+    == ["6 x 19, 30 x 19.01, 4 x 19.01 = 882.00"]
+}
+
 test "whatever the rules allow, a line moves by up to 0.50" {
   totals = for_item(soap(24, 240), allowing(100, 100)).map(way => way.charge.gross())
   expect totals.size == 101 and totals.min() == 239.50 and totals.max() == 240.50
@@ -121,6 +126,19 @@ test "whatever the rules allow, a line moves by up to 0.50" {
 
 type Few = Int where 1 <= it <= 50
 type Leeway = Int where 0 <= it <= 5
+
+test "up to 50 units are divided in every way" {
+  quantity = each(1..51)
+  target = Target.of(soap(quantity, 100), example_rules())
+  var at_one_price = Set<Int>(), at_two_prices = Set<Int>()
+  each_division(target.line(quantity, 1), (a, b) => {
+    at_one_price.add(a.quantity)
+    at_one_price.add(b.quantity)
+  })
+
+  target.each_count(1, quantity - 1, 1000, count => { at_two_prices.add(count) })
+  expect at_one_price.size == quantity - 1 and at_two_prices == at_one_price
+}
 
 test "with two decimals, every total that one or two lines can reach is found" (
   quantity: Few,

@@ -8,7 +8,7 @@ import ./money { UnitPrice }
 import ./new_system { Rounding, TaxRounding }
 import ./old_system { Discount, Invoice }
 import ./rules { Allowed, Part, Product }
-import ./samples { invoice_of }
+import ./samples { example_rules, invoice_of, sold }
 
 // Returns every way to write `quantity` units as exactly `count` lines.
 fn every_division(
@@ -213,4 +213,21 @@ test "the same holds for larger pools, quantities and price changes, unsplit" (s
     price_steps: 300,
     old_lines: 4,
   })
+}
+
+test "a long pool is matched, though its lines' rounding adds up to over five pesos" {
+  var limits = example_rules()
+  limits.rounding.tax = :per_invoice
+  expect conversion.convert(invoice_of(List.filled(1500, sold(1, "JABON", 99))), limits) succeeds
+}
+
+test "one pool can make up what another is far short of" {
+  var limits = example_rules()
+  limits.rounding.tax = :per_invoice
+  limits.allowed.unit_price = 0
+
+  // The soap comes to 9899.44, and the chips to 127.56.
+  lines = List.filled(100, sold(1, "JABON", 99)) + List.filled(127, sold(1, "PAPAS", 1))
+  expect conversion.convert(invoice_of(lines), limits) succeeds
+  expect conversion.convert(invoice_of(lines[2..]), limits) fails :no_match(_)
 }
