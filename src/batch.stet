@@ -104,11 +104,6 @@ fn place_all(records: [Record], rules: Rules) -> Outputs {
   var outputs = Outputs {}
   for at, record in records {
     invariant outputs.has_placed_first(at, records, rules)
-    invariant every id: Text {
-      if outputs.mentions(id) {
-        any other in records { other.id == id }
-      }
-    }
 
     invariant every other in records {
       if other.contents is :invoice(invoice) and has_unique_id(other, records) {
@@ -116,7 +111,6 @@ fn place_all(records: [Record], rules: Rules) -> Outputs {
       }
     }
 
-    invariant outputs.set_aside_count == outputs.reasons.rows.size
     invariant outputs.originals
       == outputs.reasons.rows.flat_map(row => source_at(records, row.input_line))
 

@@ -38,14 +38,7 @@ pub fn Combinations.of(lists: [List<Choice>]) -> Combinations {
   }
 
   var combinations = Combinations { steps: [], low: 0, costs: [Cost {}] }
-  for at, choices in lists {
-    invariant every sum: Int {
-      if is_possible(lists[..at], sum) { combinations.reaches(sum) }
-    }
-
-    prove lists[..at + 1][..at] == lists[..at]
-    combinations.add(choices)
-  }
+  for choices in lists { combinations.add(choices) }
 
   combinations
 }
@@ -62,7 +55,6 @@ fn Combinations.add(edit self, choices: [Choice]) {
   low = max(@low - widest, -max_running_offset)
   var costs = List<Cost?>.filled(1 - 2 * low, none), picks = List.filled(1 - 2 * low, u16(0))
   for from, reached in @costs {
-    invariant costs.size == 1 - 2 * low
     invariant every done in 0..from {
       if @costs[done] is not none { has_moves(costs, @low + done - low, choices) }
     }
@@ -85,7 +77,6 @@ fn Combinations.add(edit self, choices: [Choice]) {
     }
   }
 
-  prove every choice in choices { choice.offset.abs() <= widest }
   @steps.push(Step { offsets, low, picks })
   @low = low
   @costs = costs

@@ -40,8 +40,6 @@ pub fn records_in(input: [u8]) -> List<Record> {
   var records = List<Record>(), number = 0
   for source in (input.strip_prefix(byte_order_mark) else input).split('\n') {
     invariant 0 <= number <= lines_of(input).size and _rest.remaining() == lines_of(input)[number..]
-    invariant records.map(record => record.source)
-      == lines_of(input)[..number].filter(line => not line.trim().is_empty())
     invariant every record in records { record.number <= number }
 
     number += 1

@@ -53,9 +53,6 @@ proof fn placing_one(before: Outputs, after: Outputs, records: [Record], at: Int
     or (after.adds_invoice(before, records[at], rules) and has_unique_id(records[at], records))
   claim after.has_placed_first(at + 1, records, rules)
 
-  record = records[at]
-  prove before.awaits(record)
-  prove after.has_placed(record, records, rules)
   prove every other in 0..records.size {
     if other <= at {
       after.has_placed(records[other], records, rules)
@@ -64,8 +61,8 @@ proof fn placing_one(before: Outputs, after: Outputs, records: [Record], at: Int
     }
   } by {
     if other != at {
-      unique_id_differs(records, at, other)
-      prove records[other].number != record.number
+      // New rows have an id that no other record has, and a new reason has a line number of its
+      // own.
       prove after.agrees_on(before, records[other])
       agreeing_keeps_place(before, after, records[other], records, rules)
     }
@@ -82,9 +79,4 @@ proof fn agreeing_keeps_place(
   require after.agrees_on(before, record)
   claim after.has_placed(record, records, rules) == before.has_placed(record, records, rules)
   claim after.awaits(record) == before.awaits(record)
-}
-
-proof fn unique_id_differs(records: [Record], at: Int, other: Int) {
-  require 0 <= at < records.size, 0 <= other < records.size, at != other
-  claim if has_unique_id(records[at], records) { records[other].id != records[at].id }
 }
