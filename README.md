@@ -40,7 +40,7 @@ See [example/rules.json](example/rules.json).
 
 | Field | Meaning |
 |-|-|
-| `rounding.mode` | `half_up`, `half_even`, `half_down`, `up` or `down`. |
+| `rounding.mode` | `half_up`, `half_even`, `half_down`, `up` (or `ceiling`) or `down` (or `floor`). |
 | `rounding.price_decimals` | How many decimals a unit price has, from 2 to 6. |
 | `rounding.tax` | `per_line`, or `per_invoice` to tax the lines that have the same rates together. |
 | `allowed.unit_price` | How far a unit price may be from the nearest pretax price. |
@@ -67,8 +67,12 @@ The new system is taken to work like this, where `round` is to the centavo:
 
 Some totals can't be reached at all. One unit at 99.00 with 16% IVA is set aside, since 85.34 comes to
 98.99 and 85.35 to 99.01. The search is also bounded, so it could miss an unusual match. Whatever the
-rules allow, it moves a line by at most 0.50 and a split line's prices by at most 0.05, and keeps
-the running total within about 5.00 of the old one.
+rules allow:
+- It moves a line by at most 0.50, and keeps the running total within about 5.00 of the old one.
+- A split line has at most two different prices. Each is the nearest price, or the next one up or
+  down, or up to five whole centavos from the nearest.
+- The parts of a split line share its discount in proportion to their amounts.
+- A line of over 50 units isn't divided in every possible way.
 
 ## Reading the account
 
@@ -82,21 +86,51 @@ new lines that it became. If rounding tax per invoice changes the tax, that has 
 
 ## What's proved
 
+The proofs run from an invoice and the rules, once their JSON is read, to the rows that are handed to
+the CSV writer. They hold for every run that finishes. They don't rule out that the program stops on a
+fault of its own, and then it saves nothing.
+
 **Proved for every input:**
-- Unpacking bundles keeps each product's quantity, and every centavo that was listed.
+- Each line of the input that isn't blank ends up in exactly one place. Either it's imported once,
+  whole and with its account, or it's set aside with one reason and handed back as it came. Nothing
+  else is imported, and a repeated id never is. (src/records.stet, src/batch.stet)
+- The recalculation and the removal of tax follow the formulas above, in every rounding mode, per line
+  and per invoice. src/formulas.stet states them apart from the code. (src/new_system.stet)
+- Each product and bundle has the rates, contents and right to discounts that the rules give it.
+  (src/rules.stet)
+- Unpacking bundles keeps each product's quantity, and every centavo that was listed. (src/items.stet)
 - Discounts are spread in full, only on lines that qualify, and take no line below nothing.
-- Each row of the account adds up, and an invoice's rows come to both its old and its new total.
-- Rounding changes an amount or a tax by less than a centavo.
-- An invoice that's refused adds nothing to import.csv or account.csv.
+  (src/discounts.stet)
+- The shares that are worked out for a bundle or a discount are in proportion, to within a centavo.
+- The rows to import hold just the lines that passed the checks below, under the right product and
+  invoice, and each price reads back exactly from its text. (src/import_file.stet)
+- Each row of the account shows its own line's amounts, and adds up. (src/account.stet)
 
 **Checked on every invoice,** since the search itself isn't proved. It's proved that no invoice is
-accepted without these checks. If one failed, the program would stop and save nothing.
+accepted without these checks (src/conversion.stet). If one failed, the program would stop.
 - Recalculating the new lines gives the old total.
 - Splitting a line keeps its quantity.
 - A line's discount is its own share without the tax, to within a centavo, or the whole amount if it
   cost nothing.
 - Prices and line totals are within the allowed adjustment, and just what was free is free.
 
-**Only tested:** that the recalculation and the removal of tax follow the formulas above, that shares
-are in proportion, that the search finds a match and prefers the best, and the reading and writing of
-files. test/recalculate.py audits the built program's files with arithmetic of its own.
+From those it's proved that an invoice's rows, as the new system reads them, come to the old total,
+hold the old quantity of each product, and have a discount only where an old line of that product was
+free or qualified for one. So is that its account comes to both totals, and that `moved` adds up to
+zero. (src/accepted.stet)
+
+**That a good invoice is accepted is proved only in part.**
+- It's proved that other invoices can keep one out only by sharing its id, and that a refusal is true
+  if it's for an unknown code on a line, a size over the limits, a discount that's too large or a total
+  that doesn't add up. With tax rounded per line, it's also proved that no combination of the prices
+  that were found is overlooked, within the 5.00 bound.
+- Finding those prices, the pools when tax is rounded per invoice, and taking the best match are only
+  tested. src/search.tests compares whole invoices with brute force, within the bounds above. They have
+  up to four lines, and up to 8 units on a line that's split in three, 50 on one that's split in two,
+  and 200 otherwise.
+
+**Also only tested:** reading JSON, including the id of an invoice that's otherwise unreadable; that
+each share of a discount goes to the line that it was worked out for, and who gets an odd centavo; how
+the account divides a total into net, IEPS and IVA; the wording of notes and reasons; turning rows into
+CSV; and saving the files. test/recalculate.py audits the built program's files with arithmetic of its
+own.

@@ -12,7 +12,7 @@ const max_move: Money = 0.50
 // The prices on a split line are tried up to this many centavos from the nearest price.
 const max_split_change = 5
 
-// A line is divided at one price by taking off at most this many units. The rounding of a 16% or 8%
+// Every way to take up to this many units off a line is tried. The rounding of a 16% or 8%
 // tax repeats every 25 centavos, so larger parts would seldom reach a new total.
 const max_division = 25
 
