@@ -12,7 +12,7 @@ const max_move: Money = 0.50
 // The prices on a split line are tried up to this many centavos from the nearest price.
 const max_split_change = 5
 
-// Every way to take up to this many units off a line is tried. The rounding of a 16% or 8%
+// A line is divided at one price by taking off at most this many units. The rounding of a 16% or 8%
 // tax repeats every 25 centavos, so larger parts would seldom reach a new total.
 const max_division = 25
 
@@ -141,32 +141,25 @@ fn each_division(line: Line, visit: fn(Line, Line)) {
 fn Target.each_split(self, total: Money, line_count: Int, visit: fn(Line, Line)) {
   if @quantity < line_count { return }
   (least, most) = @amount_range(total, line_count) else return
+  first_centavo = least - least.floor_mod(units_per_centavo)
   for at, price in @split_prices {
     base = price.units * @quantity
     if base > most { return }
     if base >= least { each_division(@line(@quantity, price), visit) }
 
-    // Raise just enough units to a higher price to add each centavo.
+    // Raise some units to a higher price. Of a large quantity, raise just enough to add each
+    // centavo.
     for higher in @split_prices[at + 1..] {
       gap = (higher - price).units
       if base + gap * @quantity <= least { continue }
-      first = max((least - base).ceil_div(gap), 1)
+      first = max((first_centavo - base).ceil_div(gap), 1)
       last = min((most - base).floor_div(gap), @quantity - 1)
-      stride = units_per_centavo.ceil_div(gap)
-      @each_count(first, last, stride, count => {
+      stride = if @quantity <= 2 * max_division { 1 } else { units_per_centavo.ceil_div(gap) }
+      for count in first..=last by stride {
         visit(@line(@quantity - count, price), @line(count, higher))
-      })
+      }
     }
   }
-}
-
-// Visits the counts from `first` to `last` that are `stride` apart, and all of those that leave
-// only a few units on either line, since each of those rounds in its own way.
-fn Target.each_count(self, first: Int, last: Int, stride: Int, visit: fn(Int)) {
-  for count in first..=last by stride { visit(count) }
-  if stride == 1 { return }
-  for count in first..=min(last, max_division) { visit(count) }
-  for count in max(first, @quantity - max_division)..=last { visit(count) }
 }
 
 // Returns the prices that the parts of a split line may have, in rising order.

@@ -119,6 +119,11 @@ test "the third line may have the higher price" {
     == ["6 x 19, 30 x 19.01, 4 x 19.01 = 882.00"]
 }
 
+test "a large quantity is divided at amounts that are whole centavos" {
+  expect ways(with_ieps(soap(1200, 9831), 1.6), allowing(0.0001, 0, decimals: 4), lines: 3)
+    == ["585 x 2.7163, 15 x 2.7163, 600 x 2.7164 = 9831.00"]
+}
+
 test "whatever the rules allow, a line moves by up to 0.50" {
   totals = for_item(soap(24, 240), allowing(100, 100)).map(way => way.charge.gross())
   expect totals.size == 101 and totals.min() == 239.50 and totals.max() == 240.50
@@ -129,14 +134,17 @@ type Leeway = Int where 0 <= it <= 5
 
 test "up to 50 units are divided in every way" {
   quantity = each(1..51)
-  target = Target.of(soap(quantity, 100), example_rules())
+  target = Target.of(soap(quantity, 116), allowing(0.000001, 0, decimals: 6))
   var at_one_price = Set<Int>(), at_two_prices = Set<Int>()
-  each_division(target.line(quantity, 1), (a, b) => {
-    at_one_price.add(a.quantity)
-    at_one_price.add(b.quantity)
+  target.each_split(116, 2, (first, second) => {
+    if first.unit_price == second.unit_price {
+      at_one_price.add(first.quantity)
+      at_one_price.add(second.quantity)
+    } else {
+      at_two_prices.add(second.quantity)
+    }
   })
 
-  target.each_count(1, quantity - 1, 1000, count => { at_two_prices.add(count) })
   expect at_one_price.size == quantity - 1 and at_two_prices == at_one_price
 }
 
