@@ -31,7 +31,7 @@ test "an invoice that's set aside is explained and kept, and the rest go on" {
 }
 
 test "invoices with the same id are all set aside, even if one can't be read" {
-  input = soap_invoice("A", "116") + soap_invoice("A", each("116", "232", "-1"))
+  input = soap_invoice("A", "116") + soap_invoice("A", each("116", "232", "-1", `116,"total":116`))
   outcome = convert(input, example_rules())
   expect outcome.rows_of("import.csv").is_empty() and outcome.set_aside == 2
   expect outcome.rows_of("set-aside.csv")[0] == "1,A,another invoice in the file has the same id"

@@ -60,6 +60,7 @@ fn Record.read(number: Int, source: [u8]) -> Record {
 }
 
 fn id_in_unreadable(source: [u8]) -> Text? {
-  document = json.parse(source) catch _ { return none }  // The invoice is set aside as unreadable.
+  options = json.Options { allow_duplicates: true }
+  document = json.parse_with(source, options) catch _ { return none }  // It isn't even JSON.
   document.at("id").as_text()
 }
