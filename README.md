@@ -120,10 +120,10 @@ free or qualified for one. So is that its account comes to both totals, and that
 zero. (src/accepted.stet)
 
 **That a good invoice is accepted is proved only in part.**
-- It's proved that other invoices can keep one out only by sharing its id, and that a refusal is true
-  if it's for an unknown code on a line, a size over the limits, a discount that's too large or a total
-  that doesn't add up. With tax rounded per line, it's also proved that no combination of the prices
-  that were found is overlooked, within the 5.00 bound.
+- It's proved that other invoices can keep one out only by sharing its id, that unpacking refuses only
+  an unknown code or a size over the limits, and that a discount is found too large, or a total wrong,
+  only if it is. With tax rounded per line, it's also proved that no combination of the prices that
+  were found is overlooked, within the 5.00 bound.
 - Finding those prices, the pools when tax is rounded per invoice, and taking the best match are only
   tested. src/search.tests compares whole invoices with brute force, within the bounds above. They have
   up to four lines, and up to 8 units on a line that's split in three, 50 on one that's split in two,
