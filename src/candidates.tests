@@ -124,6 +124,20 @@ test "a large quantity is divided at amounts that are whole centavos" {
     == ["585 x 2.7163, 15 x 2.7163, 600 x 2.7164 = 9831.00"]
 }
 
+test "a split can use any allowed price, and not just the next one or whole centavos" {
+  expect ways(soap(3, 340.50), allowing(0.005, 0, decimals: 4), lines: 2).size == 1
+}
+
+test "three lines can have three prices" {
+  expect ways(with_ieps(soap(5, 705.70), 1.6), allowing(0.02, 0), lines: 3).size == 1
+  expect ways(soap(500, 14_250), rounded(allowing(0.02, 0), :down), lines: 3).size == 1
+}
+
+test "two large parts can use a price at the limit" {
+  limits = rounded(allowing(0.0002, 0, decimals: 4), :down)
+  expect ways(soap(100, 20_750), limits, lines: 2).size == 1
+}
+
 test "whatever the rules allow, a line moves by up to 0.50" {
   totals = for_item(soap(24, 240), allowing(100, 100)).map(way => way.charge.gross())
   expect totals.size == 101 and totals.min() == 239.50 and totals.max() == 240.50
