@@ -37,12 +37,18 @@ fn nearest_price(item: Item, limits: Rules) -> UnitPrice {
   item.product.rates.pretax_price(item.listed, item.quantity, limits.rounding)
 }
 
-// README.md's bounds on the prices of a split line.
-fn is_within_bounds(lines: [Line], nearest: UnitPrice, step: UnitPrice) -> Bool {
-  Set.of(lines.map(line => line.unit_price)).size <= 2 and lines.all(line => {
-    change = (line.unit_price - nearest).abs()
-    change == step or (change % 0.01 == 0 and change <= 0.05)
+// README.md's bound on the prices of a split line: all but one of its parts have at most half of
+// the units, and are within ten prices or ten centavos of what the nearest price gives.
+fn is_within_bounds(lines: [Line], nearest: UnitPrice, rounding: Rounding) -> Bool {
+  quantity = lines.sum(line => line.quantity)
+  small_parts = lines.count(line => {
+    at_nearest = Line { ..line, unit_price: nearest }.amount(rounding.mode)
+    is_near = (line.unit_price - nearest).abs() <= rounding.price_step() * 10
+      or (line.amount(rounding.mode) - at_nearest).abs() <= 0.10
+    2 * line.quantity <= quantity and is_near
   })
+
+  small_parts >= lines.size - 1
 }
 
 // Returns every allowed pricing of up to `most_lines` lines, which share the discount by amount.
@@ -62,7 +68,7 @@ fn every_pricing(item: Item, limits: Rules, most_lines: Int) -> List<Entry> {
   var pricings = List<Entry>()
   for count in 1..=most_lines {
     for lines in every_division(item.quantity, count, prices, rates) {
-      if count > 1 and not is_within_bounds(lines, nearest, step) { continue }
+      if not is_within_bounds(lines, nearest, limits.rounding) { continue }
       for direction in [Round.floor, :ceiling] {
         discount = rates.pretax_amount(item.discount(), direction)
         shares = discount.split_by_weights(lines.map(line => line.amount(mode).units)) else continue
@@ -213,6 +219,32 @@ test "the same holds for larger pools, quantities and price changes, unsplit" (s
     price_steps: 300,
     old_lines: 4,
   })
+}
+
+// Whole invoices seldom need an unusual split, since another line can take up the centavo.
+test "a line is offered at every total that it can reach, at the least cost" (seed: u32) {
+  set_time_limit(120s)
+  var rng = random.new(seed)
+  scope = Scope { most_lines: 3, quantity: 6, price_steps: 5, old_lines: 1 }
+  limits = draw_rules(edit rng, :per_line, scope)
+  invoice = draw_invoice(edit rng, limits, scope)
+  var unpacked = items.unpack(invoice, limits)
+  discounts.spread(edit unpacked, invoice, limits)
+  item = unpacked[0]
+  offered = candidates.for_item(item, limits).map(way => Entry { item, lines: way.lines })
+  expect least_costs(offered, limits)
+    == least_costs(every_pricing(item, limits, scope.most_lines), limits)
+}
+
+fn least_costs(pricings: [Entry], limits: Rules) -> Map<Money, (Int, Money, UnitPrice)> {
+  var by_total = Map<Money, (Int, Money, UnitPrice)>()
+  for pricing in pricings {
+    cost = cost_of([pricing], limits)
+    edit least = by_total.get_or_insert(pricing.charge(limits.rounding).gross(), cost)
+    if cost < least { least = cost }
+  }
+
+  by_total
 }
 
 test "a long pool is matched, though its lines' rounding adds up to over five pesos" {
