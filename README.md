@@ -69,8 +69,8 @@ Some totals can't be reached at all. One unit at 99.00 with 16% IVA is set aside
 98.99 and 85.35 to 99.01. The search is also bounded, so it could miss an unusual match. Whatever the
 rules allow:
 - It moves a line by at most 0.50, and keeps the running total within about 5.00 of the old one.
-- A split line has at most two different prices. Each is the nearest price, or the next one up or
-  down, or up to five whole centavos from the nearest.
+- It splits a line in three at most. All but one of the parts are tried at the nearest price, and at
+  the next ten amounts up and down that the allowed prices give.
 - The parts of a split line share its discount in proportion to their amounts.
 - A line of over 50 units isn't divided in every possible way.
 

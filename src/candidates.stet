@@ -9,12 +9,15 @@ import ./rules { Allowed, Rules }
 // with the square of the distance.
 const max_move: Money = 0.50
 
-// The prices on a split line are tried up to this many centavos from the nearest price.
-const max_split_change = 5
+// A small part of a split line has at most this many units. The rounding of a 16% or 8% tax repeats
+// every 25 centavos, so larger parts would seldom reach a new total.
+const max_small_part = 25
 
-// A line is divided at one price by taking off at most this many units. The rounding of a 16% or 8%
-// tax repeats every 25 centavos, so larger parts would seldom reach a new total.
-const max_division = 25
+// A small part is tried at its nearest price, and at this many amounts on each side of that.
+const max_other_amounts = 10
+
+// Two large parts are tried at prices up to this many centavos from the nearest price.
+const max_split_change = 5
 
 // `charge` is what the new system would charge for an invoice that had only these lines.
 pub data Candidate { lines: List<Line>, charge: Totals, cost: Cost }
@@ -25,11 +28,19 @@ data Target {
   rates: Rates,
   paid: Money,
   price: UnitPrice,
+  small_parts: List<Line> = [],
   split_prices: List<UnitPrice> = [],
   discounts: List<Money>,  // the item's discount without its tax, rounded each way
   allowed: Allowed,
   rounding: Rounding,
 }
+
+// The search for one total. `chosen` has the undiscounted lines that are being tried so far.
+data Attempt { total: Money, chosen: List<Line> = [], best: Candidate? = none }
+
+// The lines that are still to be chosen. Their amounts have to add up to between `least` and
+// `most`.
+data Rest { line_count: Int, quantity: Quantity, least: Money, most: Money }
 
 // Returns the best candidate for each total that the item can be brought to.
 pub fn for_item(item: Item, rules: Rules) -> List<Candidate> {
@@ -47,22 +58,19 @@ pub fn for_item(item: Item, rules: Rules) -> List<Candidate> {
   found
 }
 
-// Fewer lines are always better, so more are only tried for a total that fewer can't reach.
+// Fewer lines are always better, so more are only tried for a total that fewer can't reach. Some
+// ordinary totals need three, such as 100 units at 10.00 with 16% IVA.
 fn Target.best_for(self, total: Money) -> Candidate? {
-  var best: Candidate? = none
-  @each_single_line(total, line => @try_lines([line], total, edit best))
-  if best is not none { return best }
+  var attempt = Attempt { total }
+  for line_count in 1..=min(@quantity, 3) {
+    (low, high) = @rates.net_range(total, line_count, @rounding) else continue
+    least = low + @discounts[0]
+    most = high + @discounts[@discounts.size - 1]
+    @complete(edit attempt, Rest { line_count, quantity: @quantity, least, most }, @small_parts)
+    if attempt.best is not none { break }
+  }
 
-  @each_split(total, 2, (first, second) => @try_lines([first, second], total, edit best))
-  if best is not none { return best }
-
-  // Some ordinary totals need three lines, such as 100 units at 10.00 with 16% IVA.
-  @each_split(total, 3, (first, second) => {
-    each_division(first, (a, b) => @try_lines([a, b, second], total, edit best))
-    each_division(second, (a, b) => @try_lines([first, a, b], total, edit best))
-  })
-
-  best
+  attempt.best
 }
 
 fn Target.of(item: Item, rules: Rules) -> Target {
@@ -79,6 +87,7 @@ fn Target.of(item: Item, rules: Rules) -> Target {
     rounding: rules.rounding,
   }
 
+  target.small_parts = target.list_small_parts()
   target.split_prices = target.list_split_prices()
   target
 }
@@ -99,92 +108,151 @@ fn Target.price_range(self) -> (UnitPrice, UnitPrice) {
   (max(@price - change, 0), @price + change)
 }
 
-// Returns the least and the most that this many lines can hold and still come to `total`, or none
-// if they can't. Both are before rounding, discount and tax, in a UnitPrice's smallest units.
-fn Target.amount_range(self, total: Money, line_count: Int) -> (Int, Int)? {
-  (low, high) = try @rates.net_range(total, line_count, @rounding)
+fn Target.change(self, line: Line) -> UnitPrice { (line.unit_price - @price).abs() }
 
+// Returns the least and the most that the rest can hold before its amounts are rounded, in a
+// UnitPrice's smallest units.
+fn Rest.unrounded(self, rounding: Rounding) -> (Int, Int) {
   // With two decimals, a line's amount is never rounded.
-  slack = if @rounding.price_decimals == 2 { 0 } else { line_count * units_per_centavo / 2 }
-  (loss, gain) = @rounding.error_in_half_centavos()
-  least = (low + @discounts[0]).units * units_per_centavo - gain * slack
-  most = (high + @discounts[@discounts.size - 1]).units * units_per_centavo + loss * slack
-  (least, most)
+  slack = if rounding.price_decimals == 2 { 0 } else { @line_count * units_per_centavo / 2 }
+  (loss, gain) = rounding.error_in_half_centavos()
+  (@least.units * units_per_centavo - gain * slack, @most.units * units_per_centavo + loss * slack)
 }
 
-// With six decimals, thousands of allowed prices can give the same total. So this works back from
-// the total to the nearest of them. A price at the very edge may round the other way, so its
-// neighbors are visited too.
-fn Target.each_single_line(self, total: Money, visit: fn(Line)) {
-  (least, most) = @amount_range(total, 1) else return
+// Returns none if the part wouldn't leave a unit for each of the other lines.
+fn Rest.without(self, part: Line, mode: Round) -> Rest? {
+  line_count = @line_count - 1
+  quantity = @quantity - part.quantity
+  if quantity < line_count { return none }
+
+  amount = part.amount(mode)
+  Rest { line_count, quantity, least: @least - amount, most: @most - amount }
+}
+
+// Tries the ways to choose the rest of the lines. Each is one of `small_parts`, apart from the last
+// one or two, which are worked back from the amount that's left.
+fn Target.complete(self, edit attempt: Attempt, rest: Rest, small_parts: [Line]) {
+  // Some price has to change by at least this much.
+  (least, most) = rest.unrounded(@rounding)
+  at_nearest = @price.units * rest.quantity
+  needed = UnitPrice.units(max(max(least - at_nearest, at_nearest - most), 0) / rest.quantity)
+  so_far = attempt.chosen.sum(line => @change(line))
+  if needed > @allowed.unit_price or not attempt.would_gain(so_far + needed) { return }
+
+  if rest.line_count == 1 {
+    for centavos in rest.least.units..=rest.most.units {
+      if @line_for(rest.quantity, Money.units(centavos)) is some(last) {
+        @try_lines(edit attempt, [last])
+      }
+    }
+
+    return
+  }
+
+  if rest.line_count == 2 {
+    @each_split(rest, (first, second) => @try_lines(edit attempt, [first, second]))
+  }
+
+  for at, part in small_parts {
+    if not attempt.would_gain(so_far + @change(part)) { break }
+    after = rest.without(part, @rounding.mode) else continue
+    attempt.chosen.push(part)
+    @complete(edit attempt, after, small_parts[at..])
+    _ = attempt.chosen.pop()
+  }
+}
+
+// Whether lines whose prices change by this much would be better than the best so far.
+fn Attempt.would_gain(self, price_change: UnitPrice) -> Bool {
+  rival = @best else return true
+  price_change < rival.cost.price_change
+}
+
+// Returns the line that has this amount at the nearest allowed price, if any has. With six
+// decimals, thousands of prices can give the same amount.
+fn Target.line_for(self, quantity: Quantity, amount: Money) -> Line? {
+  (least, most) = Rest { line_count: 1, quantity, least: amount, most: amount }.unrounded(@rounding)
   step = @rounding.price_step()
   (cheapest, dearest) = @price_range()
-  low = max(step * least.ceil_div(@quantity * step.units), cheapest)
-  high = min(step * most.floor_div(@quantity * step.units), dearest)
-  if low > high { return }
+  low = max(step * least.ceil_div(quantity * step.units), cheapest)
+  high = min(step * most.floor_div(quantity * step.units), dearest)
+  if low > high { return none }
 
+  // A price at the very edge may round the other way, so its neighbors are tried too.
   nearest = @price.clamp(low, high)
   for price in [nearest, nearest - step, nearest + step] {
-    if low <= price <= high { visit(@line(@quantity, price)) }
+    line = @line(quantity, price)
+    if low <= price <= high and line.amount(@rounding.mode) == amount { return line }
   }
+
+  none
 }
 
-// Each line's tax is rounded by itself, so dividing one can reach a total that it skips.
-fn each_division(line: Line, visit: fn(Line, Line)) {
-  for count in 1..=min(line.quantity / 2, max_division) {
-    visit(Line { ..line, quantity: line.quantity - count }, Line { ..line, quantity: count })
+// Returns the small parts that may be split off, with those at the nearest prices first.
+fn Target.list_small_parts(self) -> List<Line> {
+  step = @rounding.price_step()
+  (cheapest, dearest) = @price_range()
+  var parts = List<Line>()
+  for quantity in 1..=min(@quantity / 2, max_small_part) {
+    at_nearest = @line(quantity, @price).amount(@rounding.mode)
+    for distance in -max_other_amounts..=max_other_amounts {
+      // Step by prices or by centavos, whichever changes the amount more.
+      if step * quantity >= 0.01 {
+        price = @price + step * distance
+        if cheapest <= price <= dearest { parts.push(@line(quantity, price)) }
+      } else if @line_for(quantity, at_nearest + Money.units(distance)) is some(part) {
+        parts.push(part)
+      }
+    }
   }
+
+  parts.sort_by_int(part => @change(part).units)
+  parts
 }
 
-// Visits pairs of undiscounted lines that hold the whole quantity, and that might come to `total`
-// once they're made into `line_count` lines.
-fn Target.each_split(self, total: Money, line_count: Int, visit: fn(Line, Line)) {
-  if @quantity < line_count { return }
-  (least, most) = @amount_range(total, line_count) else return
-  first_centavo = least - least.floor_mod(units_per_centavo)
+// Visits pairs of lines of any size, at two of `split_prices`, that might make up the rest.
+fn Target.each_split(self, rest: Rest, visit: fn(Line, Line)) {
+  (least, most) = rest.unrounded(@rounding)
   for at, price in @split_prices {
-    base = price.units * @quantity
+    base = price.units * rest.quantity
     if base > most { return }
-    if base >= least { each_division(@line(@quantity, price), visit) }
 
-    // Raise some units to a higher price. Of a large quantity, raise just enough to add each
-    // centavo.
+    // Raise some units to a higher price, enough at a time to add a twentieth of a centavo. After
+    // a whole centavo, the parts would tend to round just as they did before.
     for higher in @split_prices[at + 1..] {
       gap = (higher - price).units
-      if base + gap * @quantity <= least { continue }
-      first = max((first_centavo - base).ceil_div(gap), 1)
-      last = min((most - base).floor_div(gap), @quantity - 1)
-      stride = if @quantity <= 2 * max_division { 1 } else { units_per_centavo.ceil_div(gap) }
-      for count in first..=last by stride {
-        visit(@line(@quantity - count, price), @line(count, higher))
+      if base + gap * rest.quantity <= least { continue }
+      first = max((least - base).ceil_div(gap), 1)
+      last = min((most - base).floor_div(gap), rest.quantity - 1)
+      for count in first..=last by max(units_per_centavo / (20 * gap), 1) {
+        visit(@line(rest.quantity - count, price), @line(count, higher))
       }
     }
   }
 }
 
-// Returns the prices that the parts of a split line may have, in rising order.
+// Returns the prices that two large parts may have, in rising order.
 fn Target.list_split_prices(self) -> List<UnitPrice> {
   step = @rounding.price_step()
   var prices: List<UnitPrice> = [@price - step, @price + step]
   for centavos in -max_split_change..=max_split_change {
-    prices.push_unique(@price + UnitPrice.units(centavos * units_per_centavo))
+    prices.push(@price + UnitPrice.units(centavos * units_per_centavo))
   }
 
   (cheapest, dearest) = @price_range()
-  prices.filter(price => cheapest <= price <= dearest).sorted()
+  var allowed = prices.map(price => price.clamp(cheapest, dearest)).sorted()
+  allowed.dedup()
+  allowed
 }
 
-// Tries these lines with each discount, which they share in proportion to their amounts. They're
-// kept if they come to `total`, and their prices are nearer than the best so far.
-fn Target.try_lines(self, undiscounted: [Line], total: Money, edit best: Candidate?) {
-  cost = Cost {
-    splits: undiscounted.size - 1,
-    moved: (total - @paid).abs(),
-    price_change: undiscounted.sum(line => (line.unit_price - @price).abs()),
-  }
+// Tries these lines and the chosen ones with each discount, which they share by their amounts.
+// They're kept if they come to the total, and their prices are nearer than the best so far.
+fn Target.try_lines(self, edit attempt: Attempt, last: [Line]) {
+  price_change = last.sum(line => @change(line)) + attempt.chosen.sum(line => @change(line))
+  if not attempt.would_gain(price_change) { return }
 
-  if best is some(rival) and rival.cost <= cost { return }
-
+  undiscounted = last + attempt.chosen
+  cost = Cost { splits: undiscounted.size - 1, moved: (attempt.total - @paid).abs(), price_change }
   amounts = undiscounted.map(line => line.amount(@rounding.mode).units)
   for discount in @discounts {
     if discount.units >= amounts.sum() { continue }
@@ -196,8 +264,9 @@ fn Target.try_lines(self, undiscounted: [Line], total: Money, edit best: Candida
       lines.rotate_left(first)
       if discount > 0 { share_out(discount, edit lines, @rounding.mode) }
       charge = new_system.recalculate(lines, @rounding)
-      if charge.gross() == total {
-        best = Candidate { lines, charge, cost }
+      if charge.gross() == attempt.total {
+        lines.sort_by(line => line.unit_price)
+        attempt.best = Candidate { lines, charge, cost }
         return
       }
     }

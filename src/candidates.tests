@@ -61,7 +61,7 @@ test "a split makes up what rounding the price lost" {
 
 test "a split can use the last decimal of a price" {
   expect ways(soap(1_000_000, 10_000_000), allowing(0.000001, 0, decimals: 6), lines: 2)
-    == ["340000 x 8.620689, 660000 x 8.62069 = 10000000.00"]
+    == ["355000 x 8.620689, 645000 x 8.62069 = 10000000.00"]
 }
 
 test "a split at one price reaches a total that one line skips" {
@@ -116,12 +116,17 @@ test "a tie for a discount's odd centavo is tried each way" {
 
 test "the third line may have the higher price" {
   expect ways(soap(40, 882), allowing(0.01, 0), lines: 3)
-    == ["6 x 19, 30 x 19.01, 4 x 19.01 = 882.00"]
+    == ["5 x 19, 34 x 19.01, 1 x 19.01 = 882.00"]
 }
 
-test "a large quantity is divided at amounts that are whole centavos" {
+test "a large quantity is split in three at prices less than a centavo apart" {
   expect ways(with_ieps(soap(1200, 9831), 1.6), allowing(0.0001, 0, decimals: 4), lines: 3)
     == ["585 x 2.7163, 15 x 2.7163, 600 x 2.7164 = 9831.00"]
+}
+
+test "a huge quantity is split at counts that round in different ways" {
+  limits = rounded(allowing(0.001, 0, decimals: 3), :half_even)
+  expect ways(with_ieps(soap(1_000_000, 50_000), 2), limits, lines: 3).size == 1
 }
 
 test "a split can use any allowed price, and not just the next one or whole centavos" {
@@ -149,17 +154,16 @@ type Leeway = Int where 0 <= it <= 5
 test "up to 50 units are divided in every way" {
   quantity = each(1..51)
   target = Target.of(soap(quantity, 116), allowing(0.000001, 0, decimals: 6))
-  var at_one_price = Set<Int>(), at_two_prices = Set<Int>()
-  target.each_split(116, 2, (first, second) => {
-    if first.unit_price == second.unit_price {
-      at_one_price.add(first.quantity)
-      at_one_price.add(second.quantity)
-    } else {
-      at_two_prices.add(second.quantity)
-    }
-  })
 
-  expect at_one_price.size == quantity - 1 and at_two_prices == at_one_price
+  // Of any two parts, one has at most half of the units. Three prices are allowed.
+  for count in 1..=quantity / 2 {
+    for steps in -1..=1 {
+      amount = target.line(count, target.price + UnitPrice.units(steps)).amount(:half_up)
+      expect target.small_parts.any(
+        part => part.quantity == count and part.amount(:half_up) == amount
+      )
+    }
+  }
 }
 
 test "with two decimals, every total that one or two lines can reach is found" (

@@ -116,9 +116,9 @@ fn divide(numerator: i128, denominator: i128, mode: Round) -> i128 {
 pub fn Rates.net_range(self, gross: Money, line_count: Int, rounding: Rounding) -> (Money, Money)? {
   times_taxed = if rounding.tax is :per_line { line_count } else { 1 }
 
-  // Each tax is rounded, and IVA is then charged on what IEPS was rounded by.
-  ieps_error = if @ieps > 0 { (1 + @iva).units * 1_000_000 } else { 0 }
-  iva_error = if @iva > 0 { trillion } else { 0 }
+  // A tax is rounded unless its rate is whole, and IVA is charged on what IEPS was rounded by.
+  ieps_error = if @ieps % 1 != 0 { (1 + @iva).units * 1_000_000 } else { 0 }
+  iva_error = if @iva % 1 != 0 { trillion } else { 0 }
   slack = times_taxed * (ieps_error + iva_error) / 2
   (loss, gain) = rounding.error_in_half_centavos()
   exact = i128(gross.units) * trillion

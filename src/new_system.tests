@@ -50,3 +50,10 @@ test "under any rates, the lines' net amount is in the range for their total" (
   range = rates.net_range(recalculate(lines, rounding).gross(), lines.size, rounding)
   expect range is some((low, high)) and low <= nets.sum() <= high
 }
+
+test "a whole rate isn't rounded, so it doesn't widen the range" {
+  rounding = Rounding { mode: each(Round.all), price_decimals: 2, tax: :per_line }
+  whole = Rates { iva: 1, ieps: 2 }
+  expect whole.net_range(6, 3, rounding) == (1, 1)
+  expect whole.net_range(each(5.99, 6.01), 3, rounding) is none
+}
