@@ -37,6 +37,13 @@ test "invoices with the same id are all set aside, even if one can't be read" {
   expect outcome.rows_of("set-aside.csv")[0] == "1,A,another invoice in the file has the same id"
 }
 
+test "a line that isn't UTF-8 is set aside under its id, and keeps its twin out" {
+  latin1 = soap_invoice("A", "232").bytes.replace("ñ", [0xf1])
+  outcome = convert(concat([latin1, soap_invoice("A", "116")]), example_rules())
+  expect outcome.rows_of("import.csv").is_empty()
+  expect outcome.rows_of("set-aside.csv")[0] == "1,A,it can't be read: must be JSON in UTF-8"
+}
+
 test "blank lines, CR LF and a byte-order mark are allowed" {
   input = "\u{feff}{soap_invoice("A", "116")}\n{soap_invoice("B", "99")}".replace("\n", "\r\n")
   outcome = convert(input, example_rules())
