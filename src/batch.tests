@@ -65,6 +65,39 @@ test "damage to one invoice leaves the next alone" (position: u8, new_byte: u8?)
   expect outcome.rows_of("import.csv").any(row => row.starts_with("next,"))
 }
 
+fn imports_twin_of(line: [u8]) -> Bool {
+  convert(concat([line, "\n", soap_invoice("1001", "116")]), example_rules()).accepted > 0
+}
+
+test "whatever follows an id, it keeps that id out" (position: u8, junk: List<u8>, is_cut: Bool) {
+  (start, some(rest)) = soap_invoice("1001", "232").bytes.cut(',') else panic("it has a comma")
+  at = Int(position) % rest.size
+  end = if is_cut { at } else { rest.size }
+  expect not imports_twin_of(concat([start, ",", rest[..at], junk, rest[at..end]]))
+}
+
+test "an id counts wherever an invoice on the line gives it" {
+  other = soap_invoice("B", "116").replace("\n", "")
+  deep = "[".repeat(200) + "]".repeat(200)
+  before = each("", other, "[{other},")
+  earlier = each("", `"id":"B",`, `"customer":"\"}\\",`, `"total":,`, `"lines":` + deep + ",")
+  id = each(`"id":"1001"`, `"id" : 1001`, `"\u0069d":"\u0031001"`)
+  later = each("", `}`, `,"id":"B"}`)
+  expect not imports_twin_of(concat([before, `{`, earlier, id, later]))
+}
+
+test "what only looks like an invoice's id keeps nothing out" {
+  expect imports_twin_of(
+    each(
+      `{"customer":{"id":"1001"},"id":"B"}`,
+      `{"customer":"\"id\":\"1001\"","id":"B"}`,
+      `{"customer":"id","1001":0}`,
+      `{"id":"10011"}`,
+      `{"id":"1001`,
+    )
+  )
+}
+
 // The first two are one id, spelled two ways. The others only look like it.
 table Id  | written: Str | meant: Str {
   plain   | "A"          | "A"
