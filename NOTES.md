@@ -25,5 +25,5 @@ SPEC.md is a short brief, so these were decided without the owner.
 - Codes and invoice numbers are compared exactly, including case and spaces. An unknown code in an `only` list sets the invoice aside.
 - A line that was paid for never becomes free, however large the allowed adjustment is. One that discounts used up is treated as a free case.
 - When tax is rounded per invoice, a line's total is what the new system would charge for that line alone. That's what the allowed adjustment limits.
-- Invoices that share an id are all set aside, since only a clerk can tell which is right. An invoice that can't be read counts too, if its line is valid JSON with an `id` that's text. A run knows nothing of earlier runs.
+- Invoices that share an id are all set aside, since only a clerk can tell which is right. A line that can't be read counts too, under every invoice `id` that can still be made out on it, whether text or a whole number. A run knows nothing of earlier runs.
 - Blank lines in the invoices file are skipped. A file with no invoices gives files with only headings, and exit code 0.

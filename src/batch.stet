@@ -54,7 +54,7 @@ spec fn Outputs.mentions(self, id: Text?) -> Bool {
 }
 
 spec fn has_unique_id(record: Record, records: [Record]) -> Bool {
-  records.count(other => other.id == record.id) == 1
+  record.id is some(id) and records.count(other => other.ids.has(id)) == 1
 }
 
 spec fn source_at(records: [Record], input_line: Int) -> [u8] {
@@ -128,12 +128,20 @@ fn place_all(records: [Record], rules: Rules) -> Outputs {
 
 fn count_ids(records: [Record]) -> Map<Text, Int> {
   claim every id: Text {
-    (result.get(id) else 0) == records.count(record => record.id == id)
+    (result.get(id) else 0) == records.count(record => record.ids.has(id))
   }
 
   var uses_of_id = Map<Text, Int>()
   for record in records {
-    if record.id is some(id) { uses_of_id.increment(id) }
+    spec before = uses_of_id
+    for id in record.ids {
+      invariant every other: Text {
+        (uses_of_id.get(other) else 0) - (before.get(other) else 0)
+          == if record.ids.has(other) and not _rest.has(other) { 1 } else { 0 }
+      }
+
+      uses_of_id.increment(id)
+    }
   }
 
   uses_of_id

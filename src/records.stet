@@ -1,5 +1,5 @@
 // Divides a file of old invoices into its lines, and reads each.
-import json
+import ./damaged_line
 import ./old_system { Invoice }
 import ./refusal { Refusal }
 
@@ -8,17 +8,21 @@ pub const byte_order_mark = "\u{feff}"
 
 pub type Contents = invoice(Invoice) | unreadable(Refusal)
 
-// One line of the input. It has an `id` if that much of it can be read.
+// One line of the input. One that's unreadable may have any number of `ids`, and `id` is the first.
 pub type Record {
   pub readonly number: Int,
   pub readonly source: [u8],
   pub readonly contents: Contents,
   pub readonly id: Text?,
+  pub readonly ids: Set<Text>,
 }
   claim if old_system.parse(@source) returns invoice { @contents == :invoice(invoice) }
 
   // Repeats are looked for under the very id that an invoice would be imported with.
-  claim if @contents is :invoice(invoice) { @id == invoice.id }
+  claim if @contents is :invoice(invoice) {
+    @id == invoice.id and every id in @ids { id == invoice.id }
+  }
+  claim if @id is some(id) { @ids.has(id) }
 
 pub spec fn lines_of(input: [u8]) -> [List<u8>] {
   (input.strip_prefix(byte_order_mark) else input).parts('\n')
@@ -53,14 +57,9 @@ fn Record.read(number: Int, source: [u8]) -> Record {
   claim result.number == number and result.source == source
 
   invoice = old_system.parse(source) catch refusal {
-    return Record { number, source, contents: :unreadable(refusal), id: id_in_unreadable(source) }
+    ids = damaged_line.ids_in(source)
+    return Record { number, source, contents: :unreadable(refusal), id: ids.keys().first(), ids }
   }
 
-  Record { number, source, id: invoice.id, contents: :invoice(invoice) }
-}
-
-fn id_in_unreadable(source: [u8]) -> Text? {
-  options = json.Options { allow_duplicates: true }
-  document = json.parse_with(source, options) catch _ { return none }  // It isn't even JSON.
-  document.at("id").as_text()
+  Record { number, source, id: invoice.id, ids: Set.of([invoice.id]), contents: :invoice(invoice) }
 }
