@@ -28,6 +28,22 @@ test "a free case can't take up a centavo" {
   expect converted(invoice, example_rules()) fails :no_match(99)
 }
 
+test "a line that's allowed to move further than the search goes is told how far it went" {
+  // At 8.62 the line comes to 9999.20, which these limits allow.
+  limits = Rules { ..example_rules(), allowed: Allowed { unit_price: 0, line_total: 1 } }
+  expect reason_for(sold(1000, "JABON", 10), limits)
+    == "no allowed price was found that brings JABON on line 1 within 0.50 of 10000.00"
+}
+
+// Returns what a clerk is told, if no price is found for the line.
+fn reason_for(line: old_system.Line, limits: Rules) -> Text? {
+  _ = convert(invoice_of([line]), limits) catch refusal {
+    if refusal is :no_price(..) { return refusal.explanation() }
+  }
+
+  none
+}
+
 test "an old invoice that doesn't add up is set aside" {
   invoice = Invoice { ..invoice_of([sold(1, "ARROZ", 30)]), total: 30.01 }
   expect converted(invoice, example_rules()) fails :wrong_total(30.01, 30)
