@@ -1,3 +1,4 @@
+import decimal
 import ./money { Money }
 import ./new_system { Rates, Rounding }
 import ./old_system { Discount }
@@ -33,6 +34,22 @@ test "a line that's allowed to move further than the search goes is told how far
   limits = Rules { ..example_rules(), allowed: Allowed { unit_price: 0, line_total: 1 } }
   expect reason_for(sold(1000, "JABON", 10), limits)
     == "no allowed price was found that brings JABON on line 1 within 0.50 of 10000.00"
+}
+
+test "the nearest price never disproves the reason" (dozens: u8, centavos: u16, leeway: u8) {
+  line = sold(12 * (Int(dozens) + 1), "JABON", Money.units(Int(centavos) + 100))
+  allowed = Allowed { unit_price: 0, line_total: Money.units(10 * Int(leeway)) }
+  limits = Rules { ..example_rules(), allowed }
+  reason = reason_for(line, limits) else return
+
+  // Unless it names a distance, a clerk will take it to mean the one in the rules.
+  named = reason.cut_text(" within ").1.map(rest => rest.cut(' ').0)
+  ruled_out = decimal.read(named else "", 2) else allowed.line_total.units
+  rates = Rates { iva: 0.16 }
+  paid = line.price * line.quantity
+  unit_price = rates.pretax_price(paid, line.quantity, limits.rounding)
+  nearest = new_system.Line { quantity: line.quantity, unit_price, rates }
+  expect (new_system.recalculate([nearest], limits.rounding).gross() - paid).abs().units > ruled_out
 }
 
 // Returns what a clerk is told, if no price is found for the line.
