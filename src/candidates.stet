@@ -1,7 +1,7 @@
 // Lists the ways to price one item in the new system, within the allowed adjustment.
 import ./cost { Cost }
 import ./items { Item }
-import ./money { Money, Quantity, UnitPrice, units_per_centavo }
+import ./money { Amount, Money, Quantity, UnitPrice, units_per_centavo }
 import ./new_system { Line, Rates, Rounding, Totals }
 import ./rules { Allowed, Rules }
 
@@ -41,6 +41,9 @@ data Attempt { total: Money, chosen: List<Line> = [], best: Candidate? = none }
 // The lines that are still to be chosen. Their amounts have to add up to between `least` and
 // `most`.
 data Rest { line_count: Int, quantity: Quantity, least: Money, most: Money }
+
+// Returns how far the search will move a line's total.
+pub fn reach(rules: Rules) -> Amount { min(rules.allowed.line_total, max_move) }
 
 // Returns the best candidate for each total that the item can be brought to.
 pub fn for_item(item: Item, rules: Rules) -> List<Candidate> {
@@ -83,7 +86,7 @@ fn Target.of(item: Item, rules: Rules) -> Target {
     paid: item.paid(),
     price: rates.pretax_price(item.listed, item.quantity, rules.rounding),
     discounts,
-    allowed: Allowed { ..rules.allowed, line_total: min(rules.allowed.line_total, max_move) },
+    allowed: Allowed { ..rules.allowed, line_total: reach(rules) },
     rounding: rules.rounding,
   }
 

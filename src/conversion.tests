@@ -21,7 +21,7 @@ test "a centavo that one line can't reach is moved to another" {
   expect converted(invoice, limits) == ["JABON 1 x 85.34", "ARROZ 1 x 30.01"]
 
   limits.allowed.line_total = 0
-  expect converted(invoice, limits) fails :no_price(0, "JABON", 99)
+  expect converted(invoice, limits) fails :no_price(0, "JABON", 99, 0)
 }
 
 test "a free case can't take up a centavo" {
@@ -132,7 +132,7 @@ test "under any rules, an invoice passes the checks or is refused" (
   invoice.total = unpacked.sum(item => item.paid()) - amount
 
   entries = convert(invoice, limits) catch refusal {
-    expect refusal is :no_match(_) | :no_price(_, _, _)
+    expect refusal is :no_match(_) | :no_price(..)
     return
   }
 

@@ -8,7 +8,7 @@ pub type Refusal =
   | too_large
   | discount_too_large(name: Text, amount: Money, room: Money)
   | wrong_total(stated: Money, owed: Money)
-  | no_price(old_line: Size, sku: Text, paid: Money)
+  | no_price(old_line: Size, sku: Text, paid: Money, reach: Money)
   | no_match(total: Money)
 
 pub fn Refusal.explanation(self) -> Text {
@@ -21,8 +21,9 @@ pub fn Refusal.explanation(self) -> Text {
       "the discount {name} is {amount}, but only {room} is left on the lines that qualify"
     :wrong_total(stated, owed) =>
       "its total is {stated}, but its lines less its discounts come to {owed}"
-    :no_price(old_line, sku, paid) =>
-      "no allowed price brings {sku} on line {old_line + 1} close enough to {paid}"
+    :no_price(old_line, sku, paid, reach) =>
+      "no allowed price was found that brings {sku} on line {old_line + 1} "
+        + "within {reach} of {paid}"
     :no_match(total) => "no prices within the allowed adjustment were found that come to {total}"
   }
 }

@@ -9,11 +9,12 @@ import ./rules { Rules }
 
 // Returns the lines for each item, in order.
 pub fn find_lines(items: [Item], rules: Rules) -> List<List<Line>> {
-  claim succeeds or fails :no_price(_, _, _) or fails :no_match(_)
+  claim succeeds or fails :no_price(..) or fails :no_match(_)
 
   ways = items.map(item => candidates.for_item(item, rules))
   if ways.find_where(found => found.is_empty()) is some(at) {
-    fail Refusal.no_price(items[at].old_line, items[at].product.sku, items[at].paid())
+    item = items[at]
+    fail Refusal.no_price(item.old_line, item.product.sku, item.paid(), candidates.reach(rules))
   }
 
   found = match rules.rounding.tax {

@@ -174,7 +174,7 @@ fn compare_with_brute_force(seed: u32, scope: Scope) {
     invoice = draw_invoice(edit rng, limits, scope)
     least = best_match(invoice, limits, scope.most_lines).map(best => cost_of(best, limits))
     found = conversion.convert(invoice, limits) catch refusal {
-      expect least is none and refusal is :no_match(_) | :no_price(_, _, _)
+      expect least is none and refusal is :no_match(_) | :no_price(..)
       continue
     }
 
