@@ -1,0 +1,26 @@
+#!/usr/bin/env python3
+"""Once the results are saved, the exit code says so, even if the summary can't be printed."""
+import json
+import os
+import subprocess
+
+RULES = {
+    "rounding": {"mode": "half_up", "price_decimals": 2, "tax": "per_line"},
+    "allowed": {"unit_price": 0, "line_total": 0},
+    "taxes": {}, "products": {},
+}
+
+with open("rules.json", "w") as file:
+    json.dump(RULES, file)
+
+unread, closed_pipe = os.pipe()
+os.close(unread)
+for name, stdout in [("closed", closed_pipe), ("full", os.open("/dev/full", os.O_WRONLY))]:
+    for invoices, expected in [(b"", 0), (b"oops\n", 1)]:
+        out = f"{name}{expected}"
+        command = [os.environ["PROGRAM"], "-", "--rules", "rules.json", "--out", out]
+        run = subprocess.run(command, input=invoices, stdout=stdout, stderr=subprocess.PIPE)
+        assert run.returncode == expected, (name, run)
+        assert b"the results are saved" in run.stderr, (name, run)
+        with open(f"{out}/set-aside.jsonl", "rb") as file:
+            assert file.read() == invoices
