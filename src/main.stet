@@ -54,6 +54,10 @@ fn main() -> u8 {
     return report(exit_not_saved, "couldn't save the results: {e.operator_message()}")
   }
 
-  Console.print("{outcome.accepted} accepted, {outcome.set_aside} set aside")
-  if outcome.set_aside == 0 { 0 } else { exit_set_aside }
+  exit_code: u8 = if outcome.set_aside == 0 { 0 } else { exit_set_aside }
+  io.write_stdout("{outcome.accepted} accepted, {outcome.set_aside} set aside\n") catch e {
+    return report(exit_code, "the results are saved, but the summary couldn't be printed: {e}")
+  }
+
+  exit_code
 }
