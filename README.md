@@ -70,7 +70,8 @@ Some totals can't be reached at all. One unit at 99.00 with 16% IVA is set aside
 rules allow:
 - It moves a line by at most 0.50, and keeps the running total within about 5.00 of the old one.
 - It splits a line in three at most. All but one of the parts are tried at the nearest price, and at
-  the next ten amounts up and down that the allowed prices give.
+  the next ten amounts up and down that the allowed prices give. For a split in three, only the 125
+  of those that change the least are tried.
 - The parts of a split line share its discount in proportion to their amounts.
 - A line of over 50 units isn't divided in every possible way.
 

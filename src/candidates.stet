@@ -16,6 +16,10 @@ const max_small_part = 25
 // A small part is tried at its nearest price, and at this many amounts on each side of that.
 const max_other_amounts = 10
 
+// Three lines take pairs of small parts, and a total that's out of reach tries every pair. So only
+// this many are paired, which is all of them with two decimals and the example's limits.
+const max_paired_parts = 125
+
 // Two large parts are tried at prices up to this many centavos from the nearest price.
 const max_split_change = 5
 
@@ -29,6 +33,7 @@ data Target {
   paid: Money,
   price: UnitPrice,
   small_parts: List<Line> = [],
+  paired_parts: List<Line> = [],
   split_prices: List<UnitPrice> = [],
   discounts: List<Money>,  // the item's discount without its tax, rounded each way
   allowed: Allowed,
@@ -69,7 +74,8 @@ fn Target.best_for(self, total: Money) -> Candidate? {
     (low, high) = @rates.net_range(total, line_count, @rounding) else continue
     least = low + @discounts[0]
     most = high + @discounts[@discounts.size - 1]
-    @complete(edit attempt, Rest { line_count, quantity: @quantity, least, most }, @small_parts)
+    parts = if line_count == 3 { @paired_parts } else { @small_parts }
+    @complete(edit attempt, Rest { line_count, quantity: @quantity, least, most }, parts)
     if attempt.best is not none { break }
   }
 
@@ -91,6 +97,7 @@ fn Target.of(item: Item, rules: Rules) -> Target {
   }
 
   target.small_parts = target.list_small_parts()
+  target.paired_parts = target.list_paired_parts()
   target.split_prices = target.list_split_prices()
   target
 }
@@ -209,6 +216,14 @@ fn Target.list_small_parts(self) -> List<Line> {
     }
   }
 
+  parts.sort_by_int(part => @change(part).units)
+  parts
+}
+
+// Returns the small parts whose amounts change the least, with those at the nearest prices first.
+fn Target.list_paired_parts(self) -> List<Line> {
+  var parts = @small_parts.sorted_by(part => @change(part) * part.quantity)
+  parts.truncate(max_paired_parts)
   parts.sort_by_int(part => @change(part).units)
   parts
 }

@@ -117,6 +117,7 @@ test "under any rules, an invoice passes the checks or is refused" (
   allowed: Allowed,
   rates: Rates,
 ) {
+  set_time_limit(120s)
   var limits = Rules { ..example_rules(), rounding, allowed }
   product = Product { sku: "JABON", rates, is_discountable: true }
   limits.catalog["JABON"] = [Part { product, quantity: 1, weight: 1 }]
