@@ -102,10 +102,11 @@ fault of its own, and then it saves nothing.
 - Unpacking bundles keeps each product's quantity, and every centavo that was listed. (src/items.stet)
 - Discounts are spread in full, only on lines that qualify, and take no line below nothing.
   (src/discounts.stet)
-- The shares that are worked out for a bundle or a discount are in proportion, to within a centavo.
+- Each line's share of a bundle or a discount is in proportion, to within a centavo.
 - The rows to import hold just the lines that passed the checks below, under the right product and
   invoice, and each price reads back exactly from its text. (src/import_file.stet)
-- Each row of the account shows its own line's amounts, and adds up. (src/account.stet)
+- Each row of the account shows its own line's amounts in the right columns, and adds up.
+  (src/account.stet)
 
 **Checked on every invoice,** since the search itself isn't proved. It's proved that no invoice is
 accepted without these checks (src/conversion.stet). If one failed, the program would stop.
@@ -130,8 +131,8 @@ zero. (src/accepted.stet)
   up to four lines, and up to 8 units on a line that's split in three, 50 on one that's split in two,
   and 200 otherwise.
 
-**Also only tested:** reading JSON, including the id of an invoice that's otherwise unreadable; that
-each share of a discount goes to the line that it was worked out for, and who gets an odd centavo; how
-the account divides a total into net, IEPS and IVA; the wording of notes and reasons; turning rows into
-CSV; and saving the files. test/recalculate.py audits the built program's files with arithmetic of its
-own.
+**Also only tested:** reading JSON, and making out the ids on a line that's otherwise unreadable; who
+gets an odd centavo; that the recalculation divides its total rightly into net, IEPS and IVA, and the
+same for the account's row for rounding; the wording of notes and reasons; turning rows into CSV;
+saving the files; and the exit codes. test/recalculate.py audits the built program's files with
+arithmetic of its own.

@@ -45,6 +45,7 @@ spec fn Row.describes(self, entry: Entry, invoice: Invoice, rounding: Rounding) 
     and @free == (if item.is_free { item.listed } else { 0 })
     and @paid.units == item.centavos_paid()
     and @new_total.units == formulas.total(entry.lines, rounding)
+    and Totals { net: @net, ieps: @ieps, iva: @iva } == entry.charge(rounding)
 }
 
 // Returns a row for each entry, and one more if taxing them together changes the tax.

@@ -108,8 +108,25 @@ fn spread_one(edit items: List<Item>, invoice: Invoice, index: Size) {
     }
   }
 
+  // Each item is relieved of its own part of the discount, and not another's.
+  claim if succeeds {
+    every at, item in old items {
+      is_in_proportion(
+        item.centavos_paid() - items[at].centavos_paid(),
+        invoice.discounts[index].amount.units,
+        room_on(item, invoice, index),
+        room_for(old items, invoice, index),
+      )
+    }
+  }
+
   amounts = shares_of(items, invoice, index)
   for at, amount in amounts {
+    invariant every other, item in old items {
+      item.centavos_paid() - items[other].centavos_paid()
+        == if other < at { amounts[other].units } else { 0 }
+    }
+
     invariant every other: Int {
       spread_of(items, other) - spread_of(old items, other)
         == if other == index { amounts[..at].sum() } else { 0 }

@@ -77,7 +77,8 @@ def rows_by_invoice(path):
     return rows
 
 
-def recalculate(rows, rounding):
+def charge(rows, rounding):
+    """Returns what the new system charges for these rows, as net, IEPS and IVA."""
     def to_centavo(amount):
         return amount.quantize(CENTAVO, "ROUND_" + rounding["mode"].upper())
 
@@ -88,11 +89,19 @@ def recalculate(rows, rounding):
         assert 0 <= Decimal(row["discount"]) <= amount, row
         nets[pool, row["ieps_rate"], row["iva_rate"]] += amount - Decimal(row["discount"])
 
-    total = 0
+    charged = Counter()
     for (_, ieps_rate, iva_rate), net in nets.items():
-        base = net + to_centavo(net * Decimal(ieps_rate))
-        total += base + to_centavo(base * Decimal(iva_rate))
-    return total
+        ieps = to_centavo(net * Decimal(ieps_rate))
+        charged.update(net=net, ieps=ieps, iva=to_centavo((net + ieps) * Decimal(iva_rate)))
+    return charged
+
+
+def audit_charge(rows, entries, rules):
+    """Checks the account's net, IEPS and IVA for these rows, and returns their total."""
+    charged = charge(rows, rules["rounding"])
+    for column, expected in charged.items():
+        assert sum(Decimal(entry[column]) for entry in entries) == expected, (column, entries)
+    return sum(charged.values())
 
 
 def audit_product(invoice, line, part, rows, entry, rules):
@@ -111,14 +120,14 @@ def audit_product(invoice, line, part, rows, entry, rules):
         assert abs(Decimal(row["unit_price"]) - nearest) <= rules["allowed"]["unit_price"], row
         assert qualifies or line["free"] or row["discount"] == "0.00", row
 
-    total = recalculate(rows, rules["rounding"])
+    total = audit_charge(rows, [entry], rules)
     assert total == 0 or not line["free"], rows
     assert total == Decimal(entry["paid"]) + Decimal(entry["moved"]), entry
     assert abs(Decimal(entry["moved"])) <= rules["allowed"]["line_total"], entry
 
 
 def audit(invoice, rows, account, rules):
-    assert recalculate(rows, rules["rounding"]) == invoice["total"], invoice
+    assert audit_charge(rows, account, rules) == invoice["total"], invoice
     sums = {"paid": invoice["total"], "discount": invoice["discounts"][0]["amount"], "moved": 0}
     for column, expected in sums.items():
         assert sum(Decimal(entry[column]) for entry in account) == expected, (column, invoice)
