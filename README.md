@@ -9,7 +9,8 @@ is set aside.
     $ tmp/main example/invoices.jsonl --rules example/rules.json --out tmp/results
     2 accepted, 1 set aside
 
-The `--out` folder has to be new or empty. It gets all four of these files, or none:
+The `--out` folder has to be new or empty, inside one that exists, and not `.` or a link. It gets all
+four of these files, or none:
 
 | File | What's in it |
 |-|-|
@@ -123,10 +124,12 @@ zero. (src/accepted.stet)
 
 **That a good invoice is accepted is proved only in part.**
 - It's proved that other invoices can keep one out only by sharing its id, that unpacking refuses only
-  an unknown code or a size over the limits, and that a discount is found too large, or a total wrong,
-  only if it is. With tax rounded per line, it's also proved that no combination of the prices that
-  were found is overlooked, within the 5.00 bound.
-- Finding those prices, the pools when tax is rounded per invoice, and taking the best match are only
+  an unknown code or a size over the limits, and that a total is found wrong only if it is. A
+  discount is found too large only if it's more than the earlier ones left on its lines, though it
+  might fit in another order. With tax rounded per line, it's also proved that no combination of the
+  prices that were found is overlooked, within the 5.00 bound.
+- That the codes in a discount's `only` list are refused only if they're unknown is only tested.
+- Finding prices, the pools when tax is rounded per invoice, and taking the best match are only
   tested. src/search.tests compares whole invoices with brute force, within the bounds above. They have
   up to four lines, and up to 8 units on a line that's split in three, 50 on one that's split in two,
   and 200 otherwise.

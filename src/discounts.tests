@@ -38,6 +38,14 @@ test "a later discount is spread over what the earlier ones left" {
   expect spread_over(lines, discounts) == [77, 8]
 }
 
+test "an earlier discount isn't moved to make room for a later one" {
+  lines = [sold(1, "JABON", 116), sold(1, "ARROZ", 116)]
+  general = Discount { name: "a", amount: 10 }
+  soap_only = Discount { name: "b", amount: 116, only: ["JABON"] }
+  expect spread_over(lines, [general, soap_only]) fails :discount_too_large("b", 116, 111)
+  expect spread_over(lines, [soap_only, general]) == [116, 10]
+}
+
 test "a discount may use up the lines that qualify, but never spills over" {
   lines = [sold(1, "JABON", 10), sold(1, "CERVEZA", 100)]
   expect spread_over(lines, [Discount { name: "a", amount: 10 }]) == [10, 0]
