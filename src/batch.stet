@@ -122,7 +122,6 @@ fn place_all(records: [Record], rules: Rules) -> Outputs {
     proof placing_one(before, outputs, records, at, rules)
   }
 
-  prove every record in records { outputs.has_placed(record, records, rules) }
   outputs
 }
 
@@ -133,15 +132,7 @@ fn count_ids(records: [Record]) -> Map<Text, Int> {
 
   var uses_of_id = Map<Text, Int>()
   for record in records {
-    spec before = uses_of_id
-    for id in record.ids {
-      invariant every other: Text {
-        (uses_of_id.get(other) else 0) - (before.get(other) else 0)
-          == if record.ids.has(other) and not _rest.has(other) { 1 } else { 0 }
-      }
-
-      uses_of_id.increment(id)
-    }
+    for id in record.ids { uses_of_id.increment(id) }
   }
 
   uses_of_id

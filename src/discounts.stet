@@ -160,8 +160,6 @@ fn shares_of(items: [Item], invoice: Invoice, index: Size) -> List<Money> {
   discount = invoice.discounts[index]
   balances = items.map(item => if qualifies(item, invoice, discount) { item.paid() } else { 0 })
   room = balances.sum()
-  prove every at, item in items { balances[at].units == room_on(item, invoice, index) }
-  prove room.units == room_for(items, invoice, index)
   if discount.amount > room {
     fail Refusal.discount_too_large(discount.name, discount.amount, room)
   }

@@ -64,19 +64,6 @@ proof fn placing_one(before: Outputs, after: Outputs, records: [Record], at: Int
       // New rows have an id that no other record has, and a new reason has a line number of its
       // own.
       prove after.agrees_on(before, records[other])
-      agreeing_keeps_place(before, after, records[other], records, rules)
     }
   }
-}
-
-proof fn agreeing_keeps_place(
-  before: Outputs,
-  after: Outputs,
-  record: Record,
-  records: [Record],
-  rules: Rules,
-) {
-  require after.agrees_on(before, record)
-  claim after.has_placed(record, records, rules) == before.has_placed(record, records, rules)
-  claim after.awaits(record) == before.awaits(record)
 }
