@@ -45,6 +45,56 @@ spec fn only_shares_differ(before: [Item], after: [Item]) -> Bool {
     and every at, item in after { item == Item { ..before[at], shares: item.shares } }
 }
 
+// Whether no item with anything to pay qualifies for both discounts.
+spec fn are_apart(items: [Item], invoice: Invoice, one: Int, other: Int) -> Bool {
+  every item in items {
+    room_on(item, invoice, one) == 0 or room_on(item, invoice, other) == 0
+  }
+}
+
+// Whether all that `inner` may be taken from qualifies for `outer` too.
+spec fn is_within(items: [Item], invoice: Invoice, inner: Int, outer: Int) -> Bool {
+  every item in items {
+    room_on(item, invoice, inner) <= room_on(item, invoice, outer)
+  }
+}
+
+// Whether no two discounts only partly overlap.
+spec fn are_nested(items: [Item], invoice: Invoice) -> Bool {
+  every one in 0..invoice.discounts.size {
+    every other in 0..invoice.discounts.size {
+      are_apart(items, invoice, one, other)
+        or is_within(items, invoice, one, other)
+        or is_within(items, invoice, other, one)
+    }
+  }
+}
+
+spec fn amount_of(invoice: Invoice, index: Int) -> Int {
+  discount = invoice.discounts.get(index) else return 0
+  discount.amount.units
+}
+
+// How much of these discounts has to come out of the items that qualify for `outer`.
+spec fn demand_on(items: [Item], invoice: Invoice, indexes: [Int], outer: Int) -> Int {
+  indexes.sum(inner => if is_within(items, invoice, inner, outer) {
+    amount_of(invoice, inner)
+  } else {
+    0
+  })
+}
+
+// Whether some discount's items can't bear it together with those that are within it. No sharing
+// fits then, and the order listed plays no part in this.
+spec fn is_overdrawn(items: [Item], invoice: Invoice) -> Bool {
+  any outer in 0..invoice.discounts.size {
+    demand_on(items, invoice, range_list(0, invoice.discounts.size), outer)
+      > room_for(items, invoice, outer)
+  }
+}
+
+spec fn none_below_zero(items: [Item]) -> Bool { items.all(item => item.centavos_paid() >= 0) }
+
 // Spreads each discount in turn, in proportion to what the earlier ones left to pay.
 pub fn spread(edit items: List<Item>, invoice: Invoice, rules: Rules) {
   claim only_shares_differ(old items, items)
@@ -65,6 +115,15 @@ pub fn spread(edit items: List<Item>, invoice: Invoice, rules: Rules) {
     every index, discount in invoice.discounts {
       spread_of(items, index) == spread_of(old items, index) + discount.amount
     }
+  }
+
+  // Unless some only partly overlap, they fit just when the lines can bear them, in whatever order
+  // they're listed.
+  claim if succeeds and none_below_zero(old items) { not is_overdrawn(old items, invoice) }
+  claim if fails :discount_too_large(_, _, _)
+      and none_below_zero(old items)
+      and are_nested(old items, invoice) {
+    is_overdrawn(old items, invoice)
   }
 
   for index, discount in invoice.discounts {

@@ -1,3 +1,4 @@
+import random
 import ./money { Money }
 import ./samples { example_rules, given, invoice_of, sold }
 
@@ -58,4 +59,87 @@ test "a discount may use up the lines that qualify, but never spills over" {
   expect spread_over(lines, [
     Discount { name: "a", amount: 1, only: [] },
   ]) fails :discount_too_large("a", 1, 0)
+}
+
+const codes: List<Text> = ["JABON", "ARROZ", "VASOS", "CERVEZA", "FIESTA"]
+
+// The amounts are a few centavos, so that ties and discounts that only just fit are common.
+fn draw_invoice(edit rng: random.Rng) -> Invoice {
+  lines = List.filled_by(2 + rng.below(4), _ => old_system.Line {
+    sku: codes[rng.below(codes.size)],
+    quantity: 1,
+    price: Money.units(4 * rng.below(5)),
+    free: rng.below(6) == 0,
+  })
+
+  var invoice = invoice_of(lines), left = items.unpack(invoice, example_rules())
+  for index in 0..2 + rng.below(3) {
+    only: List<Text>? = if rng.below(3) == 0 { none } else { codes.filter(_ => rng.below(2) == 0) }
+    invoice.discounts.push(Discount { name: "d{index}", amount: 0, only })
+
+    // Each is made of what some of its items have left, and now and then a centavo more.
+    var centavos = if rng.below(8) == 0 { 1 } else { 0 }
+    for at, balance in plain_balances(left, invoice, index) {
+      taken = balance * rng.below(3) / 2
+      left[at].listed -= Money.units(taken)
+      centavos += taken
+    }
+
+    invoice.discounts[index].amount = Money.units(centavos)
+  }
+
+  invoice.discounts.reverse()  // This puts the greediest last, where they may not fit.
+  invoice
+}
+
+// What each item has left for a discount, worked out from README.md's words alone.
+fn plain_balances(unpacked: [Item], invoice: Invoice, index: Int) -> List<Int> {
+  unpacked.map(item => {
+    code = invoice.lines[item.old_line].sku
+    is_covered = (invoice.discounts[index].only else codes).has(code)
+    is_eligible = is_covered and not item.is_free and item.product.sku != "CERVEZA"
+    if is_eligible { (item.listed - item.discount()).units } else { 0 }
+  })
+}
+
+fn plain_spread(take unpacked: List<Item>, invoice: Invoice, order: [Int]) -> List<Item> {
+  for index in order {
+    discount = invoice.discounts[index]
+    balances = plain_balances(unpacked, invoice, index)
+    room = Money.units(balances.sum())
+    if discount.amount > room {
+      fail Refusal.discount_too_large(discount.name, discount.amount, room)
+    }
+
+    for at, amount in discount.amount.split_by_weights(balances) else [] {
+      if amount > 0 { unpacked[at].shares.push(Share { discount: index, amount }) }
+    }
+  }
+
+  unpacked
+}
+
+test "discounts are spread as listed, or else narrowest first, and in no other order" {
+  limits = example_rules()
+  var rng = random.new(1), second_tries = 0, refusals = 0
+  for _ in 0..3000 {
+    invoice = draw_invoice(edit rng)
+    var unpacked = items.unpack(invoice, limits)
+    listed = List.filled_by(invoice.discounts.size, index => index)
+    narrowest = listed.sorted_by(index => (plain_balances(unpacked, invoice, index).sum(), index))
+    expected = plain_spread(unpacked, invoice, listed) catch _ {
+      second_tries += 1
+      plain_spread(unpacked, invoice, narrowest) catch refusal {
+        refusals += 1
+        expect spread(edit unpacked, invoice, limits) fails refusal
+        continue
+      }
+    }
+
+    spread(edit unpacked, invoice, limits)
+    expect unpacked == expected
+  }
+
+  // Each of the three outcomes was drawn often.
+  expect refusals > 100 and second_tries - refusals > 100 and 3000 - second_tries > 100
 }
