@@ -5,7 +5,6 @@ SPEC.md is a short brief, so these were decided without the owner.
 
 - **What is "the allowed adjustment"?** Here it's two limits in the rules file: how far a unit price may be from the nearest pretax price, and how far a line's total may be from what was paid for it. The invoice's total may not move at all.
 - **Which lines qualify for a discount?** All that were paid for, unless the rules mark the product as not discountable, or the discount lists the products and bundles that it's for.
-- **Does the order of an invoice's discounts matter?** Here each is spread over what the earlier ones left. So with soap and rice at 116.00 each, 10.00 off everything and then 116.00 off the soap is set aside, while the other order is accepted. Spreading the narrower discounts first would accept both, but would change the shares on other invoices.
 - **May a line be split in more than three, or its parts be discounted unevenly?** Here neither. Either would match a few more invoices, but with lines that look less like the old ones. For example, 4 units at 444.11 with 160% IEPS and 16% IVA need four lines, if a price may move by 0.01.
 - **Will the rules ever let a line move by over 0.50?** The search stops there, and at about 5.00 for the running total, since its time grows with both. That has only been seen to lose matches when no price may move at all, and then the order of a long invoice's lines can decide whether it's matched.
 - **How does the new system take a free case?** Here it's a line at its pretax price, with a discount of the whole amount. That holds even for a product that isn't discountable.
@@ -16,16 +15,18 @@ SPEC.md is a short brief, so these were decided without the owner.
 ## Rules that must always hold
 1. When the new system recalculates an accepted invoice, it gets what the customer paid, to the centavo.
 2. The customer gets just as many of each product as before, counting bundles and free cases.
-3. A discount falls only on lines that qualified for it, and never takes a line below nothing.
+3. A discount is given in full, falls only on lines that qualified for it, and never takes a line below nothing.
 4. No price or line moves by more than the allowed adjustment, and what was free stays free. An invoice that can't be matched that way is set aside.
 5. The account explains every centavo: what one line gains, others lose.
 6. No invoice is lost or imported twice by a run. Each is either imported whole or set aside with a reason.
+7. If any two of an invoice's discounts have either no qualifying line in common, or one's lines all among the other's, the order listed never decides whether they fit.
+8. Discounts that fit in the order listed are spread in that order.
 
 ## Other rules
 - A bundle's amount is shared out once for the whole line, and not once for each bundle.
 - When an amount is shared out, odd centavos go to the largest remainders, and in a tie to the earlier line.
 - A discount's `only` list is matched against the code on the old line. Listing a product doesn't cover that product inside a bundle.
-- Codes and invoice numbers are compared exactly, including case and spaces. An unknown code in an `only` list sets the invoice aside.
+- Codes and invoice numbers are compared exactly, including case and spaces. An unknown code in an `only` list sets the invoice aside. If a discount is also too large, the reason gives whichever fault is met first, in the last order that was tried.
 - A line that was paid for never becomes free, however large the allowed adjustment is. One that discounts used up is treated as a free case.
 - When tax is rounded per invoice, a line's total is what the new system would charge for that line alone. That's what the allowed adjustment limits.
 - Invoices that share an id are all set aside, since only a clerk can tell which is right. A line that can't be read counts too, under every invoice `id` that can still be made out on it, whether text or a whole number. A run knows nothing of earlier runs.

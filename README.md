@@ -60,11 +60,18 @@ The new system is taken to work like this, where `round` is to the centavo:
 ## How an invoice is converted
 
 1. Each bundle's amount is shared among its products, by what they'd sell for by themselves.
-2. Each discount in turn is shared among the lines that qualify, by what's left to pay on them.
+2. Each discount in turn is shared among the lines that qualify, by what's left to pay on them. They're
+   taken in the order listed. If one doesn't fit, they're all taken afresh, narrowest first: that's by
+   what their qualifying lines come to, with tax and before any discount, and in a tie as listed.
 3. Tax is taken out of each price and discount. A free case keeps its price, and is discounted in full.
 4. Nearby prices are tried, on the line as it is and split in two or three. Of the combinations that
    give the old total, the one with the fewest splits is taken, then the fewest centavos moved, and
    then the nearest prices.
+
+If a discount doesn't fit in the second order either, the invoice is set aside, and the reason has the
+figures from that order. No other order is tried, so discounts whose lines only partly overlap may be
+refused though some other sharing would fit. If they fit as listed, that stands, even if no prices are
+then found.
 
 Some totals can't be reached at all. One unit at 99.00 with 16% IVA is set aside, since 85.34 comes to
 98.99 and 85.35 to 99.01. The search is also bounded, so it could miss an unusual match. Whatever the
@@ -83,8 +90,9 @@ On each row of account.csv:
     listed − free − discount = paid
     paid + moved = new_total = net + ieps + iva
 
-An invoice's `moved` column adds up to zero. The `note` gives the row's share of each discount, and the
-new lines that it became. If rounding tax per invoice changes the tax, that has a row of its own.
+An invoice's `moved` column adds up to zero. The `note` gives the row's share of each discount, in the
+order that they were spread, and the new lines that it became. If rounding tax per invoice changes the
+tax, that has a row of its own.
 
 ## What's proved
 
@@ -101,8 +109,8 @@ fault of its own, and then it saves nothing.
 - Each product and bundle has the rates, contents and right to discounts that the rules give it.
   (src/rules.stet)
 - Unpacking bundles keeps each product's quantity, and every centavo that was listed. (src/items.stet)
-- Discounts are spread in full, only on lines that qualify, and take no line below nothing.
-  (src/discounts.stet)
+- Discounts are spread in full, only on lines that qualify, and take no line below nothing, in
+  either order. If they fit as listed, that stands. (src/discounts.stet)
 - Each line's share of a bundle or a discount is in proportion, to within a centavo.
 - The rows to import hold just the lines that passed the checks below, under the right product and
   invoice, and each price reads back exactly from its text. (src/import_file.stet)
@@ -124,10 +132,12 @@ zero. (src/accepted.stet)
 
 **That a good invoice is accepted is proved only in part.**
 - It's proved that other invoices can keep one out only by sharing its id, that unpacking refuses only
-  an unknown code or a size over the limits, and that a total is found wrong only if it is. A
-  discount is found too large only if it's more than the earlier ones left on its lines, though it
-  might fit in another order. With tax rounded per line, it's also proved that no combination of the
-  prices that were found is overlooked, within the 5.00 bound.
+  an unknown code or a size over the limits, and that a total is found wrong only if it is. With
+  tax rounded per line, it's also proved that no combination of the prices that were found is
+  overlooked, within the 5.00 bound.
+- If any two discounts have either no qualifying line in common, or one's lines all among the other's,
+  it's proved that the order listed never decides whether they fit. One is then found too large only
+  if some discount, with the others that lie within its lines, is more than those lines come to.
 - That the codes in a discount's `only` list are refused only if they're unknown is only tested.
 - Finding prices, the pools when tax is rounded per invoice, and taking the best match are only
   tested. src/search.tests compares whole invoices with brute force, within the bounds above. They have
@@ -135,7 +145,7 @@ zero. (src/accepted.stet)
   and 200 otherwise.
 
 **Also only tested:** reading JSON, and making out the ids on a line that's otherwise unreadable; who
-gets an odd centavo; that the recalculation divides its total rightly into net, IEPS and IVA, and the
-same for the account's row for rounding; the wording of notes and reasons; turning rows into CSV;
-saving the files; and the exit codes. test/recalculate.py audits the built program's files with
-arithmetic of its own.
+gets an odd centavo; the order of discounts that tie, and the figures given for one that's too large;
+that the recalculation divides its total rightly into net, IEPS and IVA, and the same for the
+account's row for rounding; the wording of notes and reasons; turning rows into CSV; saving the files;
+and the exit codes. test/recalculate.py audits the built program's files with arithmetic of its own.

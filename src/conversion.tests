@@ -61,6 +61,22 @@ fn reason_for(line: old_system.Line, limits: Rules) -> Text? {
   none
 }
 
+test "discounts that fit as listed aren't reordered to find prices" {
+  // As listed, 99.00 is left on the soap, which no price comes to.
+  lines = [sold(1, "JABON", 220), sold(1, "ARROZ", 220)]
+  general = Discount { name: "a", amount: 22 }
+  soap_only = Discount { name: "b", amount: 110, only: ["JABON"] }
+  var limits = example_rules()
+  limits.allowed.line_total = 0
+  expect converted(invoice_of(lines, [general, soap_only]), limits) fails :no_price(
+    0,
+    "JABON",
+    99,
+    0,
+  )
+  expect converted(invoice_of(lines, [soap_only, general]), limits).size == 2
+}
+
 test "an old invoice that doesn't add up is set aside" {
   invoice = Invoice { ..invoice_of([sold(1, "ARROZ", 30)]), total: 30.01 }
   expect converted(invoice, example_rules()) fails :wrong_total(30.01, 30)

@@ -1,4 +1,6 @@
 // Spreads the discounts at the bottom of an invoice over the items that qualified for them.
+part proofs/discounts
+
 import ./items { Item, Share }
 import ./money { Money, is_in_proportion }
 import ./old_system { Discount, Invoice }
@@ -95,7 +97,7 @@ spec fn is_overdrawn(items: [Item], invoice: Invoice) -> Bool {
 
 spec fn none_below_zero(items: [Item]) -> Bool { items.all(item => item.centavos_paid() >= 0) }
 
-// Spreads each discount in turn, in proportion to what the earlier ones left to pay.
+// Spreads the discounts in the order listed, or if one doesn't fit that way, narrowest first.
 pub fn spread(edit items: List<Item>, invoice: Invoice, rules: Rules) {
   claim only_shares_differ(old items, items)
   claim if (old items).all(item => item.paid() >= 0) { items.all(item => item.paid() >= 0) }
@@ -126,20 +128,99 @@ pub fn spread(edit items: List<Item>, invoice: Invoice, rules: Rules) {
     is_overdrawn(old items, invoice)
   }
 
-  for index, discount in invoice.discounts {
-    invariant every other, listed in invoice.discounts {
-      spread_of(items, other) - spread_of(old items, other)
-        == if other < index { listed.amount } else { 0 }
+  // If they fit as listed, that stands.
+  claim if spread_in_order(old items, invoice, as_listed(invoice), rules) returns spread_items {
+    succeeds and items == spread_items
+  }
+
+  items = spread_in_order(items, invoice, as_listed(invoice), rules) catch :discount_too_large(..) {
+    order = narrowest_first(items, invoice)
+    proof narrowest_first_fits(items, invoice, order)
+    spread_in_order(items, invoice, order, rules)
+  }
+}
+
+fn as_listed(invoice: Invoice) -> List<Int> {
+  claim result == range_list(0, invoice.discounts.size)
+
+  List.filled_by(invoice.discounts.size, index => index)
+}
+
+// Returns the discounts' indexes, by what their items come to. A tie keeps the order listed.
+fn narrowest_first(items: [Item], invoice: Invoice) -> List<Int> {
+  claim is_permutation(result, range_list(0, invoice.discounts.size))
+  claim is_narrowest_first(items, invoice, result)
+
+  rooms = invoice.discounts.map(discount => balances_for(items, invoice, discount).sum())
+  prove every index, room in rooms { room.units == room_for(items, invoice, index) }
+  as_listed(invoice).sorted_by(index => rooms[index])
+}
+
+// Spreads each discount in turn, in proportion to what the earlier ones left to pay.
+fn spread_in_order(before: [Item], invoice: Invoice, order: [Int], rules: Rules) -> List<Item> {
+  proved require is_permutation(order, range_list(0, invoice.discounts.size))
+
+  claim succeeds or fails :unknown_sku(_) or fails :discount_too_large(_, _, _)
+  claim if succeeds { only_shares_differ(before, result) }
+  claim if succeeds and none_below_zero(before) {
+    none_below_zero(result) and not is_overdrawn(before, invoice)
+  }
+
+  claim if succeeds {
+    every at, item in result {
+      if has_stray_share(item, invoice) { has_stray_share(before[at], invoice) }
+    }
+  }
+
+  claim if succeeds {
+    total_discount(result)
+      == total_discount(before) + invoice.discounts.sum(discount => discount.amount)
+  }
+
+  claim if succeeds {
+    every index, discount in invoice.discounts {
+      spread_of(result, index) == spread_of(before, index) + discount.amount
+    }
+  }
+
+  claim if fails :discount_too_large(_, _, _) and none_below_zero(before) {
+    any at in 0..order.size { is_crowded_out(before, invoice, order, at) }
+  }
+
+  var items = copy before
+  for at, index in order {
+    invariant only_shares_differ(before, items)
+    invariant total_discount(items).units
+      == total_discount(before).units + order[..at].sum(each => amount_of(invoice, each))
+    invariant every other in 0..invoice.discounts.size {
+      spread_of(items, other).units - spread_of(before, other).units
+        == if order[..at].has(other) { amount_of(invoice, other) } else { 0 }
     }
 
+    invariant if none_below_zero(before) { has_spread(before, items, invoice, order[..at]) }
+
     // A misspelled code would otherwise move its part of the discount to the other lines.
+    discount = invoice.discounts[index]
     if discount.only is some(skus)
         and skus.first_where(sku => not rules.catalog.has(sku)) is some(unknown) {
       fail Refusal.unknown_sku(unknown)
     }
 
+    prove not order[..at].has(index)
+    prove if none_below_zero(before) and discount.amount.units > room_for(items, invoice, index) {
+      is_crowded_out(before, invoice, order, at)
+    }
+
+    spec earlier = items
     if discount.amount > 0 { spread_one(edit items, invoice, index) }
+    prove order[..at + 1] == order[..at] + [index]
+    prove if none_below_zero(before) { has_spread(before, items, invoice, order[..at + 1]) } by {
+      spreading_one(before, earlier, items, invoice, order[..at], index)
+    }
   }
+
+  proof all_spread(before, items, invoice, order)
+  items
 }
 
 fn qualifies(item: Item, invoice: Invoice, discount: Discount) -> Bool {
@@ -147,6 +228,11 @@ fn qualifies(item: Item, invoice: Invoice, discount: Discount) -> Bool {
   if line.free or not item.product.is_discountable { return false }
   skus = discount.only else return true
   skus.has(line.sku)
+}
+
+// Returns what's left to pay on each item, or 0 if it doesn't qualify.
+fn balances_for(items: [Item], invoice: Invoice, discount: Discount) -> List<Money> {
+  items.map(item => if qualifies(item, invoice, discount) { item.paid() } else { 0 })
 }
 
 fn spread_one(edit items: List<Item>, invoice: Invoice, index: Size) {
@@ -165,6 +251,11 @@ fn spread_one(edit items: List<Item>, invoice: Invoice, index: Size) {
       spread_of(items, other) - spread_of(old items, other)
         == if other == index { invoice.discounts[index].amount } else { 0 }
     }
+  }
+
+  claim succeeds == (invoice.discounts[index].amount.units <= room_for(old items, invoice, index))
+  claim if succeeds and none_below_zero(old items) {
+    takes_only_from(old items, items, invoice, index)
   }
 
   // Each item is relieved of its own part of the discount, and not another's.
@@ -217,7 +308,7 @@ fn shares_of(items: [Item], invoice: Invoice, index: Size) -> List<Money> {
   }
 
   discount = invoice.discounts[index]
-  balances = items.map(item => if qualifies(item, invoice, discount) { item.paid() } else { 0 })
+  balances = balances_for(items, invoice, discount)
   room = balances.sum()
   if discount.amount > room {
     fail Refusal.discount_too_large(discount.name, discount.amount, room)

@@ -39,12 +39,31 @@ test "a later discount is spread over what the earlier ones left" {
   expect spread_over(lines, discounts) == [77, 8]
 }
 
-test "an earlier discount isn't moved to make room for a later one" {
+test "a general discount makes room for a narrower one, whichever is listed first" {
   lines = [sold(1, "JABON", 116), sold(1, "ARROZ", 116)]
   general = Discount { name: "a", amount: 10 }
   soap_only = Discount { name: "b", amount: 116, only: ["JABON"] }
-  expect spread_over(lines, [general, soap_only]) fails :discount_too_large("b", 116, 111)
+  expect spread_over(lines, [general, soap_only]) == [116, 10]
   expect spread_over(lines, [soap_only, general]) == [116, 10]
+}
+
+test "discounts that partly overlap and tie are tried only as listed" {
+  lines = [sold(1, "JABON", 10), sold(1, "ARROZ", 10), sold(1, "VASOS", 10)]
+  small = Discount { name: "a", amount: 10, only: ["JABON", "ARROZ"] }
+  large = Discount { name: "b", amount: 20, only: ["ARROZ", "VASOS"] }
+  expect spread_over(lines, [small, large]) fails :discount_too_large("b", 20, 15)
+  expect spread_over(lines, [large, small]) == [10, 10, 10]
+}
+
+test "an unknown code is refused in the second order too" {
+  expect spread_over(
+    [sold(1, "JABON", 116), sold(1, "ARROZ", 116)],
+    [
+      Discount { name: "a", amount: 10 },
+      Discount { name: "b", amount: 116, only: ["JABON"] },
+      Discount { name: "c", amount: each(0, 1), only: ["ARROZ", "FEISTA"] },
+    ],
+  ) fails :unknown_sku("FEISTA")
 }
 
 test "a discount may use up the lines that qualify, but never spills over" {
