@@ -44,6 +44,23 @@ test "a line that isn't UTF-8 is set aside under its id, and keeps its twin out"
   expect outcome.rows_of("set-aside.csv")[0] == "1,A,it can't be read: must be JSON in UTF-8"
 }
 
+fn Outcome.reasons(self) -> List<List<Text>> { copy csv.rows(@text_of("set-aside.csv"), ',')[1..] }
+
+test "the reason for an unknown field names it, and no other line of the file" {
+  free_case = `,{"sku":"JABON","quantity":1,"price":116,"gratis":true}]`
+  input = soap_invoice("M-7", "116")
+    + soap_invoice("M-8", "116").replace(`"lines"`, `"folio":"77","lines"`)
+    + soap_invoice("M-9", "116").replace("]", free_case)
+    + soap_invoice("M-10", "116").replace(`"lines"`, `"discount":[],"lines"`)
+  outcome = convert(input, example_rules())
+  expect outcome.accepted == 1
+  expect outcome.reasons() == [
+    ["2", "M-8", `it can't be read: "folio": isn't a known field`],
+    ["3", "M-9", `it can't be read: "lines[1].gratis": isn't a known field`],
+    ["4", "M-10", `it can't be read: "discount": isn't a known field. Did you mean discounts?`],
+  ]
+}
+
 test "blank lines, CR LF and a byte-order mark are allowed" {
   input = "\u{feff}{soap_invoice("A", "116")}\n{soap_invoice("B", "99")}".replace("\n", "\r\n")
   outcome = convert(input, example_rules())
