@@ -30,4 +30,5 @@ SPEC.md is a short brief, so these were decided without the owner.
 - A line that was paid for never becomes free, however large the allowed adjustment is. One that discounts used up is treated as a free case.
 - When tax is rounded per invoice, a line's total is what the new system would charge for that line alone. That's what the allowed adjustment limits.
 - Invoices that share an id are all set aside, since only a clerk can tell which is right. A line that can't be read counts too, under every invoice `id` that can still be made out on it, whether text or a whole number. A run knows nothing of earlier runs.
+- The reason for an unreadable invoice gives only the first fault that's found, and no line of the file, which is in the `input_line` column. An unknown field's name is cut short after 100 bytes, and has � for each ASCII control character. A near miss gets a hint ("Did you mean discounts?").
 - Blank lines in the invoices file are skipped. A file with no invoices gives files with only headings, and exit code 0.

@@ -35,6 +35,9 @@ invoice may list up to a trillion pesos, and a line up to a trillion units.
 | `discounts` | Optional. Each has a `name` and an `amount`, and may have `only`, a list of the skus that it's for. |
 | `total` | What the customer paid. It has to equal the charged lines less the discounts. |
 
+An invoice with any other field is set aside. The reason names the field and its place, counting from
+0, as in `"lines[1].gratis": isn't a known field`.
+
 ## The rules
 
 See [example/rules.json](example/rules.json).

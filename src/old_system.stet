@@ -25,5 +25,18 @@ pub data Discount { name: Name, amount: Amount, only: List<Text>? = none }
 Invoice is Json
 
 pub fn parse(source: [u8]) -> Invoice {
-  json.decode_strict<Invoice>(source) catch e { fail Refusal.unreadable("{e}") }
+  json.decode_strict<Invoice>(source) catch e { fail Refusal.unreadable(explain(e)) }
+}
+
+const control_chars = ascii_set_where(c => c is 0..=0x1f | 0x7f)
+
+// The library's reason for an unknown field counts lines from the start of the invoice, and not of
+// the file, so only its hint is kept. Nothing but its words tells that error from the others.
+fn explain(error: json.Error) -> Text {
+  reason = "{error.reason}"
+  (_, some(hint)) = reason.cut_text(" isn't allowed here") else return error.public_message()
+
+  // The path has the name with its JSON escapes, and a very long one may be cut inside an escape.
+  path = json.unquote("\"{error.path}\"") else error.path
+  "\"{path.split_in(control_chars).join("\u{fffd}")}\": isn't a known field{hint}"
 }

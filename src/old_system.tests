@@ -55,13 +55,17 @@ test "any unknown field is named, with its place" (
 ) {
   if place.known.words().has(name) { return }
   why = why_unreadable(with_field(place, json.quote(name), value.tree().json())) else ""
-  expect why.cut_text(". Did you mean ").0 == "\"{place.path}{name}\": isn't a known field"
+  shown =
+    name.char_list().map(c => if Int(c) is 0..=31 | 127 { "\u{fffd}" } else { "{c}" }).join("")
+  named = "\"{place.path}{shown}\": isn't a known field"
+  expect why == named or place.known.words().any(near => why == "{named}. Did you mean {near}?")
 }
 
 test "a field's name is given as it reads, and only a very long one is cut short" {
   (written, shown) = each(
     (Text("año"), Text("año")),
     (`a\u00f1o`, "año"),
+    ("a\u{7f}b" + `\n\u007f`, "a\u{fffd}b\u{fffd}\u{fffd}"),
     ("x".repeat(100), "x".repeat(100)),
     ("ñ".repeat(51), "ñ".repeat(50) + "..."),
     (`\u00f1`.repeat(17), `\u00f1`.repeat(16) + `\u00...`),
