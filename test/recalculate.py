@@ -40,17 +40,18 @@ def make_line():
     }
 
 
-def make_invoice(number, lines):
-    def charged(skus):
-        return sum(line["quantity"] * line["price"]
-                   for line in lines if line["sku"] in skus and not line["free"])
+def charged_for(lines, skus):
+    return sum(line["quantity"] * line["price"]
+               for line in lines if line["sku"] in skus and not line["free"])
 
+
+def make_invoice(number, lines):
     only = rng.sample(SKUS, 4)
-    amount = (charged(set(only) - {"beer"}) * Decimal("0.05")).quantize(CENTAVO)
+    amount = (charged_for(lines, set(only) - {"beer"}) * Decimal("0.05")).quantize(CENTAVO)
     return {
         "id": f"A{number}", "date": "2026-11-03", "customer": "Peña", "lines": lines,
         "discounts": [{"name": "volume", "amount": amount, "only": only}],
-        "total": charged(SKUS) - amount,
+        "total": charged_for(lines, SKUS) - amount,
     }
 
 
@@ -112,7 +113,8 @@ def audit_product(invoice, line, part, rows, entry, rules):
     step = Decimal(10) ** -rules["rounding"]["price_decimals"]
     exact = Decimal(entry["listed"]) / (quantity * (1 + tax["ieps"]) * (1 + tax["iva"]))
     nearest = exact.quantize(step, decimal.ROUND_HALF_UP)
-    qualifies = line["sku"] in invoice["discounts"][0]["only"] and part["sku"] != "beer"
+    qualifies = part["sku"] != "beer" and any(
+        line["sku"] in discount["only"] for discount in invoice["discounts"])
     for row in rows:
         assert row["sku"] == part["sku"], row
         assert {name: Decimal(row[name + "_rate"]) for name in tax} == tax, row
@@ -128,7 +130,8 @@ def audit_product(invoice, line, part, rows, entry, rules):
 
 def audit(invoice, rows, account, rules):
     assert audit_charge(rows, account, rules) == invoice["total"], invoice
-    sums = {"paid": invoice["total"], "discount": invoice["discounts"][0]["amount"], "moved": 0}
+    discounted = sum(discount["amount"] for discount in invoice["discounts"])
+    sums = {"paid": invoice["total"], "discount": discounted, "moved": 0}
     for column, expected in sums.items():
         assert sum(Decimal(entry[column]) for entry in account) == expected, (column, invoice)
 
@@ -174,9 +177,20 @@ def test_long_invoices(rules):
     assert convert_and_audit(invoices, rules) == 2
 
 
+def test_long_invoice_in_second_order(rules):
+    # The last discount uses up its lines, so it fits only if it goes before the others.
+    invoice = make_invoice(1, [make_line() for _ in range(5000)])
+    general = [{"name": f"general {at}", "amount": 100, "only": SKUS} for at in range(50)]
+    promo = {"name": "promo", "amount": charged_for(invoice["lines"], ["snack"]), "only": ["snack"]}
+    invoice["discounts"] = [*general, promo]
+    invoice["total"] = charged_for(invoice["lines"], SKUS) - 50 * 100 - promo["amount"]
+    assert convert_and_audit([invoice], rules) == 1
+
+
 for tax in ["per_line", "per_invoice"]:
     for mode in ["half_up", "half_even", "half_down", "up", "down"]:
         for decimals in [2, 4, 6]:
             test_ordinary_invoices(make_rules(mode, decimals, tax))
     test_long_invoices(make_rules(tax=tax))
+    test_long_invoice_in_second_order(make_rules(tax=tax))
 test_ordinary_invoices(make_rules(price="1000000000000", line="1000000000000"))
