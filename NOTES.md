@@ -1,16 +1,7 @@
 # Notes
 
 ## Open questions
-SPEC.md is a short brief, so these were decided without the owner.
-
-- **What is "the allowed adjustment"?** Here it's two limits in the rules file: how far a unit price may be from the nearest pretax price, and how far a line's total may be from what was paid for it. The invoice's total may not move at all.
-- **Which lines qualify for a discount?** All that were paid for, unless the rules mark the product as not discountable, or the discount lists the products and bundles that it's for.
-- **May a line be split in more than three, or its parts be discounted unevenly?** Here neither. Either would match a few more invoices, but with lines that look less like the old ones. For example, 4 units at 444.11 with 160% IEPS and 16% IVA need four lines, if a price may move by 0.01.
-- **Will the rules ever let a line move by over 0.50?** The search stops there, and at about 5.00 for the running total, since its time grows with both. That has only been seen to lose matches when no price may move at all, and then the order of a long invoice's lines can decide whether it's matched.
-- **How does the new system take a free case?** Here it's a line at its pretax price, with a discount of the whole amount. That holds even for a product that isn't discountable.
-- **If the new system rounds tax once for an invoice, what does it add up first?** Here it's the lines that have the same IEPS rate and the same IVA rate. A system that pools IVA across IEPS rates can differ by a centavo or so on an invoice that mixes them.
-- **Are there fractional quantities, returns, withholdings, or IEPS by the liter?** It's assumed that there aren't. An invoice with a fractional or negative quantity is set aside, and the rules can only give a tax as a rate.
-- **What files do the two systems use?** No formats were given, so README.md defines them. import.csv passes names on just as they came, so a spreadsheet would run one that starts with `=`. Only the clerks' two CSV files guard against that.
+There are none.
 
 ## Rules that must always hold
 1. When the new system recalculates an accepted invoice, it gets what the customer paid, to the centavo.
@@ -23,6 +14,17 @@ SPEC.md is a short brief, so these were decided without the owner.
 8. Discounts that fit in the order listed are spread in that order.
 
 ## Other rules
+The owner has decided these:
+- The allowed adjustment is two limits in the rules file: how far a unit price may be from the nearest pretax price, and how far a line's total may be from what was paid for it. The invoice's total may not move at all.
+- Every line that was paid for qualifies for a discount, unless the rules mark the product as not discountable, or the discount lists the products and bundles that it's for.
+- A line is split in three at most, and its parts share its discount in proportion. Lines that look like the old ones matter more than a few more matches.
+- The search's bounds stay as README.md lists them, including 0.50 on a line and about 5.00 on the running total.
+- A free case is a line at its pretax price, with a discount of the whole amount. That holds even for a product that isn't discountable.
+- When tax is rounded once for an invoice, the lines that have the same IEPS rate and the same IVA rate are added up first.
+- The file formats are as README.md defines them. import.csv passes names on unchanged, so a spreadsheet would run one that starts with `=`. Only the clerks' two CSV files guard against that.
+- Fractional quantities, returns, withholdings and IEPS by the liter stay out for now. An invoice with a fractional or negative quantity is set aside, and the rules can only give a tax as a rate.
+
+These fill in the details:
 - A bundle's amount is shared out once for the whole line, and not once for each bundle.
 - When an amount is shared out, odd centavos go to the largest remainders, and in a tie to the earlier line.
 - A discount's `only` list is matched against the code on the old line. Listing a product doesn't cover that product inside a bundle.
