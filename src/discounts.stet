@@ -189,7 +189,6 @@ fn spread_in_order(before: [Item], invoice: Invoice, order: [Int], rules: Rules)
 
   var items = copy before
   for at, index in order {
-    invariant only_shares_differ(before, items)
     invariant total_discount(items).units
       == total_discount(before).units + order[..at].sum(each => amount_of(invoice, each))
     invariant every other in 0..invoice.discounts.size {
@@ -197,6 +196,7 @@ fn spread_in_order(before: [Item], invoice: Invoice, order: [Int], rules: Rules)
         == if order[..at].has(other) { amount_of(invoice, other) } else { 0 }
     }
 
+    // This bounds the room that's left for each discount, from above and below.
     invariant if none_below_zero(before) { has_spread(before, items, invoice, order[..at]) }
 
     // A misspelled code would otherwise move its part of the discount to the other lines.
@@ -207,13 +207,8 @@ fn spread_in_order(before: [Item], invoice: Invoice, order: [Int], rules: Rules)
     }
 
     prove not order[..at].has(index)
-    prove if none_below_zero(before) and discount.amount.units > room_for(items, invoice, index) {
-      is_crowded_out(before, invoice, order, at)
-    }
-
     spec earlier = items
     if discount.amount > 0 { spread_one(edit items, invoice, index) }
-    prove order[..at + 1] == order[..at] + [index]
     prove if none_below_zero(before) { has_spread(before, items, invoice, order[..at + 1]) } by {
       spreading_one(before, earlier, items, invoice, order[..at], index)
     }

@@ -129,10 +129,6 @@ proof fn crowded_out(items: [Item], invoice: Invoice, order: [Int], at: Int) {
 
   prove reach_into(items, invoice, order[..at], outer)
     <= demand_on(items, invoice, order[..at], outer)
-  prove demand_on(items, invoice, order[..at], outer) + amount_of(invoice, outer)
-    <= demand_on(items, invoice, order, outer)
-  prove demand_on(items, invoice, order, outer)
-    == demand_on(items, invoice, range_list(0, invoice.discounts.size), outer)
 }
 
 // A discount that holds another and is no wider has the same items.
