@@ -113,7 +113,7 @@ fault of its own, and then it saves nothing.
   (src/rules.stet)
 - Unpacking bundles keeps each product's quantity, and every centavo that was listed. (src/items.stet)
 - Discounts are spread in full, only on lines that qualify, and take no line below nothing, in
-  either order. If they fit as listed, that stands. (src/discounts.stet)
+  either order. The second order is used only if the first doesn't fit. (src/discounts.stet)
 - Each line's share of a bundle or a discount is in proportion, to within a centavo.
 - The rows to import hold just the lines that passed the checks below, under the right product and
   invoice, and each price reads back exactly from its text. (src/import_file.stet)
@@ -138,7 +138,7 @@ zero. (src/accepted.stet)
   an unknown code or a size over the limits, and that a total is found wrong only if it is. With
   tax rounded per line, it's also proved that no combination of the prices that were found is
   overlooked, within the 5.00 bound.
-- If any two discounts have either no qualifying line in common, or one's lines all among the other's,
+- If every two discounts have either no qualifying line in common, or one's lines all among the other's,
   it's proved that the order listed never decides whether they fit. One is then found too large only
   if some discount, with the others that lie within its lines, is more than those lines come to.
 - That the codes in a discount's `only` list are refused only if they're unknown is only tested.
@@ -148,7 +148,8 @@ zero. (src/accepted.stet)
   and 200 otherwise.
 
 **Also only tested:** reading JSON, and making out the ids on a line that's otherwise unreadable; who
-gets an odd centavo; the order of discounts that tie, and the figures given for one that's too large;
-that the recalculation divides its total rightly into net, IEPS and IVA, and the same for the
-account's row for rounding; the wording of notes and reasons; turning rows into CSV; saving the files;
-and the exit codes. test/recalculate.py audits the built program's files with arithmetic of its own.
+gets an odd centavo; the exact order in which discounts are spread, including ties, and the figures
+given for one that's too large; that the recalculation divides its total rightly into net, IEPS and
+IVA, and the same for the account's row for rounding; the wording of notes and reasons; turning rows
+into CSV; saving the files; and the exit codes. test/recalculate.py audits the built program's files
+with arithmetic of its own.
