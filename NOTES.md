@@ -1,17 +1,19 @@
 # Notes
 
 ## Open questions
-There are none.
+- May a weighed line whose amount is 0.00 carry a discount? The new system can work out 0.01 for it, as for 0.001 at 4.00 when it rounds up. The line has to stay at nothing, so for now it's treated as a free case: it keeps its price, and that centavo is discounted, whether or not the line qualified for a discount. The other choice is to set the invoice aside.
 
 ## Rules that must always hold
 1. When the new system recalculates an accepted invoice, it gets what the customer paid, to the centavo.
-2. The customer gets just as many of each product as before, counting bundles and free cases.
-3. A discount is given in full, falls only on lines that qualified for it, and never takes a line below nothing.
+2. The customer gets just as much of each product as before, to the gram, counting bundles and free cases. No row has more decimals than its product permits.
+3. A discount at the bottom is given in full, falls only on lines that qualified for it, and never takes a line below nothing.
 4. No price or line moves by more than the allowed adjustment, and what was free stays free. An invoice that can't be matched that way is set aside.
 5. The account explains every centavo: what one line gains, others lose.
 6. No invoice is lost or imported twice by a run. Each is either imported whole or set aside with a reason.
 7. If any two of an invoice's discounts have either no qualifying line in common, or one's lines all among the other's, the order listed never decides whether they fit.
 8. Discounts that fit in the order listed are spread in that order.
+9. A line is split only by whole units: every part is at least 1, and the fraction stays together on one part.
+10. A whole quantity is converted in the same way, whether its product is weighed or counted.
 
 ## Other rules
 The owner has decided these:
@@ -22,10 +24,15 @@ The owner has decided these:
 - A free case is a line at its pretax price, with a discount of the whole amount. That holds even for a product that isn't discountable.
 - When tax is rounded once for an invoice, the lines that have the same IEPS rate and the same IVA rate are added up first.
 - The file formats are as README.md defines them. import.csv passes names on unchanged, so a spreadsheet would run one that starts with `=`. Only the clerks' two CSV files guard against that.
-- Fractional quantities, returns, withholdings and IEPS by the liter stay out for now. An invoice with a fractional or negative quantity is set aside, and the rules can only give a tax as a rate.
+- Returns, withholdings and IEPS by the liter stay out for now. An invoice with a quantity of zero or less is set aside, and the rules can only give a tax as a rate.
+- A quantity is judged by its value, and is never rounded. It may have as many decimals as its product's `quantity_decimals`. A bundle is sold whole, but may hold a fraction of such a product.
+- A line's amount is its quantity times its price, rounded half up, unless it gives an `amount` that's the same rounded down or up. The total, the discounts and the account go by that amount, and one of 0.00 stays at nothing.
+- The nearest pretax price comes from the old price of a unit or a kilo. For a product in a bundle, it comes from its share over its quantity.
 
 These fill in the details:
 - A bundle's amount is shared out once for the whole line, and not once for each bundle.
+- No price may be over a trillion pesos. So an invoice is set aside if a bundle's share for a fraction of a kilo comes to more than that for a whole one.
+- A quantity is read as an amount is, so it may have an exponent or be in quotes. One with over three decimals, or that isn't above zero, makes the invoice unreadable, and the reason gives its line counting from 0, as in `"lines[1].quantity"`. Other reasons count an invoice's lines from 1.
 - When an amount is shared out, odd centavos go to the largest remainders, and in a tie to the earlier line.
 - A discount's `only` list is matched against the code on the old line. Listing a product doesn't cover that product inside a bundle.
 - Codes and invoice numbers are compared exactly, including case and spaces. An unknown code in an `only` list sets the invoice aside. If a discount is also too large, the reason gives whichever fault is met first, in the last order that was tried.
