@@ -68,7 +68,7 @@ spec fn has_fair_discount(
 pub spec fn is_account_of(explained: [account.Row], invoice: Invoice) -> Bool {
   opaque
   explained.sum(row => row.moved) == 0
-    and explained.sum(row => row.listed) == invoice.lines.sum(line => line.price * line.quantity)
+    and explained.sum(row => row.listed).units == invoice.lines.sum(line => line.centavos())
     and explained.sum(row => row.discount) == invoice.discounts.sum(discount => discount.amount)
     and explained.sum(row => row.paid) == invoice.total
     and explained.sum(row => row.new_total) == invoice.total

@@ -1,9 +1,10 @@
 // The rows of account.csv, which show a clerk how each old amount became a new one.
 import csv
+import decimal
 import ./entry { Entry, recalculate }
 import ./formulas
 import ./import_file
-import ./money { Money }
+import ./money { Money, quantity_text }
 import ./new_system { Rounding, Totals }
 import ./old_system { Invoice }
 
@@ -12,7 +13,7 @@ pub data Row {
   old_line: Int? = none,
   old_sku: Text = "",
   sku: Text = "",
-  quantity: Int? = none,
+  quantity: Text = "",
   listed: Money = 0,
   free: Money = 0,
   discount: Money = 0,
@@ -40,7 +41,7 @@ spec fn Row.describes(self, entry: Entry, invoice: Invoice, rounding: Rounding) 
     and @old_line == item.old_line + 1
     and @old_sku == line.sku
     and @sku == item.product.sku
-    and @quantity == item.quantity
+    and decimal.read(@quantity, 3) == item.quantity.units
     and @listed == item.listed
     and @free == (if item.is_free { item.listed } else { 0 })
     and @paid.units == item.centavos_paid()
@@ -84,7 +85,7 @@ fn entry_row(invoice: Invoice, entry: Entry, charge: Totals, take note: Text) ->
     old_line: item.old_line + 1,
     old_sku: invoice.lines[item.old_line].sku,
     sku: item.product.sku,
-    quantity: item.quantity,
+    quantity: quantity_text(item.quantity),
     listed: item.listed,
     free: item.given_away(),
     discount: item.discount(),
@@ -117,7 +118,7 @@ fn explain(invoice: Invoice, entry: Entry, first_line: Int, rounding: Rounding) 
   for at, line in entry.lines {
     price = import_file.price_text(line.unit_price, rounding)
     discount = if line.discount == 0 { "" } else { " less {line.discount}" }
-    parts.push("new line {first_line + at} is {line.quantity} at {price}{discount}")
+    parts.push("new line {first_line + at} is {quantity_text(line.quantity)} at {price}{discount}")
   }
 
   parts.join(", ")

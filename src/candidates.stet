@@ -1,7 +1,10 @@
 // Lists the ways to price one item in the new system, within the allowed adjustment.
 import ./cost { Cost }
 import ./items { Item }
-import ./money { Amount, Money, Quantity, UnitPrice, units_per_centavo }
+import ./money {
+  Amount, Measure, Money, Quantity, UnitPrice, billionths_per_centavo, exact_amount,
+  units_per_centavo,
+}
 import ./new_system { Line, Rates, Rounding, Totals }
 import ./rules { Allowed, Rules }
 
@@ -70,7 +73,7 @@ pub fn for_item(item: Item, rules: Rules) -> List<Candidate> {
 // ordinary totals need three, such as 100 units at 10.00 with 16% IVA.
 fn Target.best_for(self, total: Money) -> Candidate? {
   var attempt = Attempt { total }
-  for line_count in 1..=min(@quantity, 3) {
+  for line_count in 1..=min(@quantity.to_int(:down), 3) {
     (low, high) = @rates.net_range(total, line_count, @rounding) else continue
     least = low + @discounts[0]
     most = high + @discounts[@discounts.size - 1]
@@ -120,20 +123,25 @@ fn Target.price_range(self) -> (UnitPrice, UnitPrice) {
 
 fn Target.change(self, line: Line) -> UnitPrice { (line.unit_price - @price).abs() }
 
-// Returns the least and the most that the rest can hold before its amounts are rounded, in a
-// UnitPrice's smallest units.
-fn Rest.unrounded(self, rounding: Rounding) -> (Int, Int) {
+// Returns the least and the most that the rest can hold before its amounts are rounded, in
+// billionths of a peso.
+fn Rest.unrounded(self, rounding: Rounding) -> (i128, i128) {
   // With two decimals, a line's amount is never rounded.
-  slack = if rounding.price_decimals == 2 { 0 } else { @line_count * units_per_centavo / 2 }
+  slack = if rounding.price_decimals == 2 { 0 } else { @line_count * billionths_per_centavo / 2 }
   (loss, gain) = rounding.error_in_half_centavos()
-  (@least.units * units_per_centavo - gain * slack, @most.units * units_per_centavo + loss * slack)
+  (
+    i128(@least.units) * billionths_per_centavo - gain * slack,
+    i128(@most.units) * billionths_per_centavo + loss * slack,
+  )
 }
+
+fn ceil_div(amount: i128, divisor: i128) -> i128 { -(-amount).floor_div(divisor) }
 
 // Returns none if the part wouldn't leave a unit for each of the other lines.
 fn Rest.without(self, part: Line, mode: Round) -> Rest? {
   line_count = @line_count - 1
   quantity = @quantity - part.quantity
-  if quantity < line_count { return none }
+  if quantity < Measure(line_count) { return none }
 
   amount = part.amount(mode)
   Rest { line_count, quantity, least: @least - amount, most: @most - amount }
@@ -144,8 +152,9 @@ fn Rest.without(self, part: Line, mode: Round) -> Rest? {
 fn Target.complete(self, edit attempt: Attempt, rest: Rest, small_parts: [Line]) {
   // Some price has to change by at least this much.
   (least, most) = rest.unrounded(@rounding)
-  at_nearest = @price.units * rest.quantity
-  needed = UnitPrice.units(max(max(least - at_nearest, at_nearest - most), 0) / rest.quantity)
+  at_nearest = exact_amount(@price, rest.quantity)
+  shortfall = max(max(least - at_nearest, at_nearest - most), 0)
+  needed = UnitPrice.units(Int(shortfall / rest.quantity.units))
   so_far = attempt.chosen.sum(line => @change(line))
   if needed > @allowed.unit_price or not attempt.would_gain(so_far + needed) { return }
 
@@ -184,8 +193,8 @@ fn Target.line_for(self, quantity: Quantity, amount: Money) -> Line? {
   (least, most) = Rest { line_count: 1, quantity, least: amount, most: amount }.unrounded(@rounding)
   step = @rounding.price_step()
   (cheapest, dearest) = @price_range()
-  low = max(step * least.ceil_div(quantity * step.units), cheapest)
-  high = min(step * most.floor_div(quantity * step.units), dearest)
+  low = max(step * Int(ceil_div(least, exact_amount(step, quantity))), cheapest)
+  high = min(step * Int(most.floor_div(exact_amount(step, quantity))), dearest)
   if low > high { return none }
 
   // A price at the very edge may round the other way, so its neighbors are tried too.
@@ -203,11 +212,12 @@ fn Target.list_small_parts(self) -> List<Line> {
   step = @rounding.price_step()
   (cheapest, dearest) = @price_range()
   var parts = List<Line>()
-  for quantity in 1..=min(@quantity / 2, max_small_part) {
+  for count in 1..=min(@quantity.to_int(:down) / 2, max_small_part) {
+    quantity = Measure(count)
     at_nearest = @line(quantity, @price).amount(@rounding.mode)
     for distance in -max_other_amounts..=max_other_amounts {
       // Step by prices or by centavos, whichever changes the amount more.
-      if step * quantity >= 0.01 {
+      if exact_amount(step, quantity) >= billionths_per_centavo {
         price = @price + step * distance
         if cheapest <= price <= dearest { parts.push(@line(quantity, price)) }
       } else if @line_for(quantity, at_nearest + Money.units(distance)) is some(part) {
@@ -222,7 +232,7 @@ fn Target.list_small_parts(self) -> List<Line> {
 
 // Returns the small parts whose amounts change the least, with those at the nearest prices first.
 fn Target.list_paired_parts(self) -> List<Line> {
-  var parts = @small_parts.sorted_by(part => @change(part) * part.quantity)
+  var parts = @small_parts.sorted_by(part => @change(part).units * part.quantity.units)
   parts.truncate(max_paired_parts)
   parts.sort_by_int(part => @change(part).units)
   parts
@@ -232,18 +242,19 @@ fn Target.list_paired_parts(self) -> List<Line> {
 fn Target.each_split(self, rest: Rest, visit: fn(Line, Line)) {
   (least, most) = rest.unrounded(@rounding)
   for at, price in @split_prices {
-    base = price.units * rest.quantity
+    base = exact_amount(price, rest.quantity)
     if base > most { return }
 
     // Raise some units to a higher price, enough at a time to add a twentieth of a centavo. After
     // a whole centavo, the parts would tend to round just as they did before.
     for higher in @split_prices[at + 1..] {
-      gap = (higher - price).units
-      if base + gap * rest.quantity <= least { continue }
-      first = max((least - base).ceil_div(gap), 1)
-      last = min((most - base).floor_div(gap), rest.quantity - 1)
-      for count in first..=last by max(units_per_centavo / (20 * gap), 1) {
-        visit(@line(rest.quantity - count, price), @line(count, higher))
+      if exact_amount(higher, rest.quantity) <= least { continue }
+      gap = Int(exact_amount(higher - price, 1))
+      first = Int(max(ceil_div(least - base, gap), 1))
+      last = Int(min((most - base).floor_div(gap), rest.quantity.to_int(:down) - 1))
+      for count in first..=last by max(billionths_per_centavo / (20 * gap), 1) {
+        raised = Measure(count)
+        visit(@line(rest.quantity - raised, price), @line(raised, higher))
       }
     }
   }

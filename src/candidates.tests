@@ -153,14 +153,14 @@ type Leeway = Int where 0 <= it <= 5
 
 test "up to 50 units are divided in every way" {
   quantity = each(1..51)
-  target = Target.of(soap(quantity, 116), allowing(0.000001, 0, decimals: 6))
+  target = Target.of(soap(Measure(quantity), 116), allowing(0.000001, 0, decimals: 6))
 
   // Of any two parts, one has at most half of the units. Three prices are allowed.
   for count in 1..=quantity / 2 {
     for steps in -1..=1 {
-      amount = target.line(count, target.price + UnitPrice.units(steps)).amount(:half_up)
+      amount = target.line(Measure(count), target.price + UnitPrice.units(steps)).amount(:half_up)
       expect target.small_parts.any(
-        part => part.quantity == count and part.amount(:half_up) == amount
+        part => part.quantity == Measure(count) and part.amount(:half_up) == amount
       )
     }
   }
@@ -174,7 +174,7 @@ test "with two decimals, every total that one or two lines can reach is found" (
   price_leeway: Leeway,
   leeway: Leeway,
 ) {
-  var item = soap(quantity, Money.units(Int(centavos) + 1))
+  var item = soap(Measure(quantity), Money.units(Int(centavos) + 1))
   if has_ieps { item.product.rates.ieps = 0.265 }
   var limits = allowing(UnitPrice.units(price_leeway * 10_000), Money.units(leeway))
   limits.rounding.mode = mode
@@ -194,7 +194,7 @@ test "with two decimals, every total that one or two lines can reach is found" (
 fn every_pricing(item: Item, leeway: Int) -> List<List<Line>> {
   rates = item.product.rates
   factor = if rates.ieps == 0 { 11_600 } else { 14_674 }
-  nearest = (item.listed.units * 20_000 / (factor * item.quantity) + 1) / 2
+  nearest = (item.listed.units * 20_000_000 / (factor * item.quantity.units) + 1) / 2
   var whole_lines = List<Line>(), pricings = List<List<Line>>()
   for price in max(nearest - leeway, 0)..=nearest + leeway {
     whole_lines.push(Line {
@@ -207,10 +207,10 @@ fn every_pricing(item: Item, leeway: Int) -> List<List<Line>> {
   for first in whole_lines {
     pricings.push([first])
     for second in whole_lines {
-      for count in 1..item.quantity {
+      for count in 1..item.quantity.to_int(:down) {
         pricings.push([
-          Line { ..first, quantity: count },
-          Line { ..second, quantity: item.quantity - count },
+          Line { ..first, quantity: Measure(count) },
+          Line { ..second, quantity: item.quantity - Measure(count) },
         ])
       }
     }

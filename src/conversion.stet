@@ -16,7 +16,7 @@ pub fn convert(invoice: Invoice, rules: Rules) -> List<Entry> {
   }
 
   claim if succeeds {
-    result.sum(entry => entry.item.listed) == invoice.lines.sum(line => line.price * line.quantity)
+    result.sum(entry => entry.item.listed).units == invoice.lines.sum(line => line.centavos())
   }
 
   // Nothing moves by more than is allowed, and each line that's paid for gets its own discount.
@@ -27,7 +27,7 @@ pub fn convert(invoice: Invoice, rules: Rules) -> List<Entry> {
     }
   }
 
-  // The customer gets just as many of each product.
+  // The customer gets just as much of each product.
   claim if succeeds {
     every sku: Text {
       new_units(result, sku) == invoice.lines.sum(line => items.old_units(line, sku, rules))
@@ -60,9 +60,9 @@ pub fn convert(invoice: Invoice, rules: Rules) -> List<Entry> {
 
   // An invoice is said not to add up only if it doesn't.
   claim if fails :wrong_total(_, _) {
-    invoice.total
-      != invoice.lines.sum(line => if line.free { 0 } else { line.price * line.quantity })
-        - invoice.discounts.sum(discount => discount.amount)
+    invoice.total.units
+      != invoice.lines.sum(line => if line.free { 0 } else { line.centavos() })
+        - invoice.discounts.sum(discount => discount.amount).units
   }
 
   var unpacked = items.unpack(invoice, rules)

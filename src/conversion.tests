@@ -1,9 +1,9 @@
 import decimal
-import ./money { Money }
+import ./money { Measure, Money }
 import ./new_system { Rates, Rounding }
 import ./old_system { Discount }
 import ./rules { Allowed, Part, Product }
-import ./samples { describe, example_rules, given, invoice_of, sold }
+import ./samples { amount_of, describe, example_rules, given, invoice_of, sold }
 
 fn converted(invoice: Invoice, limits: Rules) -> List<Text> {
   convert(invoice, limits).map(entry => "{entry.item.product.sku} {describe(entry.lines)}")
@@ -37,7 +37,7 @@ test "a line that's allowed to move further than the search goes is told how far
 }
 
 test "the nearest price never disproves the reason" (dozens: u8, centavos: u16, leeway: u8) {
-  line = sold(12 * (Int(dozens) + 1), "JABON", Money.units(Int(centavos) + 100))
+  line = sold(Measure(12 * (Int(dozens) + 1)), "JABON", Money.units(Int(centavos) + 100))
   allowed = Allowed { unit_price: 0, line_total: Money.units(10 * Int(leeway)) }
   limits = Rules { ..example_rules(), allowed }
   reason = reason_for(line, limits) else return
@@ -46,7 +46,7 @@ test "the nearest price never disproves the reason" (dozens: u8, centavos: u16, 
   named = reason.cut_text(" within ").1.map(rest => rest.cut(' ').0)
   ruled_out = decimal.read(named else "", 2) else allowed.line_total.units
   rates = Rates { iva: 0.16 }
-  paid = line.price * line.quantity
+  paid = amount_of(line)
   unit_price = rates.pretax_price(paid, line.quantity, limits.rounding)
   nearest = new_system.Line { quantity: line.quantity, unit_price, rates }
   expect (new_system.recalculate([nearest], limits.rounding).gross() - paid).abs().units > ruled_out
@@ -120,7 +120,7 @@ type Sales = List<Sale> where 1 <= it.size <= 4
 fn Sale.line(self) -> old_system.Line {
   old_system.Line {
     sku: ["JABON", "ARROZ", "CERVEZA", "FIESTA"][Int(@sku)],
-    quantity: min(1 + Int(@count) * 10.pow(@count_scale), 1_000_000_000_000),
+    quantity: Measure(min(1 + Int(@count) * 10.pow(@count_scale), 1_000_000_000_000)),
     price: Money.units(min(Int(@centavos) * 10.pow(@price_scale), 100_000_000_000_000)),
     free: @free,
   }

@@ -8,9 +8,9 @@ import ./rules { Rules }
 // An item, with the lines that stand for it in the new system.
 pub data Entry { item: Item, lines: List<Line> }
 
-// How many of a product the entry's new lines hold.
+// How much of a product the entry's new lines hold, in thousandths.
 pub spec fn Entry.units(self, sku: Text) -> Int {
-  if @item.product.sku == sku { @lines.sum(line => line.quantity) } else { 0 }
+  if @item.product.sku == sku { @lines.sum(line => line.quantity).units } else { 0 }
 }
 
 pub spec fn new_units(entries: [Entry], sku: Text) -> Int { entries.sum(entry => entry.units(sku)) }

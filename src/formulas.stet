@@ -24,10 +24,10 @@ pub spec fn rounded(numerator: Int, denominator: Int, mode: Round) -> Int {
   if rises { below + 1 } else { below }
 }
 
-// A line's quantity times its unit price, which is in millionths of a peso.
+// A line's quantity, which is in thousandths, times its unit price, in millionths of a peso.
 pub spec fn amount(line: Line, mode: Round) -> Int {
   opaque
-  rounded(line.unit_price.units * line.quantity, 10_000, mode)
+  rounded(line.unit_price.units * line.quantity.units, 10_000_000, mode)
 }
 
 pub spec fn net(line: Line, mode: Round) -> Int { amount(line, mode) - line.discount.units }
@@ -90,6 +90,6 @@ pub spec fn without_tax(gross: Int, rates: Rates, mode: Round) -> Int {
 pub spec fn nearest_price(gross: Int, quantity: Quantity, rates: Rates, rounding: Rounding) -> Int {
   opaque
   step = price_step(rounding)
-  step
-    * rounded(gross * 10_000 * 1_000_000_000_000, with_exact_tax(quantity * step, rates), :half_up)
+  one_step = with_exact_tax(quantity.units * step, rates)
+  step * rounded(gross * 10_000_000 * 1_000_000_000_000, one_step, :half_up)
 }

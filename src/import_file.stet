@@ -4,7 +4,7 @@ import decimal
 import time
 import ./entry { Entry, new_units }
 import ./formulas
-import ./money { Money, Quantity, UnitPrice }
+import ./money { Measure, Money, Quantity, UnitPrice, quantity_text }
 import ./new_system { Line, Rate, Rates, Rounding }
 import ./old_system { Invoice }
 
@@ -15,7 +15,7 @@ pub data Row {
   invoice_total: Money,
   line: Int,
   sku: Text,
-  quantity: Quantity,
+  quantity: Text,
   unit_price: Text,
   discount: Money,
   ieps_rate: Rate,
@@ -24,15 +24,21 @@ pub data Row {
 
 pub Row is csv.Csv
 
-// The line that the new system reads from a row. A price that it can't read comes out negative.
+// The quantity that the new system reads from a row, or 0 if it can't read one.
+pub spec fn Row.measure(self) -> Measure { Measure.units(decimal.read(@quantity, 3) else 0) }
+
+// The line that the new system reads from a row. If it can't read the quantity or the price, the
+// price comes out negative.
 pub spec fn Row.as_line(self, rounding: Rounding) -> Line {
   opaque
+  rates = Rates { iva: @iva_rate, ieps: @ieps_rate }
+  quantity = Quantity.of(@measure()) else return Line { quantity: 1, unit_price: -1, rates }
   steps = decimal.read(@unit_price, rounding.price_decimals) else -1
   Line {
-    quantity: @quantity,
+    quantity,
     unit_price: UnitPrice.units(steps.checked_mul(formulas.price_step(rounding)) else -1),
     discount: @discount,
-    rates: Rates { iva: @iva_rate, ieps: @ieps_rate },
+    rates,
   }
 }
 
@@ -44,7 +50,7 @@ pub spec fn Row.is_headed_as(self, invoice: Invoice) -> Bool {
 }
 
 pub spec fn units(imported: [Row], sku: Text) -> Int {
-  imported.sum(row => if row.sku == sku { row.quantity } else { 0 })
+  imported.sum(row => if row.sku == sku { row.measure().units } else { 0 })
 }
 
 pub fn rows(invoice: Invoice, entries: [Entry], rounding: Rounding) -> List<Row> {
@@ -86,7 +92,7 @@ fn entry_rows(invoice: Invoice, entry: Entry, first_line: Size, rounding: Roundi
       invoice_total: invoice.total,
       line: first_line + at,
       sku: entry.item.product.sku,
-      quantity: line.quantity,
+      quantity: quantity_text(line.quantity),
       unit_price: price_text(line.unit_price, rounding),
       discount: line.discount,
       ieps_rate: line.rates.ieps,

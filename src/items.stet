@@ -2,7 +2,7 @@
 import ./money { Amount, Money, Quantity, is_in_proportion }
 import ./old_system { Invoice }
 import ./refusal { Refusal }
-import ./rules { Product, Rules }
+import ./rules { Part, Product, Rules }
 
 pub data Item {
   old_line: Size,  // the index of the line that it came from
@@ -33,14 +33,20 @@ pub spec fn Item.centavos_paid(self) -> Int {
   (if @is_free { 0 } else { @listed.units }) - @shares.sum(share => share.amount).units
 }
 
-// How many of a product an old line holds, whether loose or in bundles, and whether free or not.
+// How much of the part the line holds, in thousandths. One of the two quantities is always whole.
+spec fn held(line: old_system.Line, part: Part) -> Int {
+  line.quantity.units * part.quantity.units / 1000
+}
+
+// How much of a product an old line holds, in thousandths, whether loose or in bundles, and whether
+// free or not.
 pub spec fn old_units(line: old_system.Line, sku: Text, rules: Rules) -> Int {
   parts = rules.catalog.get(line.sku) else return 0
-  parts.sum(part => if part.product.sku == sku { line.quantity * part.quantity } else { 0 })
+  parts.sum(part => if part.product.sku == sku { held(line, part) } else { 0 })
 }
 
 pub spec fn units(items: [Item], sku: Text) -> Int {
-  items.sum(item => if item.product.sku == sku { item.quantity } else { 0 })
+  items.sum(item => if item.product.sku == sku { item.quantity.units } else { 0 })
 }
 
 // Whether the item is one of this line's products, and is free just when the line was.
@@ -54,23 +60,24 @@ spec fn Item.is_as_listed(self) -> Bool { @listed >= 0 and @shares.is_empty() }
 
 spec fn can_unpack(line: old_system.Line, rules: Rules) -> Bool {
   rules.catalog.get(line.sku) is some(parts)
-    and every part in parts { line.quantity * part.quantity <= 1_000_000_000_000 }
+    and money.is_whole(line.quantity)
+    and every part in parts { held(line, part) <= 1_000_000_000_000_000 }
 }
 
 pub fn unpack(invoice: Invoice, rules: Rules) -> List<Item> {
-  // It refuses only an unknown code, or what's over README.md's limits.
-  claim succeeds or fails :unknown_sku(_) or fails :too_large
+  // It refuses only an unknown code, too many decimals, or what's over README.md's limits.
+  claim succeeds or fails :unknown_sku(_) or fails :too_many_decimals(..) or fails :too_large
   claim succeeds
-    == (invoice.lines.sum(line => line.price * line.quantity) <= 1_000_000_000_000
+    == (invoice.lines.sum(line => line.centavos()) <= 100_000_000_000_000
       and every line in invoice.lines { can_unpack(line, rules) })
 
   claim if succeeds {
-    result.sum(item => item.listed) == invoice.lines.sum(line => line.price * line.quantity)
+    result.sum(item => item.listed).units == invoice.lines.sum(line => line.centavos())
   }
 
   claim if succeeds {
-    result.sum(item => if item.is_free { 0 } else { item.listed })
-      == invoice.lines.sum(line => if line.free { 0 } else { line.price * line.quantity })
+    result.sum(item => if item.is_free { 0 } else { item.listed }).units
+      == invoice.lines.sum(line => if line.free { 0 } else { line.centavos() })
   }
 
   claim if succeeds {
@@ -89,7 +96,7 @@ pub fn unpack(invoice: Invoice, rules: Rules) -> List<Item> {
 
   var items = List<Item>(), listed_so_far: Amount = 0
   for index, line in invoice.lines {
-    listed = money.times(line.price, line.quantity) else fail Refusal.too_large
+    listed = money.times(line.price, line.quantity, :half_up) else fail Refusal.too_large
     listed_so_far = Amount.of(listed_so_far + listed) else fail Refusal.too_large
     items.append(unpack_line(line, index, listed, rules))
   }
@@ -126,11 +133,16 @@ fn unpack_line(line: old_system.Line, old_line: Size, listed: Amount, rules: Rul
   claim succeeds == can_unpack(line, rules)
 
   parts = rules.catalog.get(line.sku) else fail Refusal.unknown_sku(line.sku)
+  if not money.is_whole(line.quantity) {
+    fail Refusal.too_many_decimals(old_line, line.sku, line.quantity, 0)
+  }
+
   shares =
     listed.split_by_weights(parts.map(part => part.weight)) else panic("some part has a weight")
   var items = List<Item>()
   for index, part in parts {
-    quantity = Quantity.of(i128(line.quantity) * part.quantity) else fail Refusal.too_large
+    measure = line.quantity.mul(part.quantity, :down) else fail Refusal.too_large
+    quantity = Quantity.of(measure) else fail Refusal.too_large
     items.push(Item {
       old_line,
       product: part.product,

@@ -3,7 +3,7 @@ import ./samples { example_rules, given, invoice_of, sold }
 fn unpacked(lines: [old_system.Line]) -> List<Text> {
   unpack(invoice_of(lines), example_rules()).map(item => {
     free = if item.is_free { " free" } else { "" }
-    "{item.old_line}: {item.quantity} {item.product.sku} {item.listed}{free}"
+    "{item.old_line}: {money.quantity_text(item.quantity)} {item.product.sku} {item.listed}{free}"
   })
 }
 
@@ -26,8 +26,14 @@ test "an unknown code is refused" {
   expect unpacked([sold(1, "jabon", 10)]) fails :unknown_sku("jabon")
 }
 
+test "a fraction of what's sold whole is refused, and never rounded" {
+  sku = each("JABON", "FIESTA")
+  lines = [sold(1, "ARROZ", 10), sold(1.5, sku, 10)]
+  expect unpacked(lines) fails :too_many_decimals(1, sku, 1.5, 0)
+}
+
 test "what's too large to calculate is refused" {
-  trillion = 1_000_000_000_000
+  trillion: Quantity = 1_000_000_000_000
   expect unpacked([given(trillion, "JABON", 1_000_000_000_000)]) fails :too_large
   expect unpacked([given(trillion, "JABON", 1), sold(1, "ARROZ", 0.01)]) fails :too_large
   expect unpacked([sold(trillion, "FIESTA", 0.01)]) fails :too_large

@@ -1,20 +1,55 @@
 // The numbers that invoices are made of. All of them are exact.
+import decimal
 
 pub type Money = Decimal(2)
 pub type UnitPrice = Decimal(6)
 pub type Fraction = Decimal(6)
 
+// A count of pieces, or a weight in kilos to the gram.
+pub type Measure = Decimal(3)
+pub type QuantityDecimals = Int where 0 <= it <= 3
+
 // How many of a UnitPrice's smallest units make a centavo.
 pub const units_per_centavo = 10_000
+
+// A UnitPrice times a Measure is a whole number of billionths of a peso.
+pub const billionths_per_centavo = 10_000_000
 
 // A UnitPrice can't hold ten trillion pesos, so input is limited to one trillion. That leaves room
 // for the search to try higher prices.
 pub type Amount = Money where 0 <= it <= 1_000_000_000_000
-pub type Quantity = Int where 1 <= it <= 1_000_000_000_000
+pub type Quantity = Measure where 0 < it <= 1_000_000_000_000
 
 // Returns none if the product is too large for an Amount.
-pub fn times(price: Amount, quantity: Quantity) -> Amount? {
-  Amount.of(Money.units(try price.units.checked_mul(quantity)))
+pub fn times(price: Amount, quantity: Quantity, mode: Round) -> Amount? {
+  Amount.of(try price.mul(quantity, mode))
+}
+
+// Returns the price times the quantity before it's rounded, in billionths of a peso.
+pub fn exact_amount(price: UnitPrice, quantity: Measure) -> i128 {
+  i128(price.units) * quantity.units
+}
+
+pub fn is_whole(quantity: Measure) -> Bool { quantity % 1 == 0 }
+
+// Whether the quantity's value needs at most this many decimals.
+pub fn fits_decimals(quantity: Measure, decimals: QuantityDecimals) -> Bool {
+  match decimals {
+    0 => quantity % 1 == 0
+    1 => quantity % 0.1 == 0
+    2 => quantity % 0.01 == 0
+    else => true
+  }
+}
+
+// Writes a quantity plainly, as in 0.125, 2.5 or 3.
+pub fn quantity_text(quantity: Measure) -> Text {
+  claim decimal.read(result, 3) == quantity.units
+
+  if is_whole(quantity) { return decimal.text(quantity.units / 1000, 0) }
+  if fits_decimals(quantity, 1) { return decimal.text(quantity.units / 100, 1) }
+  if fits_decimals(quantity, 2) { return decimal.text(quantity.units / 10, 2) }
+  decimal.text(quantity.units, 3)
 }
 
 // Whether `share` is less than a centavo from `amount * weight / whole`.

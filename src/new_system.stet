@@ -1,6 +1,6 @@
 // The replacement system's arithmetic: what it charges for lines that have pretax prices.
 import ./formulas
-import ./money { Fraction, Money, Quantity, UnitPrice, units_per_centavo }
+import ./money { Fraction, Money, Quantity, UnitPrice, billionths_per_centavo }
 
 const trillion = 1_000_000_000_000
 
@@ -50,9 +50,12 @@ pub fn Totals.minus(self, other: Totals) -> Totals {
 // Returns the quantity times the unit price, to the centavo.
 pub fn Line.amount(self, mode: Round) -> Money {
   claim result.units == formulas.amount(self, mode)
-  claim (result.units * units_per_centavo - @unit_price.units * @quantity).abs() < units_per_centavo
+  claim (result.units * billionths_per_centavo - @unit_price.units * @quantity.units).abs()
+    < billionths_per_centavo
 
-  Money.from_decimal(@unit_price * @quantity, mode) else panic("dropping places can't overflow")
+  centavos = @unit_price.units.mul_div(@quantity.units, billionths_per_centavo, mode)
+    else panic("amounts are limited where they're read")
+  Money.units(centavos)
 }
 
 pub fn Line.net(self, mode: Round) -> Money { @amount(mode) - @discount }
@@ -94,14 +97,14 @@ pub fn Rates.pretax_price(self, gross: Money, quantity: Quantity, rounding: Roun
   // With its tax put back, it misses `gross` by at most half of what the next price would add.
   claim 2
       * (
-        formulas.with_exact_tax(result.units * quantity, self)
-          - gross.units * 10_000 * 1_000_000_000_000
+        formulas.with_exact_tax(result.units * quantity.units, self)
+          - gross.units * 10_000_000 * 1_000_000_000_000
       ).abs()
-    <= formulas.with_exact_tax(formulas.price_step(rounding) * quantity, self)
+    <= formulas.with_exact_tax(formulas.price_step(rounding) * quantity.units, self)
 
   step = rounding.price_step()
-  exact = i128(gross.units) * units_per_centavo * trillion
-  step * Int(divide(exact, i128(@factor()) * quantity * step.units, :half_up))
+  exact = i128(gross.units) * billionths_per_centavo * trillion
+  step * Int(divide(exact, i128(@factor()) * quantity.units * step.units, :half_up))
 }
 
 fn divide(numerator: i128, denominator: i128, mode: Round) -> i128 {

@@ -32,6 +32,14 @@ test "the mode settles a tie in an amount and in a tax" {
   expect beer.charge(1, :half_even).ieps == 0.26
 }
 
+test "a fractional quantity's amount is rounded once, by the mode" {
+  line = Line { quantity: 0.125, unit_price: 189.96, rates: general }
+  expect line.amount(each(:half_up, :up)) == 23.75
+  expect line.amount(each(:half_even, :half_down, :down)) == 23.74
+  expect Line { ..line, quantity: 0.499, unit_price: 0.01002 }.amount(:half_up) == 0
+  expect Line { ..line, quantity: 0.001, unit_price: 0.000001 }.amount(:up) == 0.01
+}
+
 test "some totals can't be reached by one line" {
   expect general.charge(85.34, :half_up).gross() == 98.99
   expect general.charge(85.35, :half_up).gross() == 99.01

@@ -1,6 +1,7 @@
 // An invoice as the old system printed it. Every amount includes tax.
 import json { Json }
 import time
+import ./formulas
 import ./money { Amount, Quantity }
 import ./refusal { Refusal }
 
@@ -18,6 +19,11 @@ pub data Invoice {
 
 // `sku` is the code of a product or a bundle. A free line shows a price, but isn't charged.
 pub data Line { sku: Text, quantity: Quantity, price: Amount, free: Bool = false }
+
+// The line's amount, or on a free line what it would have cost.
+pub spec fn Line.centavos(self) -> Int {
+  formulas.rounded(@price.units * @quantity.units, 1000, :half_up)
+}
 
 // A discount at the bottom. `only` limits it to the products and bundles with those codes.
 pub data Discount { name: Name, amount: Amount, only: List<Text>? = none }

@@ -6,13 +6,19 @@ test "an invoice is read exactly" {
   expect invoice.total == 20.50 and invoice.discounts.is_empty()
 }
 
+test "a quantity is judged by its value" {
+  written = each("2.0", "2.000000000000000000000000", "0.2e1")
+  expect parse(sample.replace(":2,", ":{written},")) == parse(sample)
+}
+
 test "nothing is rounded, guessed or skipped" {
   (before, after) = each(
     ("10.25", "10.255"),
     ("10.25", "-10.25"),
     (":2,", ":0,"),
     (":2,", ":-2,"),
-    (":2,", ":2.5,"),
+    (":2,", ":2.0005,"),
+    (":2,", ":1000000000000.001,"),
     (":2,", `:2,"fre":true,`),
     (":2,", `:2,"quantity":3,`),
     ("A-1", " "),

@@ -1,11 +1,12 @@
 // The reasons that an invoice is set aside, and how each is explained to a clerk.
-import ./money { Money }
+import ./money { Money, Quantity, QuantityDecimals, quantity_text }
 
 pub type Refusal =
   | unreadable(why: Text)
   | repeated_id
   | unknown_sku(sku: Text)
   | too_large
+  | too_many_decimals(old_line: Size, sku: Text, quantity: Quantity, permitted: QuantityDecimals)
   | discount_too_large(name: Text, amount: Money, room: Money)
   | wrong_total(stated: Money, owed: Money)
   | no_price(old_line: Size, sku: Text, paid: Money, reach: Money)
@@ -17,6 +18,9 @@ pub fn Refusal.explanation(self) -> Text {
     :repeated_id => "another invoice in the file has the same id"
     :unknown_sku(sku) => "{sku} isn't a product or a bundle in the rules"
     :too_large => "it lists over a trillion pesos, or over a trillion units on one line"
+    :too_many_decimals(old_line, sku, quantity, permitted) =>
+      "the quantity on line {old_line + 1} is {quantity_text(quantity)}, but {sku} "
+        + decimals_rule(permitted)
     :discount_too_large(name, amount, room) =>
       "the discount {name} is {amount}, but only {room} is left on the lines that qualify"
     :wrong_total(stated, owed) =>
@@ -26,4 +30,9 @@ pub fn Refusal.explanation(self) -> Text {
         + "within {reach} of {paid}"
     :no_match(total) => "no prices within the allowed adjustment were found that come to {total}"
   }
+}
+
+pub fn decimals_rule(permitted: QuantityDecimals) -> Text {
+  if permitted == 0 { return "is only sold whole" }
+  "may have at most {permitted.with_noun("decimal", "decimals")}"
 }

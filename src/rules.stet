@@ -2,6 +2,7 @@
 import json { Json }
 import ./money { Amount, Quantity, UnitPrice }
 import ./new_system { Rates, Rounding }
+import ./refusal
 
 pub type PriceChange = UnitPrice where 0 <= it <= 1_000_000_000_000
 
@@ -13,8 +14,11 @@ pub data Allowed {
 
 pub data Product { sku: Text, rates: Rates, is_discountable: Bool }
 
+// Up to a trillion pesos, in thousandths of a centavo.
+pub type Worth = Int where 0 <= it <= 100_000_000_000_000_000
+
 // One of the products that a code stands for. A bundle's price is shared out by `weight`.
-pub data Part { product: Product, quantity: Quantity, weight: Size }
+pub data Part { product: Product, quantity: Quantity, weight: Worth }
 
 pub type Parts = List<Part> where it.any(part => part.weight > 0)
 
@@ -70,7 +74,7 @@ spec fn RulesFile.are_parts_of(self, entries: [PartEntry], parts: [Part]) -> Boo
   parts.size == entries.size and every at, entry in entries {
     @describes(entry.sku, parts[at].product)
       and parts[at].quantity == entry.quantity
-      and parts[at].weight == entry.price.units * entry.quantity
+      and parts[at].weight == entry.price.units * entry.quantity.units
   }
 }
 
@@ -104,7 +108,7 @@ fn RulesFile.catalog(self) -> Map<Text, Parts> {
       fail InvalidRules { message: "{sku} is both a product and a bundle" }
     }
 
-    catalog[sku] = Parts.of(@bundle_parts(entries))
+    catalog[sku] = Parts.of(@bundle_parts(sku, entries))
       else fail InvalidRules { message: "bundle {sku} needs a product with a price above 0" }
   }
 
@@ -119,14 +123,20 @@ fn RulesFile.product(self, sku: Str) -> Product {
   Product { sku, rates, is_discountable: entry.discountable }
 }
 
-fn RulesFile.bundle_parts(self, entries: [PartEntry]) -> List<Part> {
+fn RulesFile.bundle_parts(self, bundle: Str, entries: [PartEntry]) -> List<Part> {
   claim if succeeds { @are_parts_of(entries, result) }
 
   var parts = List<Part>()
   for entry in entries {
-    worth = money.times(entry.price, entry.quantity)
+    weight = Worth.of(i128(entry.price.units) * entry.quantity.units)
       else fail InvalidRules { message: "a bundle holds over a trillion pesos of {entry.sku}" }
-    parts.push(Part { product: @product(entry.sku), quantity: entry.quantity, weight: worth.units })
+    product = @product(entry.sku)
+    if not money.is_whole(entry.quantity) {
+      held = "bundle {bundle} holds {money.quantity_text(entry.quantity)} of {entry.sku}"
+      fail InvalidRules { message: "{held}, which {refusal.decimals_rule(0)}" }
+    }
+
+    parts.push(Part { product, quantity: entry.quantity, weight })
   }
 
   parts

@@ -14,7 +14,7 @@ test "a product is its own only part" {
 test "a bundle's parts are weighted by what they'd sell for" {
   rules = parse(example)
   expect rules.catalog["FIESTA"].map(part => "{part.quantity} {part.product.sku} {part.weight}")
-    == ["12 CERVEZA 24000", "3 PAPAS 12000", "1 VASOS 4000"]
+    == ["12.000 CERVEZA 24000000", "3.000 PAPAS 12000000", "1.000 VASOS 4000000"]
 }
 
 test "a mistake in the catalog is named" {
@@ -26,6 +26,8 @@ test "a mistake in the catalog is named" {
     == "bundle EMPTY needs a product with a price above 0"
   expect problem_after("20.00", "1000000000000")
     == "a bundle holds over a trillion pesos of CERVEZA"
+  expect problem_after(`"quantity": 3`, `"quantity": 1.5`)
+    == "bundle FIESTA holds 1.5 of PAPAS, which is only sold whole"
 }
 
 test "a value that's out of range, misspelled or repeated is refused" {

@@ -1,6 +1,6 @@
 // Rules and invoices for the tests to share.
 import time
-import ./money { Amount, Quantity }
+import ./money { Amount, Money, Quantity, quantity_text }
 import ./new_system
 import ./old_system { Discount, Invoice, Line }
 import ./rules { Rules }
@@ -15,9 +15,13 @@ pub fn given(quantity: Quantity, sku: Str, price: Amount) -> Line {
   Line { sku, quantity, price, free: true }
 }
 
+pub fn amount_of(line: Line) -> Money {
+  Money.units(Int((i128(line.price.units) * line.quantity.units + 500) / 1000))
+}
+
 // Returns an invoice whose total agrees with its lines and discounts.
 pub fn invoice_of(lines: [Line], discounts: [Discount] = []) -> Invoice {
-  charged = lines.filter(line => not line.free).sum(line => line.price * line.quantity)
+  charged = lines.filter(line => not line.free).sum(line => amount_of(line))
   Invoice {
     id: "A-1",
     date: time.Date.of(2026, 11, 3) else panic("that's a date"),
@@ -32,7 +36,8 @@ pub fn invoice_of(lines: [Line], discounts: [Discount] = []) -> Invoice {
 pub fn describe(lines: [new_system.Line]) -> Text {
   texts = lines.map(line => {
     discount = if line.discount == 0 { "" } else { " - {line.discount}" }
-    "{line.quantity} x {line.unit_price.text().without_trailing_zeros()}{discount}"
+    price = line.unit_price.text().without_trailing_zeros()
+    "{quantity_text(line.quantity)} x {price}{discount}"
   })
 
   texts.join(", ")

@@ -4,7 +4,7 @@ import random
 import ./conversion
 import ./discounts
 import ./entry { Entry }
-import ./money { UnitPrice }
+import ./money { Measure, Quantity, UnitPrice }
 import ./new_system { Rounding, TaxRounding }
 import ./old_system { Discount, Invoice }
 import ./rules { Allowed, Part, Product }
@@ -12,7 +12,7 @@ import ./samples { example_rules, invoice_of, sold }
 
 // Returns every way to write `quantity` units as exactly `count` lines.
 fn every_division(
-  quantity: Int,
+  quantity: Quantity,
   count: Int,
   prices: [UnitPrice],
   rates: Rates,
@@ -23,7 +23,8 @@ fn every_division(
 
   var divisions = List<List<Line>>()
   for unit_price in prices {
-    for first in 1..quantity {
+    for units in 1..quantity.to_int(:down) {
+      first = Measure(units)
       for rest in every_division(quantity - first, count - 1, prices, rates) {
         divisions.push([Line { quantity: first, unit_price, rates }] + rest)
       }
@@ -155,7 +156,7 @@ fn draw_rules(edit rng: random.Rng, tax: TaxRounding, scope: Scope) -> Rules {
 fn draw_invoice(edit rng: random.Rng, limits: Rules, scope: Scope) -> Invoice {
   lines = List.filled_by(1 + rng.below(scope.old_lines), at => old_system.Line {
     sku: ["A", "B", "C", "AC"][rng.below(if at == 0 { 4 } else { 3 })],
-    quantity: 1 + rng.below(scope.quantity),
+    quantity: Measure(1 + rng.below(scope.quantity)),
     price: Money.units(rng.below(if rng.below(8) == 0 { 5 } else { 50_000 })),
     free: rng.below(10) == 0,
   })
