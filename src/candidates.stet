@@ -2,7 +2,7 @@
 import ./cost { Cost }
 import ./items { Item }
 import ./money {
-  Amount, Measure, Money, Quantity, UnitPrice, billionths_per_centavo, exact_amount,
+  Amount, Measure, Money, Quantity, UnitPrice, billionths_per_centavo, exact_amount, is_whole,
   units_per_centavo,
 }
 import ./new_system { Line, Rates, Rounding, Totals }
@@ -12,15 +12,16 @@ import ./rules { Allowed, Rules }
 // with the square of the distance.
 const max_move: Money = 0.50
 
-// A small part of a split line has at most this many units. The rounding of a 16% or 8% tax repeats
-// every 25 centavos, so larger parts would seldom reach a new total.
+// A small part of a split line has at most this many whole units. The rounding of a 16% or 8% tax
+// repeats every 25 centavos, so larger parts would seldom reach a new total.
 const max_small_part = 25
 
 // A small part is tried at its nearest price, and at this many amounts on each side of that.
 const max_other_amounts = 10
 
 // Three lines take pairs of small parts, and a total that's out of reach tries every pair. So only
-// this many are paired, which is all of them with two decimals and the example's limits.
+// this many are paired, which is all of them with two decimals and the example's limits. As many
+// again may hold a weighed line's fraction.
 const max_paired_parts = 125
 
 // Two large parts are tried at prices up to this many centavos from the nearest price.
@@ -73,7 +74,7 @@ pub fn for_item(item: Item, rules: Rules) -> List<Candidate> {
 // ordinary totals need three, such as 100 units at 10.00 with 16% IVA.
 fn Target.best_for(self, total: Money) -> Candidate? {
   var attempt = Attempt { total }
-  for line_count in 1..=min(@quantity.to_int(:down), 3) {
+  for line_count in 1..=@quantity.to_int(:down).clamp(1, 3) {
     (low, high) = @rates.net_range(total, line_count, @rounding) else continue
     least = low + @discounts[0]
     most = high + @discounts[@discounts.size - 1]
@@ -126,8 +127,9 @@ fn Target.change(self, line: Line) -> UnitPrice { (line.unit_price - @price).abs
 // Returns the least and the most that the rest can hold before its amounts are rounded, in
 // billionths of a peso.
 fn Rest.unrounded(self, rounding: Rounding) -> (i128, i128) {
-  // With two decimals, a line's amount is never rounded.
-  slack = if rounding.price_decimals == 2 { 0 } else { @line_count * billionths_per_centavo / 2 }
+  // With two decimals, a whole quantity's amount is never rounded.
+  is_exact = rounding.price_decimals == 2 and is_whole(@quantity)
+  slack = if is_exact { 0 } else { @line_count * billionths_per_centavo / 2 }
   (loss, gain) = rounding.error_in_half_centavos()
   (
     i128(@least.units) * billionths_per_centavo - gain * slack,
@@ -137,11 +139,12 @@ fn Rest.unrounded(self, rounding: Rounding) -> (i128, i128) {
 
 fn ceil_div(amount: i128, divisor: i128) -> i128 { -(-amount).floor_div(divisor) }
 
-// Returns none if the part wouldn't leave a unit for each of the other lines.
+// Returns none if the part wouldn't leave a unit for each of the other lines, or if it has the
+// fraction and an earlier part took that.
 fn Rest.without(self, part: Line, mode: Round) -> Rest? {
   line_count = @line_count - 1
   quantity = @quantity - part.quantity
-  if quantity < Measure(line_count) { return none }
+  if quantity < Measure(line_count) or part.quantity % 1 > @quantity % 1 { return none }
 
   amount = part.amount(mode)
   Rest { line_count, quantity, least: @least - amount, most: @most - amount }
@@ -207,13 +210,31 @@ fn Target.line_for(self, quantity: Quantity, amount: Money) -> Line? {
   none
 }
 
+// Returns the sizes that a small part may have, in rising order. None is over half of the line.
+fn Target.small_quantities(self) -> List<Quantity> {
+  var quantities = List<Quantity>()
+  for count in 1..=min(@quantity.to_int(:down) / 2, max_small_part) {
+    each_fraction(@quantity, fraction => {
+      quantity = Measure(count) + fraction
+      if 2 * quantity <= @quantity { quantities.push(quantity) }
+    })
+  }
+
+  quantities
+}
+
+// Visits what a part may have beyond its whole units: none of the line's fraction, or all of it.
+fn each_fraction(quantity: Quantity, visit: fn(Measure)) {
+  visit(0)
+  if not is_whole(quantity) { visit(quantity % 1) }
+}
+
 // Returns the small parts that may be split off, with those at the nearest prices first.
 fn Target.list_small_parts(self) -> List<Line> {
   step = @rounding.price_step()
   (cheapest, dearest) = @price_range()
   var parts = List<Line>()
-  for count in 1..=min(@quantity.to_int(:down) / 2, max_small_part) {
-    quantity = Measure(count)
+  for quantity in @small_quantities() {
     at_nearest = @line(quantity, @price).amount(@rounding.mode)
     for distance in -max_other_amounts..=max_other_amounts {
       // Step by prices or by centavos, whichever changes the amount more.
@@ -232,8 +253,13 @@ fn Target.list_small_parts(self) -> List<Line> {
 
 // Returns the small parts whose amounts change the least, with those at the nearest prices first.
 fn Target.list_paired_parts(self) -> List<Line> {
-  var parts = @small_parts.sorted_by(part => @change(part).units * part.quantity.units)
-  parts.truncate(max_paired_parts)
+  var parts = List<Line>()
+  each_fraction(@quantity, fraction => {
+    var alike = @small_parts.filter(part => part.quantity % 1 == fraction)
+    alike.sort_by_int(part => @change(part).units * part.quantity.units)
+    parts.extend(alike.first_items(max_paired_parts))
+  })
+
   parts.sort_by_int(part => @change(part).units)
   parts
 }
@@ -242,20 +268,22 @@ fn Target.list_paired_parts(self) -> List<Line> {
 fn Target.each_split(self, rest: Rest, visit: fn(Line, Line)) {
   (least, most) = rest.unrounded(@rounding)
   for at, price in @split_prices {
-    base = exact_amount(price, rest.quantity)
-    if base > most { return }
+    if exact_amount(price, rest.quantity) > most { return }
 
     // Raise some units to a higher price, enough at a time to add a twentieth of a centavo. After
     // a whole centavo, the parts would tend to round just as they did before.
     for higher in @split_prices[at + 1..] {
       if exact_amount(higher, rest.quantity) <= least { continue }
       gap = Int(exact_amount(higher - price, 1))
-      first = Int(max(ceil_div(least - base, gap), 1))
-      last = Int(min((most - base).floor_div(gap), rest.quantity.to_int(:down) - 1))
-      for count in first..=last by max(billionths_per_centavo / (20 * gap), 1) {
-        raised = Measure(count)
-        visit(@line(rest.quantity - raised, price), @line(raised, higher))
-      }
+      each_fraction(rest.quantity, fraction => {
+        base = exact_amount(price, rest.quantity - fraction) + exact_amount(higher, fraction)
+        first = Int(max(ceil_div(least - base, gap), 1))
+        last = Int(min((most - base).floor_div(gap), rest.quantity.to_int(:down) - 1))
+        for count in first..=last by max(billionths_per_centavo / (20 * gap), 1) {
+          raised = Measure(count) + fraction
+          visit(@line(rest.quantity - raised, price), @line(raised, higher))
+        }
+      })
     }
   }
 }

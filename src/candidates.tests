@@ -1,4 +1,4 @@
-import ./samples { describe, example_rules }
+import ./samples { describe, example_rules, first_parts }
 
 fn soap(quantity: money.Quantity, listed: Money, discount: Money = 0) -> Item {
   product = rules.Product { sku: "JABON", rates: Rates { iva: 0.16 }, is_discountable: true }
@@ -143,38 +143,54 @@ test "two large parts can use a price at the limit" {
   expect ways(soap(100, 20_750), limits, lines: 2).size == 1
 }
 
+test "a weighed line is split by whole units, and one under 2 never is" {
+  expect ways(soap(2.5, 99), allowing(0.02, 0), lines: 2) == ["1.5 x 34.14, 1 x 34.14 = 99.00"]
+  expect for_item(soap(each(0.5, 1.5, 1.999), 99), allowing(1, 0)).is_empty()
+}
+
+test "a line of under one unit is priced too" {
+  expect ways(soap(0.5, 58), allowing(0.02, 0)) == ["0.5 x 100 = 58.00"]
+}
+
+test "the fraction doesn't crowd out the whole parts of a split in three" {
+  target = Target.of(soap(60.5, 116), allowing(0.02, 0))
+  expect target.small_parts.size == 250 and target.paired_parts.size == 250
+}
+
 test "whatever the rules allow, a line moves by up to 0.50" {
   totals = for_item(soap(24, 240), allowing(100, 100)).map(way => way.charge.gross())
   expect totals.size == 101 and totals.min() == 239.50 and totals.max() == 240.50
 }
 
 type Few = Int where 1 <= it <= 50
+type Grams = Int where 1 <= it <= 999
 type Leeway = Int where 0 <= it <= 5
 
 test "up to 50 units are divided in every way" {
-  quantity = each(1..51)
-  target = Target.of(soap(Measure(quantity), 116), allowing(0.000001, 0, decimals: 6))
+  quantity = Measure(each(1..51)) + Measure.units(each(0, 1, 999))
+  target = Target.of(soap(quantity, 116), allowing(0.000001, 0, decimals: 6))
 
   // Of any two parts, one has at most half of the units. Three prices are allowed.
-  for count in 1..=quantity / 2 {
+  for count in first_parts(quantity).filter(part => 2 * part <= quantity) {
     for steps in -1..=1 {
-      amount = target.line(Measure(count), target.price + UnitPrice.units(steps)).amount(:half_up)
+      amount = target.line(count, target.price + UnitPrice.units(steps)).amount(:half_up)
       expect target.small_parts.any(
-        part => part.quantity == Measure(count) and part.amount(:half_up) == amount
+        part => part.quantity == count and part.amount(:half_up) == amount
       )
     }
   }
 }
 
 test "with two decimals, every total that one or two lines can reach is found" (
-  quantity: Few,
+  units: Few,
+  grams: Grams?,
   centavos: u16,
   has_ieps: Bool,
   mode: Round,
   price_leeway: Leeway,
   leeway: Leeway,
 ) {
-  var item = soap(Measure(quantity), Money.units(Int(centavos) + 1))
+  var item = soap(Measure(units) - Measure.units(grams else 0), Money.units(Int(centavos) + 1))
   if has_ieps { item.product.rates.ieps = 0.265 }
   var limits = allowing(UnitPrice.units(price_leeway * 10_000), Money.units(leeway))
   limits.rounding.mode = mode
@@ -207,10 +223,10 @@ fn every_pricing(item: Item, leeway: Int) -> List<List<Line>> {
   for first in whole_lines {
     pricings.push([first])
     for second in whole_lines {
-      for count in 1..item.quantity.to_int(:down) {
+      for count in first_parts(item.quantity) {
         pricings.push([
-          Line { ..first, quantity: Measure(count) },
-          Line { ..second, quantity: item.quantity - Measure(count) },
+          Line { ..first, quantity: count },
+          Line { ..second, quantity: item.quantity - count },
         ])
       }
     }

@@ -1,7 +1,7 @@
 // The checks that the search's answer has to pass before an invoice is accepted.
 import ./formulas
 import ./items { Item }
-import ./money { Money }
+import ./money { Money, is_whole }
 import ./new_system { Line, Rounding, Totals }
 import ./rules { Rules }
 
@@ -48,6 +48,12 @@ pub fn Entry.charge(self, rounding: Rounding) -> Totals { new_system.recalculate
 
 pub fn Entry.keeps_quantity(self) -> Bool { @lines.sum(line => line.quantity) == @item.quantity }
 
+// A line is split only by whole units, and its fraction stays together on one part.
+pub fn Entry.has_no_crumbs(self) -> Bool {
+  @lines.count(line => not is_whole(line.quantity)) <= 1
+    and (@lines.size == 1 or @lines.all(line => line.quantity >= 1))
+}
+
 // What cost nothing is discounted in full. Anything else keeps its own discount, without the tax.
 pub fn Entry.keeps_discount(self, mode: Round) -> Bool {
   claim if result and not @item.is_free and @item.centavos_paid() != 0 { @passes_on_discount() }
@@ -79,5 +85,8 @@ pub fn Entry.is_within_limits(self, rules: Rules) -> Bool {
 }
 
 pub fn Entry.is_faithful(self, rules: Rules) -> Bool {
-  @keeps_quantity() and @keeps_discount(rules.rounding.mode) and @is_within_limits(rules)
+  @keeps_quantity()
+    and @has_no_crumbs()
+    and @keeps_discount(rules.rounding.mode)
+    and @is_within_limits(rules)
 }

@@ -13,6 +13,14 @@ test "a changed quantity is caught, even at the same total" {
   expect not entry.keeps_quantity()
 }
 
+test "a part under one unit is caught, and so is a fraction that's divided" {
+  (first, second, is_fine): (money.Quantity, money.Quantity, Bool) =
+    each((1, 1.5, true), (2, 0.5, false), (1.25, 1.25, false), (1.5, 1.5, false))
+  var entry = rice()
+  entry.lines = [first, second].map(quantity => Line { ..entry.lines[0], quantity })
+  expect entry.has_no_crumbs() == is_fine
+}
+
 test "a discount that's invented, lost or changed is caught" {
   var entry = rice()
   share: Money = each(0, 1, 20)

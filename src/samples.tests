@@ -1,6 +1,6 @@
 // Rules and invoices for the tests to share.
 import time
-import ./money { Amount, Money, Quantity, quantity_text }
+import ./money { Amount, Measure, Money, Quantity, quantity_text }
 import ./new_system
 import ./old_system { Discount, Invoice, Line }
 import ./rules { Rules }
@@ -30,6 +30,18 @@ pub fn invoice_of(lines: [Line], discounts: [Discount] = []) -> Invoice {
     discounts,
     total: charged - discounts.sum(discount => discount.amount),
   }
+}
+
+// Returns each size that one part of a split line may have: whole units, with or without the whole
+// of the fraction, that leave at least one unit.
+pub fn first_parts(quantity: Quantity) -> List<Quantity> {
+  var parts = List<Quantity>()
+  for units in 1..quantity.to_int(:down) {
+    parts.push(Measure(units))
+    if quantity % 1 != 0 { parts.push(quantity - Measure(units)) }
+  }
+
+  parts
 }
 
 // Describes new lines, as in "2 x 8.62 - 0.50, 1 x 8.63".
