@@ -1,6 +1,6 @@
 // Reads the rules file: how the new system rounds, what may be adjusted, and what is sold.
 import json { Json }
-import ./money { Amount, Quantity, UnitPrice }
+import ./money { Amount, Quantity, QuantityDecimals, UnitPrice }
 import ./new_system { Rates, Rounding }
 import ./refusal
 
@@ -12,13 +12,23 @@ pub data Allowed {
   line_total: Amount,       // from what was paid for the line, including tax
 }
 
-pub data Product { sku: Text, rates: Rates, is_discountable: Bool }
+pub data Product {
+  sku: Text,
+  rates: Rates,
+  is_discountable: Bool,
+  quantity_decimals: QuantityDecimals = 0,
+}
+
+pub fn Product.permits(self, quantity: Quantity) -> Bool {
+  money.fits_decimals(quantity, @quantity_decimals)
+}
 
 // Up to a trillion pesos, in thousandths of a centavo.
 pub type Worth = Int where 0 <= it <= 100_000_000_000_000_000
 
 // One of the products that a code stands for. A bundle's price is shared out by `weight`.
 pub data Part { product: Product, quantity: Quantity, weight: Worth }
+  where product.permits(quantity)
 
 pub type Parts = List<Part> where it.any(part => part.weight > 0)
 
@@ -39,7 +49,7 @@ data RulesFile {
   bundles: Map<Text, List<PartEntry>> = Map(),
 }
 
-data ProductEntry { tax: Text, discountable: Bool = true }
+data ProductEntry { tax: Text, discountable: Bool = true, quantity_decimals: QuantityDecimals = 0 }
 
 // `price` is what one unit sells for by itself, including tax.
 data PartEntry { sku: Text, quantity: Quantity, price: Amount }
@@ -47,16 +57,28 @@ data PartEntry { sku: Text, quantity: Quantity, price: Amount }
 RulesFile is Json
 
 pub fn parse(source: [u8]) -> Rules {
-  file = json.decode_strict<RulesFile>(source) catch e { fail InvalidRules { message: "{e}" } }
+  file = json.decode_strict<RulesFile>(source) catch e { fail InvalidRules { message: explain(e) } }
   Rules { rounding: file.rounding, allowed: file.allowed, catalog: file.catalog() }
 }
 
-// Whether the product has the rates and the right to discounts that the file gives this code.
+// The library's own message leaves out the code of a product or a bundle, which the message for a
+// fault in its quantities has to give.
+fn explain(error: json.Error) -> Text {
+  path = json.unquote("\"{error.path}\"") else error.path
+  if path.ends_with(".quantity_decimals") or path.ends_with("].quantity") {
+    return "\"{path}\": {error.reason}"
+  }
+
+  "{error}"
+}
+
+// Whether the product has the rates, decimals and right to discounts that the file gives this code.
 spec fn RulesFile.describes(self, sku: Text, product: Product) -> Bool {
   @products.get(sku) is some(entry)
     and product.sku == sku
     and @taxes.get(entry.tax) == product.rates
     and product.is_discountable == entry.discountable
+    and product.quantity_decimals == entry.quantity_decimals
 }
 
 // Whether these parts are what the file says that a code stands for.
@@ -120,7 +142,12 @@ fn RulesFile.product(self, sku: Str) -> Product {
     else fail InvalidRules { message: "{sku} is in a bundle, but isn't a product" }
   rates = @taxes.get(entry.tax)
     else fail InvalidRules { message: "product {sku} has the unknown tax {entry.tax}" }
-  Product { sku, rates, is_discountable: entry.discountable }
+  Product {
+    sku,
+    rates,
+    is_discountable: entry.discountable,
+    quantity_decimals: entry.quantity_decimals,
+  }
 }
 
 fn RulesFile.bundle_parts(self, bundle: Str, entries: [PartEntry]) -> List<Part> {
@@ -131,9 +158,11 @@ fn RulesFile.bundle_parts(self, bundle: Str, entries: [PartEntry]) -> List<Part>
     weight = Worth.of(i128(entry.price.units) * entry.quantity.units)
       else fail InvalidRules { message: "a bundle holds over a trillion pesos of {entry.sku}" }
     product = @product(entry.sku)
-    if not money.is_whole(entry.quantity) {
+    if not product.permits(entry.quantity) {
       held = "bundle {bundle} holds {money.quantity_text(entry.quantity)} of {entry.sku}"
-      fail InvalidRules { message: "{held}, which {refusal.decimals_rule(0)}" }
+      fail InvalidRules {
+        message: "{held}, which {refusal.decimals_rule(product.quantity_decimals)}",
+      }
     }
 
     parts.push(Part { product, quantity: entry.quantity, weight })
