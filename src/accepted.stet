@@ -36,13 +36,15 @@ spec fn keeps_quantities(imported: [Row], invoice: Invoice, rules: Rules) -> Boo
   }
 }
 
-// Whether some old line holds the row's product, and entitles it to its rates and its discount.
+// Whether some old line holds the row's product, and entitles it to its rates, its decimals and
+// its discount.
 spec fn has_source(row: Row, invoice: Invoice, rules: Rules) -> Bool {
   line = row.as_line(rules.rounding)
   any source in invoice.lines {
     rules.catalog.get(source.sku) is some(parts) and any part in parts {
       row.sku == part.product.sku
         and line.rates == part.product.rates
+        and part.product.permits(line.quantity)
         and has_fair_discount(line, part.product, source, invoice, rules.rounding.mode)
     }
   }

@@ -94,7 +94,7 @@ fn Target.of(item: Item, rules: Rules) -> Target {
     quantity: item.quantity,
     rates,
     paid: item.paid(),
-    price: rates.pretax_price(item.listed, item.quantity, rules.rounding),
+    price: item.nearest_price(rules.rounding),
     discounts,
     allowed: Allowed { ..rules.allowed, line_total: reach(rules) },
     rounding: rules.rounding,

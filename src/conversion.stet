@@ -73,6 +73,10 @@ pub fn convert(invoice: Invoice, rules: Rules) -> List<Entry> {
   proof paid_is_charged_less_discounts(as_listed, unpacked)
   if owed != invoice.total { fail Refusal.wrong_total(invoice.total, owed) }
 
+  if unpacked.first_where(item => item.is_too_dear()) is some(item) {
+    fail Refusal.too_dear(item.old_line, item.product.sku)
+  }
+
   lines = search.find_lines(unpacked, rules)
   entries = List.filled_by(unpacked.size, at => Entry { item: unpacked[at], lines: lines[at] })
   if not entries.all(entry => entry.is_faithful(rules))

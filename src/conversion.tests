@@ -109,6 +109,42 @@ test "when tax is rounded per invoice, only other rates can make up a skipped to
     == ["JABON 2 x 42.67", "ARROZ 1 x 30.01"]
 }
 
+test "a weighed line's price comes from the old price, and not from its rounded amount" {
+  // The amount is 0.95, which would be 190.00 a kilo.
+  expect converted(invoice_of([sold(0.005, "QUESO", 189.90)]), example_rules())
+    == ["QUESO 0.005 x 189.9"]
+}
+
+// The example's rules, with a bundle PAQUETE that holds only this much cheese.
+fn with_packet(quantity: money.Quantity) -> Rules {
+  var limits = example_rules()
+  limits.catalog["PAQUETE"] = [Part { ..limits.catalog["QUESO"][0], quantity }]
+  limits
+}
+
+test "a bundle of one weighed product is still a bundle" {
+  expect converted(invoice_of([sold(3, "PAQUETE", 90)]), with_packet(0.5)) == ["QUESO 1.5 x 180"]
+  invoice = invoice_of([sold(0.5, "PAQUETE", 90)])
+  expect converted(invoice, with_packet(1)) fails :too_many_decimals(0, "PAQUETE", 0.5, 0)
+}
+
+test "a gram may cost a trillion pesos a kilo, and no more" {
+  line = each(sold(0.001, "QUESO", 1_000_000_000_000), sold(1, "PAQUETE", 1_000_000_000))
+  limits = with_packet(0.001)
+  expect converted(invoice_of([line]), limits) == ["QUESO 0.001 x 1000000000000"]
+
+  dearer = given(1, "PAQUETE", each(1_000_000_000.01, 1_000_000_000_000))
+  expect converted(invoice_of([dearer]), limits) fails :too_dear(0, "QUESO")
+}
+
+test "a free weighed line is discounted by what the new system works out for it" {
+  var limits = example_rules()
+  (mode, amount) = each((Round.half_up, "63.24"), (Round.down, "63.23"))
+  limits.rounding.mode = mode
+  expect converted(invoice_of([given(0.333, "QUESO", 189.90)]), limits)
+    == ["QUESO 0.333 x 189.9 - {amount}"]
+}
+
 type Sku = soap | rice | beer | party
 type Scale = Int where 0 <= it <= 14
 type Percent = Int where 0 <= it <= 100

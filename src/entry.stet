@@ -18,8 +18,7 @@ pub spec fn new_units(entries: [Entry], sku: Text) -> Int { entries.sum(entry =>
 // The allowed adjustment, measured by the formulas alone.
 pub spec fn Entry.is_near_original(self, rules: Rules) -> Bool {
   opaque
-  nearest =
-    formulas.nearest_price(@item.listed.units, @item.quantity, @item.product.rates, rules.rounding)
+  nearest = @item.millionths_nearest(rules.rounding)
   total = formulas.total(@lines, rules.rounding)
   (total - @item.centavos_paid()).abs() <= rules.allowed.line_total.units
     and (total == 0) == (@item.centavos_paid() == 0)
@@ -48,9 +47,11 @@ pub fn Entry.charge(self, rounding: Rounding) -> Totals { new_system.recalculate
 
 pub fn Entry.keeps_quantity(self) -> Bool { @lines.sum(line => line.quantity) == @item.quantity }
 
-// A line is split only by whole units, and its fraction stays together on one part.
+// A line is split only by whole units, and its fraction stays together on one part. No part has
+// more decimals than its product permits.
 pub fn Entry.has_no_crumbs(self) -> Bool {
   @lines.count(line => not is_whole(line.quantity)) <= 1
+    and @lines.all(line => @item.product.permits(line.quantity))
     and (@lines.size == 1 or @lines.all(line => line.quantity >= 1))
 }
 
@@ -72,7 +73,7 @@ pub fn Entry.is_within_limits(self, rules: Rules) -> Bool {
   claim if result { @is_near_original(rules) }
 
   rates = @item.product.rates
-  nearest = rates.pretax_price(@item.listed, @item.quantity, rules.rounding)
+  nearest = @item.nearest_price(rules.rounding)
   total = @charge(rules.rounding).gross()
   @lines.all(
     line => line.rates == rates and (line.unit_price - nearest).abs() <= rules.allowed.unit_price

@@ -17,8 +17,15 @@ test "a part under one unit is caught, and so is a fraction that's divided" {
   (first, second, is_fine): (money.Quantity, money.Quantity, Bool) =
     each((1, 1.5, true), (2, 0.5, false), (1.25, 1.25, false), (1.5, 1.5, false))
   var entry = rice()
+  entry.item.product.quantity_decimals = 3
   entry.lines = [first, second].map(quantity => Line { ..entry.lines[0], quantity })
   expect entry.has_no_crumbs() == is_fine
+}
+
+test "a fraction of a counted product is caught" {
+  var entry = rice()
+  entry.lines[0].quantity = 2.5
+  expect not entry.has_no_crumbs()
 }
 
 test "a discount that's invented, lost or changed is caught" {

@@ -1,14 +1,17 @@
 // Unpacks an old invoice's lines into items, each of which is a single product.
-import ./money { Amount, Money, Quantity, is_in_proportion }
+import ./formulas
+import ./money { Amount, Money, Quantity, UnitPrice, fits_decimals, is_in_proportion }
+import ./new_system { Rounding }
 import ./old_system { Invoice }
 import ./refusal { Refusal }
-import ./rules { Part, Product, Rules }
+import ./rules { Part, Product, Rules, decimals_for, is_loose }
 
 pub data Item {
   old_line: Size,  // the index of the line that it came from
   product: Product,
   quantity: Quantity,
   listed: Money,  // its part of that line's amount, including tax and before any discount
+  old_price: Amount? = none,  // of one unit or kilo, unless it's in a bundle
   is_free: Bool = false,
   shares: List<Share> = [],
 }
@@ -33,6 +36,26 @@ pub spec fn Item.centavos_paid(self) -> Int {
   (if @is_free { 0 } else { @listed.units }) - @shares.sum(share => share.amount).units
 }
 
+// A weighed line's amount was rounded, so its price comes from the old price and not from that.
+pub fn Item.nearest_price(self, rounding: Rounding) -> UnitPrice {
+  claim result.units == @millionths_nearest(rounding)
+
+  price = @old_price else return @product.rates.pretax_price(@listed, @quantity, rounding)
+  @product.rates.pretax_price(price, 1, rounding)
+}
+
+pub spec fn Item.millionths_nearest(self, rounding: Rounding) -> Int {
+  match @old_price {
+    some(price) => formulas.nearest_price(price.units, 1, @product.rates, rounding)
+    none => formulas.nearest_price(@listed.units, @quantity, @product.rates, rounding)
+  }
+}
+
+// Whether its share of a bundle is over a trillion pesos a kilo, which no line's price may be.
+pub fn Item.is_too_dear(self) -> Bool {
+  @old_price is none and i128(@listed.units) > i128(@quantity.units) * 100_000_000_000
+}
+
 // How much of the part the line holds, in thousandths. One of the two quantities is always whole.
 spec fn held(line: old_system.Line, part: Part) -> Int {
   line.quantity.units * part.quantity.units / 1000
@@ -49,18 +72,24 @@ pub spec fn units(items: [Item], sku: Text) -> Int {
   items.sum(item => if item.product.sku == sku { item.quantity.units } else { 0 })
 }
 
-// Whether the item is one of this line's products, and is free just when the line was.
+// Whether the item is one of this line's products, and is free just when the line was. Outside a
+// bundle, it has the line's own price and amount.
 pub spec fn Item.comes_from(self, line: old_system.Line, rules: Rules) -> Bool {
   @is_free == line.free
     and rules.catalog.get(line.sku) is some(parts)
-    and any part in parts { part.product == @product }
+    and (any part in parts { part.product == @product })
+    and if is_loose(line.sku, parts) {
+      @old_price == line.price and @listed.units == line.centavos()
+    } else {
+      @old_price is none
+    }
 }
 
 spec fn Item.is_as_listed(self) -> Bool { @listed >= 0 and @shares.is_empty() }
 
 spec fn can_unpack(line: old_system.Line, rules: Rules) -> Bool {
   rules.catalog.get(line.sku) is some(parts)
-    and money.is_whole(line.quantity)
+    and fits_decimals(line.quantity, decimals_for(line.sku, parts))
     and every part in parts { held(line, part) <= 1_000_000_000_000_000 }
 }
 
@@ -105,6 +134,8 @@ pub fn unpack(invoice: Invoice, rules: Rules) -> List<Item> {
 }
 
 fn unpack_line(line: old_system.Line, old_line: Size, listed: Amount, rules: Rules) -> List<Item> {
+  proved require listed.units == line.centavos()
+
   // Unpacking a bundle neither loses a centavo nor invents one.
   claim if succeeds { result.sum(item => item.listed) == listed }
   claim if succeeds {
@@ -130,11 +161,19 @@ fn unpack_line(line: old_system.Line, old_line: Size, listed: Amount, rules: Rul
     }
   }
 
+  // No quantity is rounded.
+  claim if succeeds and rules.catalog.get(line.sku) is some(contents) {
+    every at, part in contents {
+      result[at].quantity.units * 1000 == line.quantity.units * part.quantity.units
+    }
+  }
+
   claim succeeds == can_unpack(line, rules)
 
   parts = rules.catalog.get(line.sku) else fail Refusal.unknown_sku(line.sku)
-  if not money.is_whole(line.quantity) {
-    fail Refusal.too_many_decimals(old_line, line.sku, line.quantity, 0)
+  decimals = decimals_for(line.sku, parts)
+  if not fits_decimals(line.quantity, decimals) {
+    fail Refusal.too_many_decimals(old_line, line.sku, line.quantity, decimals)
   }
 
   shares =
@@ -148,6 +187,7 @@ fn unpack_line(line: old_system.Line, old_line: Size, listed: Amount, rules: Rul
       product: part.product,
       quantity,
       listed: shares[index],
+      old_price: if is_loose(line.sku, parts) { line.price } else { none },
       is_free: line.free,
     })
   }

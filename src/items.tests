@@ -26,8 +26,22 @@ test "an unknown code is refused" {
   expect unpacked([sold(1, "jabon", 10)]) fails :unknown_sku("jabon")
 }
 
+test "a weighed line's amount is rounded half up" {
+  expect unpacked([sold(0.125, "QUESO", 189.96), sold(0.125, "QUESO", 189.95)])
+    == ["0: 0.125 QUESO 23.75", "1: 0.125 QUESO 23.74"]
+}
+
+test "a bundle's fractions are multiplied out" {
+  expect unpacked([sold(3, "CANASTA", 212.40)])
+    == ["0: 1.5 QUESO 243.00", "0: 0.75 DULCES 81.00", "0: 3 JABON 313.20"]
+}
+
+test "a weight is refused if it has more decimals than its product permits" {
+  expect unpacked([sold(0.125, "DULCES", 108)]) fails :too_many_decimals(0, "DULCES", 0.125, 2)
+}
+
 test "a fraction of what's sold whole is refused, and never rounded" {
-  sku = each("JABON", "FIESTA")
+  sku = each("JABON", "FIESTA", "CANASTA")
   lines = [sold(1, "ARROZ", 10), sold(1.5, sku, 10)]
   expect unpacked(lines) fails :too_many_decimals(1, sku, 1.5, 0)
 }

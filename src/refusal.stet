@@ -7,6 +7,7 @@ pub type Refusal =
   | unknown_sku(sku: Text)
   | too_large
   | too_many_decimals(old_line: Size, sku: Text, quantity: Quantity, permitted: QuantityDecimals)
+  | too_dear(old_line: Size, sku: Text)
   | discount_too_large(name: Text, amount: Money, room: Money)
   | wrong_total(stated: Money, owed: Money)
   | no_price(old_line: Size, sku: Text, paid: Money, reach: Money)
@@ -21,6 +22,8 @@ pub fn Refusal.explanation(self) -> Text {
     :too_many_decimals(old_line, sku, quantity, permitted) =>
       "the quantity on line {old_line + 1} is {quantity_text(quantity)}, but {sku} "
         + decimals_rule(permitted)
+    :too_dear(old_line, sku) =>
+      "{sku} in the bundle on line {old_line + 1} comes to a price of over a trillion pesos"
     :discount_too_large(name, amount, room) =>
       "the discount {name} is {amount}, but only {room} is left on the lines that qualify"
     :wrong_total(stated, owed) =>

@@ -32,6 +32,16 @@ pub data Part { product: Product, quantity: Quantity, weight: Worth }
 
 pub type Parts = List<Part> where it.any(part => part.weight > 0)
 
+// Whether these parts stand for a product by itself, and not for a bundle, even of one product.
+pub fn is_loose(sku: Str, parts: [Part]) -> Bool {
+  parts.size == 1 and parts[0].product.sku == sku and parts[0].quantity == 1
+}
+
+// Returns how many decimals a line's quantity may have. Bundles are sold whole.
+pub fn decimals_for(sku: Str, parts: [Part]) -> QuantityDecimals {
+  if is_loose(sku, parts) { parts[0].product.quantity_decimals } else { 0 }
+}
+
 pub data Rules {
   rounding: Rounding,
   allowed: Allowed,
