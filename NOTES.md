@@ -1,12 +1,12 @@
 # Notes
 
 ## Open questions
-- May a weighed line whose amount is 0.00 carry a discount? The new system can work out 0.01 for it, as for 0.001 at 4.00 when it rounds up. The line has to stay at nothing, so for now it's treated as a free case: it keeps its price, and that centavo is discounted, whether or not the line qualified for a discount. The other choice is to set the invoice aside.
+- May a weighed line whose amount is 0.00 carry a discount? The new system can work out 0.01 for it, as for 0.001 at 4.00 when it rounds up. The line has to stay at nothing, so for now it's treated as a free case: it keeps its price, and that centavo is discounted, whether or not the line qualified for a discount at the bottom, which is what rule 3 is taken to be about. The other choice is to set the invoice aside.
 
 ## Rules that must always hold
 1. When the new system recalculates an accepted invoice, it gets what the customer paid, to the centavo.
 2. The customer gets just as much of each product as before, to the gram, counting bundles and free cases. No row has more decimals than its product permits.
-3. A discount at the bottom is given in full, falls only on lines that qualified for it, and never takes a line below nothing.
+3. A discount is given in full, falls only on lines that qualified for it, and never takes a line below nothing.
 4. No price or line moves by more than the allowed adjustment, and what was free stays free. An invoice that can't be matched that way is set aside.
 5. The account explains every centavo: what one line gains, others lose.
 6. No invoice is lost or imported twice by a run. Each is either imported whole or set aside with a reason.

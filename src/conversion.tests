@@ -145,6 +145,15 @@ test "a free weighed line is discounted by what the new system works out for it"
     == ["QUESO 0.333 x 189.9 - {amount}"]
 }
 
+test "a line whose amount is 0.00 stays at nothing, even if the new system rounds it up" {
+  var limits = example_rules()
+  invoice = invoice_of([sold(0.001, "QUESO", 4), sold(1, "ARROZ", 30)])
+  expect converted(invoice, limits) == ["QUESO 0.001 x 4", "ARROZ 1 x 30"]
+
+  limits.rounding.mode = :up
+  expect converted(invoice, limits) == ["QUESO 0.001 x 4 - 0.01", "ARROZ 1 x 30"]
+}
+
 type Sku = soap | rice | beer | party
 type Scale = Int where 0 <= it <= 14
 type Percent = Int where 0 <= it <= 100

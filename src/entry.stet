@@ -60,7 +60,8 @@ pub fn Entry.keeps_discount(self, mode: Round) -> Bool {
   claim if result and not @item.is_free and @item.centavos_paid() != 0 { @passes_on_discount() }
 
   if not @lines.all(line => 0 <= line.discount <= line.amount(mode)) { return false }
-  if not @item.is_free and @item.shares.is_empty() { return @lines.all(line => line.discount == 0) }
+  is_like_free = @item.is_free or @item.rounds_to_nothing()
+  if not is_like_free and @item.shares.is_empty() { return @lines.all(line => line.discount == 0) }
   if @item.paid() == 0 { return @lines.all(line => line.net(mode) == 0) }
 
   rates = @item.product.rates

@@ -51,6 +51,11 @@ pub spec fn Item.millionths_nearest(self, rounding: Rounding) -> Int {
   }
 }
 
+// Whether it has a price, but weighs so little that its amount is 0.00.
+pub fn Item.rounds_to_nothing(self) -> Bool {
+  @listed == 0 and @old_price is some(price) and price > 0
+}
+
 // Whether its share of a bundle is over a trillion pesos a kilo, which no line's price may be.
 pub fn Item.is_too_dear(self) -> Bool {
   @old_price is none and i128(@listed.units) > i128(@quantity.units) * 100_000_000_000
