@@ -99,11 +99,16 @@ spec fn can_unpack(line: old_system.Line, rules: Rules) -> Bool {
 }
 
 pub fn unpack(invoice: Invoice, rules: Rules) -> List<Item> {
-  // It refuses only an unknown code, too many decimals, or what's over README.md's limits.
-  claim succeeds or fails :unknown_sku(_) or fails :too_many_decimals(..) or fails :too_large
+  // It refuses only an unknown code, too many decimals, a wrong amount, or what's over README.md's
+  // limits.
+  claim succeeds
+    or fails :unknown_sku(_)
+    or fails :too_many_decimals(..)
+    or fails :wrong_amount(..)
+    or fails :too_large
   claim succeeds
     == (invoice.lines.sum(line => line.centavos()) <= 100_000_000_000_000
-      and every line in invoice.lines { can_unpack(line, rules) })
+      and every line in invoice.lines { line.has_fair_amount() and can_unpack(line, rules) })
 
   claim if succeeds {
     result.sum(item => item.listed).units == invoice.lines.sum(line => line.centavos())
@@ -130,12 +135,27 @@ pub fn unpack(invoice: Invoice, rules: Rules) -> List<Item> {
 
   var items = List<Item>(), listed_so_far: Amount = 0
   for index, line in invoice.lines {
-    listed = money.times(line.price, line.quantity, :half_up) else fail Refusal.too_large
+    listed = amount_of(line, index)
     listed_so_far = Amount.of(listed_so_far + listed) else fail Refusal.too_large
     items.append(unpack_line(line, index, listed, rules))
   }
 
   items
+}
+
+fn amount_of(line: old_system.Line, old_line: Size) -> Amount {
+  claim succeeds == (line.has_fair_amount() and line.centavos() <= 100_000_000_000_000)
+  claim if succeeds { result.units == line.centavos() }
+
+  amount = line.amount else rounded_amount(line, :half_up)
+  low = rounded_amount(line, :down)
+  high = rounded_amount(line, :up)
+  if not (low <= amount <= high) { fail Refusal.wrong_amount(old_line, amount, low, high) }
+  Amount.of(amount) else fail Refusal.too_large
+}
+
+fn rounded_amount(line: old_system.Line, mode: Round) -> Money {
+  line.price.mul(line.quantity, mode) else fail Refusal.too_large
 }
 
 fn unpack_line(line: old_system.Line, old_line: Size, listed: Amount, rules: Rules) -> List<Item> {

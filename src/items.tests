@@ -31,6 +31,27 @@ test "a weighed line's amount is rounded half up" {
     == ["0: 0.125 QUESO 23.75", "1: 0.125 QUESO 23.74"]
 }
 
+test "a printed amount is used if it's rounded down or up, even on a free line" {
+  line = old_system.Line { ..sold(0.125, "QUESO", 189.97), free: each(false, true) }
+  amount: Amount = each(23.74, 23.75)
+  invoice = invoice_of([old_system.Line { ..line, amount }])
+  expect unpack(invoice, example_rules())[0].listed == amount
+}
+
+test "any other printed amount is refused" {
+  amount: Amount = each(0, 23.73, 23.76)
+  line = old_system.Line { ..sold(0.125, "QUESO", 189.96), amount, free: each(false, true) }
+  expect unpacked([sold(1, "ARROZ", 10), line]) fails :wrong_amount(1, amount, 23.74, 23.75)
+}
+
+test "an amount that needs no rounding has to be printed exactly" {
+  line = each(sold(2, "JABON", 10), sold(2, "FIESTA", 10), sold(0.5, "QUESO", 40))
+  expect unpacked([old_system.Line { ..line, amount: 20 }]) == unpacked([line])
+
+  amount: Amount = each(19.99, 20.01)
+  expect unpacked([old_system.Line { ..line, amount }]) fails :wrong_amount(0, amount, 20, 20)
+}
+
 test "a bundle's fractions are multiplied out" {
   expect unpacked([sold(3, "CANASTA", 212.40)])
     == ["0: 1.5 QUESO 243.00", "0: 0.75 DULCES 81.00", "0: 3 JABON 313.20"]

@@ -20,11 +20,6 @@ pub const billionths_per_centavo = 10_000_000
 pub type Amount = Money where 0 <= it <= 1_000_000_000_000
 pub type Quantity = Measure where 0 < it <= 1_000_000_000_000
 
-// Returns none if the product is too large for an Amount.
-pub fn times(price: Amount, quantity: Quantity, mode: Round) -> Amount? {
-  Amount.of(try price.mul(quantity, mode))
-}
-
 // Returns the price times the quantity before it's rounded, in billionths of a peso.
 pub fn exact_amount(price: UnitPrice, quantity: Measure) -> i128 {
   i128(price.units) * quantity.units

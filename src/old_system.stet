@@ -18,11 +18,23 @@ pub data Invoice {
 }
 
 // `sku` is the code of a product or a bundle. A free line shows a price, but isn't charged.
-pub data Line { sku: Text, quantity: Quantity, price: Amount, free: Bool = false }
+pub data Line {
+  sku: Text,
+  quantity: Quantity,
+  price: Amount,
+  amount: Amount? = none,  // as it was printed, since some scales didn't round half up
+  free: Bool = false,
+}
 
 // The line's amount, or on a free line what it would have cost.
 pub spec fn Line.centavos(self) -> Int {
+  if @amount is some(printed) { return printed.units }
   formulas.rounded(@price.units * @quantity.units, 1000, :half_up)
+}
+
+// Whether its amount is less than a centavo from its quantity times its price.
+pub spec fn Line.has_fair_amount(self) -> Bool {
+  (@centavos() * 1000 - @price.units * @quantity.units).abs() < 1000
 }
 
 // A discount at the bottom. `only` limits it to the products and bundles with those codes.

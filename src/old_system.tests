@@ -15,6 +15,7 @@ test "nothing is rounded, guessed or skipped" {
   (before, after) = each(
     ("10.25", "10.255"),
     ("10.25", "-10.25"),
+    (":2,", `:2,"amount":20.505,`),
     (":2,", ":0,"),
     (":2,", ":-2,"),
     (":2,", ":2.0005,"),
@@ -43,8 +44,8 @@ fn why_unreadable(source: [u8]) -> Text? {
 // Each place that a field can be added, by the field that would follow it.
 table Place   | next: Str   | path: Str       | known: Str {
   invoice     | `"total"`   | ""              | "id date customer lines discounts total"
-  first_line  | `"sku":"A"` | "lines[0]."     | "sku quantity price free"
-  second_line | `"sku":"B"` | "lines[1]."     | "sku quantity price free"
+  first_line  | `"sku":"A"` | "lines[0]."     | "sku quantity price amount free"
+  second_line | `"sku":"B"` | "lines[1]."     | "sku quantity price amount free"
   discount    | `"only"`    | "discounts[0]." | "name amount only"
 }
 

@@ -7,6 +7,7 @@ pub type Refusal =
   | unknown_sku(sku: Text)
   | too_large
   | too_many_decimals(old_line: Size, sku: Text, quantity: Quantity, permitted: QuantityDecimals)
+  | wrong_amount(old_line: Size, printed: Money, low: Money, high: Money)
   | too_dear(old_line: Size, sku: Text)
   | discount_too_large(name: Text, amount: Money, room: Money)
   | wrong_total(stated: Money, owed: Money)
@@ -22,6 +23,10 @@ pub fn Refusal.explanation(self) -> Text {
     :too_many_decimals(old_line, sku, quantity, permitted) =>
       "the quantity on line {old_line + 1} is {quantity_text(quantity)}, but {sku} "
         + decimals_rule(permitted)
+    :wrong_amount(
+      old_line, printed, low, high,
+    ) => "the amount on line {old_line + 1} is {printed}, but its quantity times its price is "
+      + if low == high { "{low}" } else { "{low} or {high}" }
     :too_dear(old_line, sku) =>
       "{sku} in the bundle on line {old_line + 1} comes to a price of over a trillion pesos"
     :discount_too_large(name, amount, room) =>

@@ -16,7 +16,7 @@ pub fn given(quantity: Quantity, sku: Str, price: Amount) -> Line {
 }
 
 pub fn amount_of(line: Line) -> Money {
-  Money.units(Int((i128(line.price.units) * line.quantity.units + 500) / 1000))
+  line.amount else Money.units(Int((i128(line.price.units) * line.quantity.units + 500) / 1000))
 }
 
 // Returns an invoice whose total agrees with its lines and discounts.
