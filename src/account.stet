@@ -28,6 +28,10 @@ pub data Row {
 
 pub Row is csv.Csv
 
+// The columns as far as `quantity`. It's held as text, so a sheet for people would otherwise put a
+// ' before 2.5, and a spreadsheet couldn't add it up.
+pub const first_columns: List<csv.ColumnFormat> = [:words, :general, :words, :words, :general]
+
 pub spec fn Row.adds_up(self) -> Bool {
   @listed - @free - @discount == @paid
     and @paid + @moved == @new_total

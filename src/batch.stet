@@ -17,7 +17,7 @@ data SetAsideRow is csv.Csv { input_line: Int, invoice: Text?, reason: Text }
 
 type Outputs {
   imported: Sheet<import_file.Row> = sheet.start(csv.Writer.for_programs(',')),
-  account: Sheet<account.Row> = sheet.start(csv.Writer.for_people(',')),
+  account: Sheet<account.Row> = sheet.start(csv.Writer.for_people(',', account.first_columns)),
   reasons: Sheet<SetAsideRow> = sheet.start(csv.Writer.for_people(',')),
   originals: List<u8> = [],
   set_aside_count: Int = 0,

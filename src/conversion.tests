@@ -154,7 +154,7 @@ test "a line whose amount is 0.00 stays at nothing, even if the new system round
   expect converted(invoice, limits) == ["QUESO 0.001 x 4 - 0.01", "ARROZ 1 x 30"]
 }
 
-type Sku = soap | rice | beer | party
+type Sku = soap | rice | beer | party | kibble | basket
 type Scale = Int where 0 <= it <= 14
 type Percent = Int where 0 <= it <= 100
 
@@ -163,9 +163,14 @@ data Sale { sku: Sku, count: u8, count_scale: Scale, centavos: u8, price_scale: 
 type Sales = List<Sale> where 1 <= it.size <= 4
 
 fn Sale.line(self) -> old_system.Line {
+  count = min(1 + Int(@count) * 10.pow(@count_scale), 1_000_000_000_000_000)
   old_system.Line {
-    sku: ["JABON", "ARROZ", "CERVEZA", "FIESTA"][Int(@sku)],
-    quantity: Measure(min(1 + Int(@count) * 10.pow(@count_scale), 1_000_000_000_000)),
+    sku: ["JABON", "ARROZ", "CERVEZA", "FIESTA", "CROQUETAS", "CANASTA"][Int(@sku)],
+    quantity: if @sku is :kibble {
+      Measure.units(count)
+    } else {
+      Measure(min(count, 1_000_000_000_000))
+    },
     price: Money.units(min(Int(@centavos) * 10.pow(@price_scale), 100_000_000_000_000)),
     free: @free,
   }
@@ -182,6 +187,7 @@ test "under any rules, an invoice passes the checks or is refused" (
   var limits = Rules { ..example_rules(), rounding, allowed }
   product = Product { sku: "JABON", rates, is_discountable: true }
   limits.catalog["JABON"] = [Part { product, quantity: 1, weight: 1 }]
+  limits.catalog["CROQUETAS"][0].product.rates = rates
   var invoice = Invoice {
     ..invoice_of([sold(1, "ARROZ", 0)]),
     lines: sales.map(sale => sale.line()),
@@ -194,18 +200,38 @@ test "under any rules, an invoice passes the checks or is refused" (
   invoice.total = unpacked.sum(item => item.paid()) - amount
 
   entries = convert(invoice, limits) catch refusal {
-    expect refusal is :no_match(_) | :no_price(..)
+    is_huge_basket =
+      invoice.lines.any(line => line.sku == "CANASTA" and line.price > 500_000_000_000)
+    expect refusal is :no_match(_) | :no_price(..) or (refusal is :too_dear(..) and is_huge_basket)
     return
   }
 
   expect recalculate(entries, rounding).gross() == invoice.total
 }
 
+test "a whole quantity of a weighed product is converted as a counted one is" (
+  count: u8,
+  centavos: u16,
+  rounding: Rounding,
+) {
+  limits = Rules { ..example_rules(), rounding }
+  outcomes = ["JABON", "CROQUETAS"].map(sku => {
+    invoice = invoice_of([sold(Measure(1 + Int(count)), sku, Money.units(centavos))])
+    describe(convert(invoice, limits)[0].lines) catch :no_price(..) | :no_match(_) { "set aside" }
+  })
+
+  expect outcomes[0] == outcomes[1]
+}
+
 test "the largest amount and quantity are converted" {
   var limits = example_rules()
   limits.rounding.price_decimals = each(2, 6)
   limits.rounding.tax = each(:per_line, :per_invoice)
-  line = each(sold(1_000_000_000_000, "JABON", 1), sold(1, "ARROZ", 1_000_000_000_000))
+  line = each(
+    sold(1_000_000_000_000, "JABON", 1),
+    sold(1, "ARROZ", 1_000_000_000_000),
+    sold(999_999_999_999.999, "CROQUETAS", 1),
+  )
   expect recalculate(convert(invoice_of([line]), limits), limits.rounding).gross()
     == 1_000_000_000_000
 }

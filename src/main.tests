@@ -75,6 +75,27 @@ test "nothing is written if a file can't be used" with scenarios {
   })
 }
 
+test "rules whose decimals can't be used name the product or the bundle" with scenarios {
+  (before, after, message) = each(
+    (
+      `"general", "quantity_decimals": 3`,
+      `"general", "quantity_decimals": 4`,
+      `"products.CROQUETAS.quantity_decimals": must be 0 to 3`,
+    ),
+    (
+      `"JABON", "quantity": 1`,
+      `"JABON", "quantity": 1.5`,
+      "bundle CANASTA holds 1.5 of JABON, which is only sold whole",
+    ),
+  )
+  with_tool(() => {
+    write_file("rules", rules_text.replace(before, after))
+    expect run_command(usual)
+      == CommandResult { exit_code: 2, stderr: "netlines: in the rules: {message}\n" }
+    expect read_file("out/import.csv") is none
+  })
+}
+
 test "an earlier run's results aren't replaced" with scenarios {
   with_tool(() => {
     _ = run_command("first --rules rules --out out")

@@ -8,7 +8,7 @@ import ./money { Measure, Quantity, UnitPrice }
 import ./new_system { Rounding, TaxRounding }
 import ./old_system { Discount, Invoice }
 import ./rules { Allowed, Part, Product }
-import ./samples { example_rules, invoice_of, sold }
+import ./samples { example_rules, first_parts, invoice_of, sold }
 
 // Returns every way to write `quantity` units as exactly `count` lines.
 fn every_division(
@@ -23,8 +23,7 @@ fn every_division(
 
   var divisions = List<List<Line>>()
   for unit_price in prices {
-    for units in 1..quantity.to_int(:down) {
-      first = Measure(units)
+    for first in first_parts(quantity) {
       for rest in every_division(quantity - first, count - 1, prices, rates) {
         divisions.push([Line { quantity: first, unit_price, rates }] + rest)
       }
@@ -35,6 +34,10 @@ fn every_division(
 }
 
 fn nearest_price(item: Item, limits: Rules) -> UnitPrice {
+  if item.old_price is some(price) {
+    return item.product.rates.pretax_price(price, 1, limits.rounding)
+  }
+
   item.product.rates.pretax_price(item.listed, item.quantity, limits.rounding)
 }
 
@@ -130,7 +133,25 @@ const usual_rates: List<Rates> = [
 ]
 
 // How large an invoice brute force can manage. `price_steps` bounds the allowed change in a price.
-data Scope { most_lines: Int, quantity: Int, price_steps: Int, old_lines: Int }
+data Scope {
+  most_lines: Int,
+  quantity: Int,
+  price_steps: Int,
+  old_lines: Int,
+  is_weighed: Bool = false,
+}
+
+// Returns a quantity of up to `most`. Of weighed ones, most have a fraction and some are tiny.
+fn draw_quantity(edit rng: random.Rng, most: Int, is_weighed: Bool) -> Quantity {
+  whole = Measure(1 + rng.below(most))
+  if not is_weighed { return whole }
+  match rng.below(8) {
+    0 => whole
+    1 => Measure.units(1 + rng.below(20))
+    2 => whole - 0.5
+    else => whole - Measure.units(rng.below(1000))
+  }
+}
 
 // A and B have the same rates, so they're pooled. AC is a bundle.
 fn draw_rules(edit rng: random.Rng, tax: TaxRounding, scope: Scope) -> Rules {
@@ -138,11 +159,13 @@ fn draw_rules(edit rng: random.Rng, tax: TaxRounding, scope: Scope) -> Rules {
   other = usual_rates[rng.below(usual_rates.size)]
   var catalog = Map<Text, rules.Parts>()
   for (sku, rates) in [("A", pooled), ("B", pooled), ("C", other)] {
-    product = Product { sku, rates, is_discountable: sku != "B" }
+    quantity_decimals = if scope.is_weighed { 3 } else { 0 }
+    product = Product { sku, rates, is_discountable: sku != "B", quantity_decimals }
     catalog[sku] = [Part { product, quantity: 1, weight: 1 + rng.below(9) }]
   }
 
   catalog["AC"] = catalog["A"] + catalog["C"]
+  if scope.is_weighed { catalog["AC"][0].quantity = draw_quantity(edit rng, 1, true) }
   mode = Round.all[rng.below(Round.all.size)]
   rounding = Rounding { mode, price_decimals: [2, 2, 2, 3, 3, 4, 5, 6][rng.below(8)], tax }
   unit_price = UnitPrice.units(rng.below((scope.price_steps + 1) * rounding.price_step().units))
@@ -153,12 +176,25 @@ fn draw_rules(edit rng: random.Rng, tax: TaxRounding, scope: Scope) -> Rules {
   }
 }
 
-fn draw_invoice(edit rng: random.Rng, limits: Rules, scope: Scope) -> Invoice {
-  lines = List.filled_by(1 + rng.below(scope.old_lines), at => old_system.Line {
-    sku: ["A", "B", "C", "AC"][rng.below(if at == 0 { 4 } else { 3 })],
-    quantity: Measure(1 + rng.below(scope.quantity)),
+fn draw_line(edit rng: random.Rng, sku: Str, scope: Scope) -> old_system.Line {
+  var line = old_system.Line {
+    sku,
+    quantity: draw_quantity(edit rng, scope.quantity, scope.is_weighed and sku != "AC"),
     price: Money.units(rng.below(if rng.below(8) == 0 { 5 } else { 50_000 })),
     free: rng.below(10) == 0,
+  }
+
+  if scope.is_weighed and rng.below(4) == 0 {
+    line.amount = Money.units((line.price.units * line.quantity.units + 999 * rng.below(2)) / 1000)
+  }
+
+  line
+}
+
+fn draw_invoice(edit rng: random.Rng, limits: Rules, scope: Scope) -> Invoice {
+  lines = List.filled_by(1 + rng.below(scope.old_lines), at => {
+    sku = ["A", "B", "C", "AC"][rng.below(if at == 0 { 4 } else { 3 })]
+    draw_line(edit rng, sku, scope)
   })
 
   unpacked = items.unpack(invoice_of(lines), limits)
@@ -168,9 +204,10 @@ fn draw_invoice(edit rng: random.Rng, limits: Rules, scope: Scope) -> Invoice {
 }
 
 // Drawing from a seed spreads the prices evenly, where generated ones would mostly be tiny.
-fn compare_with_brute_force(seed: u32, scope: Scope) {
+fn compare_with_brute_force(seed: u32, counted: Scope) {
   var rng = random.new(seed)
-  for tax in TaxRounding.all {
+  for (tax, is_weighed) in TaxRounding.all.flat_map(tax => [(tax, false), (tax, true)]) {
+    scope = Scope { ..counted, is_weighed }
     limits = draw_rules(edit rng, tax, scope)
     invoice = draw_invoice(edit rng, limits, scope)
     least = best_match(invoice, limits, scope.most_lines).map(best => cost_of(best, limits))
@@ -225,8 +262,22 @@ test "the same holds for larger pools, quantities and price changes, unsplit" (s
 // Whole invoices seldom need an unusual split, since another line can take up the centavo.
 test "a line is offered at every total that it can reach, at the least cost" (seed: u32) {
   set_time_limit(120s)
+  compare_one_line(seed, Scope { most_lines: 3, quantity: 6, price_steps: 5, old_lines: 1 })
+}
+
+test "so is a weighed line" (seed: u32) {
+  set_time_limit(120s)
+  compare_one_line(seed, Scope {
+    most_lines: 3,
+    quantity: 6,
+    price_steps: 5,
+    old_lines: 1,
+    is_weighed: true,
+  })
+}
+
+fn compare_one_line(seed: u32, scope: Scope) {
   var rng = random.new(seed)
-  scope = Scope { most_lines: 3, quantity: 6, price_steps: 5, old_lines: 1 }
   limits = draw_rules(edit rng, :per_line, scope)
   invoice = draw_invoice(edit rng, limits, scope)
   var unpacked = items.unpack(invoice, limits)
