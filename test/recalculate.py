@@ -21,32 +21,59 @@ TAXES = {
     "beer": {"iva": Decimal("0.16"), "ieps": Decimal("0.265")},
 }
 PRODUCTS = {name: {"tax": name, "discountable": name != "beer"} for name in TAXES}
-BUNDLES = {"party": [
-    {"sku": "beer", "quantity": 12, "price": 20},
-    {"sku": "snack", "quantity": 3, "price": 41},
-    {"sku": "general", "quantity": 1, "price": 37},
-]}
+PRODUCTS |= {
+    "cheese": {"tax": "food", "quantity_decimals": 3},
+    "kibble": {"tax": "general", "quantity_decimals": 3},
+    "sweets": {"tax": "snack", "quantity_decimals": 2},
+}
+BUNDLES = {
+    "party": [
+        {"sku": "beer", "quantity": 12, "price": 20},
+        {"sku": "snack", "quantity": 3, "price": 41},
+        {"sku": "general", "quantity": 1, "price": 37},
+    ],
+    "basket": [
+        {"sku": "cheese", "quantity": Decimal("0.375"), "price": Decimal("189.97")},
+        {"sku": "sweets", "quantity": Decimal("0.25"), "price": 120},
+        {"sku": "general", "quantity": 1, "price": 37},
+    ],
+}
+COUNTED = [*TAXES, "party"]
 SKUS = [*PRODUCTS, *BUNDLES]
 rng = random.Random(1)
 run_numbers = itertools.count()
 
 
-def make_line():
-    return {
-        "sku": rng.choice(SKUS),
+def smallest_quantity(sku):
+    return Decimal(10) ** -PRODUCTS.get(sku, {}).get("quantity_decimals", 0)
+
+
+def make_line(skus=COUNTED):
+    line = {
+        "sku": rng.choice(skus),
         "quantity": rng.choice([1, 2, 6, 12, 24, 100, rng.randint(1, 5000)]),
         "price": rng.randint(100, 50_000) * CENTAVO,
         "free": rng.random() < 0.1,
     }
+    if smallest_quantity(line["sku"]) < 1:
+        steps = rng.randint(1, rng.choice([5000, 500_000]))
+        line["quantity"] = steps * smallest_quantity(line["sku"])
+        if rng.random() < 0.3:
+            exact = line["quantity"] * line["price"]
+            line["amount"] = exact.quantize(CENTAVO, rng.choice(["ROUND_DOWN", "ROUND_UP"]))
+    return line
+
+
+def amount_of(line):
+    return line.get("amount", (line["quantity"] * line["price"]).quantize(CENTAVO, "ROUND_HALF_UP"))
 
 
 def charged_for(lines, skus):
-    return sum(line["quantity"] * line["price"]
-               for line in lines if line["sku"] in skus and not line["free"])
+    return sum(amount_of(line) for line in lines if line["sku"] in skus and not line["free"])
 
 
-def make_invoice(number, lines):
-    only = rng.sample(SKUS, 4)
+def make_invoice(number, lines, skus=COUNTED):
+    only = rng.sample(skus, 4)
     amount = (charged_for(lines, set(only) - {"beer"}) * Decimal("0.05")).quantize(CENTAVO)
     return {
         "id": f"A{number}", "date": "2026-11-03", "customer": "Peña", "lines": lines,
@@ -86,7 +113,7 @@ def charge(rows, rounding):
     nets = Counter()
     for row in rows:
         pool = row["line"] if rounding["tax"] == "per_line" else None
-        amount = to_centavo(int(row["quantity"]) * Decimal(row["unit_price"]))
+        amount = to_centavo(Decimal(row["quantity"]) * Decimal(row["unit_price"]))
         assert 0 <= Decimal(row["discount"]) <= amount, row
         nets[pool, row["ieps_rate"], row["iva_rate"]] += amount - Decimal(row["discount"])
 
@@ -105,25 +132,44 @@ def audit_charge(rows, entries, rules):
     return sum(charged.values())
 
 
+def audit_quantities(quantity, rows, entry):
+    texts = [row["quantity"] for row in rows]
+    assert re.findall(r"new line \d+ is (\S+)", entry["note"]) == texts, entry
+    for text in [*texts, entry["quantity"]]:
+        assert text == format(Decimal(text).normalize(), "f"), entry
+
+    parts = [Decimal(text) for text in texts]
+    assert sum(parts) == Decimal(entry["quantity"]) == quantity, rows
+    assert all(part % smallest_quantity(entry["sku"]) == 0 for part in parts), rows
+    assert sum(part % 1 != 0 for part in parts) <= 1, rows
+    assert len(parts) == 1 or (len(parts) <= 3 and min(parts) >= 1), rows
+
+
 def audit_product(invoice, line, part, rows, entry, rules):
     """Checks the new lines and the account's entry for one product on one old line."""
     quantity = line["quantity"] * part["quantity"]
-    assert sum(int(row["quantity"]) for row in rows) == quantity, rows
-    tax = TAXES[part["sku"]]
+    audit_quantities(quantity, rows, entry)
+    tax = TAXES[PRODUCTS[part["sku"]]["tax"]]
     step = Decimal(10) ** -rules["rounding"]["price_decimals"]
-    exact = Decimal(entry["listed"]) / (quantity * (1 + tax["ieps"]) * (1 + tax["iva"]))
+    factor = (1 + tax["ieps"]) * (1 + tax["iva"])
+    if line["sku"] in BUNDLES:
+        exact = Decimal(entry["listed"]) / (quantity * factor)
+    else:
+        exact = line["price"] / factor
+        assert Decimal(entry["listed"]) == amount_of(line), entry
     nearest = exact.quantize(step, decimal.ROUND_HALF_UP)
     qualifies = part["sku"] != "beer" and any(
         line["sku"] in discount["only"] for discount in invoice["discounts"])
+    is_free = line["free"] or amount_of(line) == 0
     for row in rows:
         assert row["sku"] == part["sku"], row
         assert {name: Decimal(row[name + "_rate"]) for name in tax} == tax, row
         assert Decimal(row["unit_price"]) % step == 0, row
         assert abs(Decimal(row["unit_price"]) - nearest) <= rules["allowed"]["unit_price"], row
-        assert qualifies or line["free"] or row["discount"] == "0.00", row
+        assert qualifies or is_free or row["discount"] == "0.00", row
 
     total = audit_charge(rows, [entry], rules)
-    assert total == 0 or not line["free"], rows
+    assert total == 0 or not is_free, rows
     assert total == Decimal(entry["paid"]) + Decimal(entry["moved"]), entry
     assert abs(Decimal(entry["moved"])) <= rules["allowed"]["line_total"], entry
 
@@ -168,6 +214,18 @@ def test_ordinary_invoices(rules):
     assert accepted >= 190, f"only {accepted} of 200 were accepted with {rules['rounding']}"
 
 
+def test_weighed_invoices(rules):
+    invoices = [make_invoice(number, [make_line(SKUS) for _ in range(rng.randint(1, 12))], SKUS)
+                for number in range(200)]
+    accepted = convert_and_audit(invoices, rules)
+    assert accepted >= 190, f"only {accepted} of 200 were accepted with {rules['rounding']}"
+
+
+def test_long_weighed_invoice(rules):
+    invoice = make_invoice(1, [make_line(SKUS) for _ in range(5000)], SKUS)
+    assert convert_and_audit([invoice], rules) == 1
+
+
 def test_long_invoices(rules):
     # Equal lines all round the same way, so their errors pile up.
     same = {"sku": "general", "quantity": 1, "price": Decimal(99), "free": False}
@@ -194,3 +252,10 @@ for tax in ["per_line", "per_invoice"]:
     test_long_invoices(make_rules(tax=tax))
     test_long_invoice_in_second_order(make_rules(tax=tax))
 test_ordinary_invoices(make_rules(price="1000000000000", line="1000000000000"))
+
+for tax in ["per_line", "per_invoice"]:
+    for mode in ["half_up", "half_even", "half_down", "up", "down"]:
+        for decimals in [2, 4, 6]:
+            test_weighed_invoices(make_rules(mode, decimals, tax))
+    test_long_weighed_invoice(make_rules(tax=tax))
+test_weighed_invoices(make_rules(price="1000000000000", line="1000000000000"))
