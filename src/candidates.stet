@@ -195,9 +195,15 @@ fn Attempt.would_gain(self, price_change: UnitPrice) -> Bool {
 fn Target.line_for(self, quantity: Quantity, amount: Money) -> Line? {
   (least, most) = Rest { line_count: 1, quantity, least: amount, most: amount }.unrounded(@rounding)
   step = @rounding.price_step()
+  per_step = exact_amount(step, quantity)
+  most_steps = most.floor_div(per_step)
+
+  // Most amounts fall between two prices, and wide division is slow.
+  if most_steps * per_step < least { return none }
+
   (cheapest, dearest) = @price_range()
-  low = max(step * Int(ceil_div(least, exact_amount(step, quantity))), cheapest)
-  high = min(step * Int(most.floor_div(exact_amount(step, quantity))), dearest)
+  low = max(step * Int(ceil_div(least, per_step)), cheapest)
+  high = min(step * Int(most_steps), dearest)
   if low > high { return none }
 
   // A price at the very edge may round the other way, so its neighbors are tried too.
