@@ -86,6 +86,14 @@ pub fn rows(invoice: Invoice, rules: Rules) -> Rows {
   imported = import_file.rows(invoice, entries, rules.rounding)
   prove comes_to_total(imported, invoice, rules)
   prove keeps_quantities(imported, invoice, rules)
+  prove every entry in entries {
+    invoice.lines.get(entry.item.old_line) is some(source) and every line in entry.lines {
+      line.rates == entry.item.product.rates
+        and entry.item.product.permits(line.quantity)
+        and has_fair_discount(line, entry.item.product, source, invoice, rules.rounding.mode)
+    }
+  }
+
   prove every row in imported { has_source(row, invoice, rules) }
   Rows { imported, account: account.rows(invoice, entries, rules.rounding) }
 }

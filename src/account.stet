@@ -1,6 +1,5 @@
 // The rows of account.csv, which show a clerk how each old amount became a new one.
 import csv
-import decimal
 import ./entry { Entry, recalculate }
 import ./formulas
 import ./import_file
@@ -45,7 +44,7 @@ spec fn Row.describes(self, entry: Entry, invoice: Invoice, rounding: Rounding) 
     and @old_line == item.old_line + 1
     and @old_sku == line.sku
     and @sku == item.product.sku
-    and decimal.read(@quantity, 3) == item.quantity.units
+    and money.thousandths_in(@quantity) == item.quantity.units
     and @listed == item.listed
     and @free == (if item.is_free { item.listed } else { 0 })
     and @paid.units == item.centavos_paid()

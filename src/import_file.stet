@@ -25,7 +25,7 @@ pub data Row {
 pub Row is csv.Csv
 
 // The quantity that the new system reads from a row, or 0 if it can't read one.
-pub spec fn Row.measure(self) -> Measure { Measure.units(decimal.read(@quantity, 3) else 0) }
+pub spec fn Row.measure(self) -> Measure { Measure.units(money.thousandths_in(@quantity) else 0) }
 
 // The line that the new system reads from a row. If it can't read the quantity or the price, the
 // price comes out negative.

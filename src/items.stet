@@ -135,6 +135,11 @@ pub fn unpack(invoice: Invoice, rules: Rules) -> List<Item> {
 
   var items = List<Item>(), listed_so_far: Amount = 0
   for index, line in invoice.lines {
+    invariant listed_so_far.units == invoice.lines[..index].sum(done => done.centavos())
+    invariant items.sum(item => if item.is_free { 0 } else { item.listed }).units
+      == invoice.lines[..index].sum(done => if done.free { 0 } else { done.centavos() })
+
+    prove listed_so_far.units + line.centavos() <= invoice.lines.sum(each => each.centavos())
     listed = amount_of(line, index)
     listed_so_far = Amount.of(listed_so_far + listed) else fail Refusal.too_large
     items.append(unpack_line(line, index, listed, rules))
@@ -144,6 +149,7 @@ pub fn unpack(invoice: Invoice, rules: Rules) -> List<Item> {
 }
 
 fn amount_of(line: old_system.Line, old_line: Size) -> Amount {
+  claim succeeds or fails :wrong_amount(..) or fails :too_large
   claim succeeds == (line.has_fair_amount() and line.centavos() <= 100_000_000_000_000)
   claim if succeeds { result.units == line.centavos() }
 
@@ -193,6 +199,7 @@ fn unpack_line(line: old_system.Line, old_line: Size, listed: Amount, rules: Rul
     }
   }
 
+  claim succeeds or fails :unknown_sku(_) or fails :too_many_decimals(..) or fails :too_large
   claim succeeds == can_unpack(line, rules)
 
   parts = rules.catalog.get(line.sku) else fail Refusal.unknown_sku(line.sku)

@@ -37,9 +37,23 @@ pub fn fits_decimals(quantity: Measure, decimals: QuantityDecimals) -> Bool {
   }
 }
 
+// What a number with up to three decimals says, in thousandths.
+pub spec fn thousandths_in(text: Str) -> Int? {
+  opaque
+  places = if text.find('.') is some(point) { text.size - point - 1 } else { 0 }
+  digits = try decimal.read(text, places)
+  match places {
+    0 => digits.checked_mul(1000)
+    1 => digits.checked_mul(100)
+    2 => digits.checked_mul(10)
+    3 => digits
+    else => none
+  }
+}
+
 // Writes a quantity plainly, as in 0.125, 2.5 or 3.
-pub fn quantity_text(quantity: Measure) -> Text {
-  claim decimal.read(result, 3) == quantity.units
+pub fn quantity_text(quantity: Quantity) -> Text {
+  claim thousandths_in(result) == quantity.units
 
   if is_whole(quantity) { return decimal.text(quantity.units / 1000, 0) }
   if fits_decimals(quantity, 1) { return decimal.text(quantity.units / 100, 1) }

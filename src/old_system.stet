@@ -28,6 +28,10 @@ pub data Line {
 
 // The line's amount, or on a free line what it would have cost.
 pub spec fn Line.centavos(self) -> Int {
+  opaque
+
+  claim result >= 0
+
   if @amount is some(printed) { return printed.units }
   formulas.rounded(@price.units * @quantity.units, 1000, :half_up)
 }
