@@ -63,6 +63,7 @@ pub fn Item.is_too_dear(self) -> Bool {
 
 // How much of the part the line holds, in thousandths. One of the two quantities is always whole.
 spec fn held(line: old_system.Line, part: Part) -> Int {
+  opaque
   line.quantity.units * part.quantity.units / 1000
 }
 
@@ -212,8 +213,7 @@ fn unpack_line(line: old_system.Line, old_line: Size, listed: Amount, rules: Rul
     listed.split_by_weights(parts.map(part => part.weight)) else panic("some part has a weight")
   var items = List<Item>()
   for index, part in parts {
-    measure = line.quantity.mul(part.quantity, :down) else fail Refusal.too_large
-    quantity = Quantity.of(measure) else fail Refusal.too_large
+    quantity = quantity_held(line, part) else fail Refusal.too_large
     items.push(Item {
       old_line,
       product: part.product,
@@ -225,4 +225,19 @@ fn unpack_line(line: old_system.Line, old_line: Size, listed: Amount, rules: Rul
   }
 
   items
+}
+
+// Returns none if it's over a trillion. One of the two quantities is whole, so nothing is rounded.
+fn quantity_held(line: old_system.Line, part: Part) -> Quantity? {
+  proved require money.is_whole(line.quantity) or part.quantity == 1
+
+  claim (result is not none) == (held(line, part) <= 1_000_000_000_000_000)
+  claim if result is some(quantity) {
+    quantity.units == held(line, part)
+      and quantity.units * 1000 == line.quantity.units * part.quantity.units
+  }
+
+  prove line.quantity.units * part.quantity.units % 1000 == 0
+  prove line.quantity.units * part.quantity.units >= 1000
+  Quantity.of(try line.quantity.mul(part.quantity, :down))
 }

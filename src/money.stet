@@ -29,6 +29,8 @@ pub fn is_whole(quantity: Measure) -> Bool { quantity % 1 == 0 }
 
 // Whether the quantity's value needs at most this many decimals.
 pub fn fits_decimals(quantity: Measure, decimals: QuantityDecimals) -> Bool {
+  claim result == (quantity.units * 10.pow(decimals) % 1000 == 0)
+
   match decimals {
     0 => quantity % 1 == 0
     1 => quantity % 0.1 == 0

@@ -120,6 +120,11 @@ fn RulesFile.catalog(self) -> Map<Text, Parts> {
     every sku: Text { result.has(sku) == (@products.has(sku) or @bundles.has(sku)) }
   }
 
+  // A bundle is never taken for a product, or a product for a bundle.
+  claim if succeeds {
+    every sku, parts in result { is_loose(sku, parts) == @products.has(sku) }
+  }
+
   var catalog = Map<Text, Parts>()
   for sku, _ in @products {
     invariant every code, parts in catalog { @lists(code, parts) }
