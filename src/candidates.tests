@@ -152,6 +152,14 @@ test "a line of under one unit is priced too" {
   expect ways(soap(0.5, 58), allowing(0.02, 0)) == ["0.5 x 100 = 58.00"]
 }
 
+test "of two large parts, either may have the fraction" {
+  target = Target.of(soap(200.5, 2325.80), allowing(0.01, 0))
+  rest = Rest { line_count: 2, quantity: 200.5, least: 2006, most: 2006 }
+  var pairs = List<Text>()
+  target.each_split(rest, (first, second) => pairs.push(describe([first, second])))
+  expect pairs.has("100.5 x 10, 100 x 10.01") and pairs.has("101 x 10, 99.5 x 10.01")
+}
+
 test "the fraction doesn't crowd out the whole parts of a split in three" {
   target = Target.of(soap(60.5, 116), allowing(0.02, 0))
   expect target.small_parts.size == 250 and target.paired_parts.size == 250
