@@ -31,9 +31,16 @@ invoice may list up to a trillion pesos, and a line up to a trillion units.
 | Field | Meaning |
 |-|-|
 | `id`, `date`, `customer` | Copied to the new invoice. The date is written as `2026-11-03`. |
-| `lines` | Each has the `sku` of a product or a bundle, a whole `quantity` and a unit `price`. A line with `"free": true` isn't charged. |
+| `lines` | Each has the `sku` of a product or a bundle, a `quantity` above zero and the `price` of a unit or a kilo, and may have its `amount`. A line with `"free": true` isn't charged. |
 | `discounts` | Optional. Each has a `name` and an `amount`, and may have `only`, a list of the skus that it's for. |
 | `total` | What the customer paid. It has to equal the charged lines less the discounts. |
+
+A quantity may have as many decimals as its product permits, and bundles are sold whole. It's judged by
+its value, so `2.0` is whole. One with more decimals is never rounded: the invoice is set aside.
+
+A line's amount is its quantity times its price, rounded half up to the centavo, whatever the new
+system's rounding is. If the line gives an `amount`, that's used instead, and has to be the same
+product rounded down or up. On a free line, it's what the line would have cost.
 
 An invoice with any other field is set aside. The reason names the field and its place, counting from
 0, as in `"lines[1].gratis": isn't a known field`.
@@ -50,8 +57,8 @@ See [example/rules.json](example/rules.json).
 | `allowed.unit_price` | How far a unit price may be from the nearest pretax price. |
 | `allowed.line_total` | How far a line's total, with tax, may be from what was paid for it. Each product in a bundle counts as a line, and a split line counts once. |
 | `taxes` | Named pairs of rates: `iva`, and optionally `ieps`. Write 16% as `0.16`. |
-| `products` | Each sku's `tax`. With `"discountable": false`, no discount at the bottom falls on it. |
-| `bundles` | Optional. For each product in a bundle, its `sku`, its `quantity` and the `price` of one by itself. |
+| `products` | Each sku's `tax`. With `"discountable": false`, no discount at the bottom falls on it. `quantity_decimals` is from 0 to 3, and is 0 if it's left out. |
+| `bundles` | Optional. For each product in a bundle, its `sku`, its `quantity`, which may have the decimals that the product permits, and the `price` of one by itself. |
 
 The new system is taken to work like this, where `round` is to the centavo:
 
@@ -66,10 +73,16 @@ The new system is taken to work like this, where `round` is to the centavo:
 2. Each discount in turn is shared among the lines that qualify, by what's left to pay on them. They're
    taken in the order listed. If one doesn't fit, they're all taken afresh, narrowest first: that's by
    what their qualifying lines come to, with tax and before any discount, and in a tie as listed.
-3. Tax is taken out of each price and discount. A free case keeps its price, and is discounted in full.
+3. Tax is taken out of each price and discount. The price is the old one for a unit or a kilo, or in a
+   bundle, the product's share over its quantity. A free case keeps its price, and is discounted in
+   full. So is a weighed line whose amount is 0.00, if the new system works out more for it.
 4. Nearby prices are tried, on the line as it is and split in two or three. Of the combinations that
    give the old total, the one with the fewest splits is taken, then the fewest centavos moved, and
    then the nearest prices.
+
+A line is split only by whole units. Every part is at least 1, and the fraction stays together on one
+of them, so 12.5 may become 5 and 7.5, and a line under 2 is never split. In the results, a quantity is
+written plainly: 0.125, 2.5, 3.
 
 If a discount doesn't fit in the second order either, the invoice is set aside, and the reason has the
 figures from that order. No other order is tried, so discounts whose lines only partly overlap may be
@@ -82,9 +95,10 @@ rules allow:
 - It moves a line by at most 0.50, and keeps the running total within about 5.00 of the old one.
 - It splits a line in three at most. All but one of the parts are tried at the nearest price, and at
   the next ten amounts up and down that the allowed prices give. For a split in three, only the 125
-  of those that change the least are tried.
+  of those that change the least are tried, and on a line with a fraction, 125 more that hold it.
 - The parts of a split line share its discount in proportion to their amounts.
 - A line of over 50 units isn't divided in every possible way.
+- A product in a bundle may come to at most a trillion pesos a kilo, as any other price may.
 
 ## Reading the account
 
@@ -109,47 +123,53 @@ fault of its own, and then it saves nothing.
   else is imported, and a repeated id never is. (src/records.stet, src/batch.stet)
 - The recalculation and the removal of tax follow the formulas above, in every rounding mode, per line
   and per invoice. src/formulas.stet states them apart from the code. (src/new_system.stet)
-- Each product and bundle has the rates, contents and right to discounts that the rules give it.
-  (src/rules.stet)
-- Unpacking bundles keeps each product's quantity, and every centavo that was listed. (src/items.stet)
+- Each product and bundle has the rates, decimals, contents and right to discounts that the rules give
+  it. (src/rules.stet)
+- A line's amount is the one that it gives, or else its quantity times its price, rounded half up. A
+  line is refused if that amount is a centavo or more off, or its quantity has too many decimals.
+- Unpacking bundles keeps each product's quantity to the gram, and every centavo that was listed.
+  (src/items.stet)
 - Discounts are spread in full, only on lines that qualify, and take no line below nothing, in
   either order. The second order is used only if the first doesn't fit. (src/discounts.stet)
 - Each line's share of a bundle or a discount is in proportion, to within a centavo.
 - The rows to import hold just the lines that passed the checks below, under the right product and
-  invoice, and each price reads back exactly from its text. (src/import_file.stet)
+  invoice, and each quantity and price reads back exactly from its text. (src/import_file.stet)
 - Each row of the account shows its own line's amounts in the right columns, and adds up.
   (src/account.stet)
 
 **Checked on every invoice,** since the search itself isn't proved. It's proved that no invoice is
 accepted without these checks (src/conversion.stet). If one failed, the program would stop.
 - Recalculating the new lines gives the old total.
-- Splitting a line keeps its quantity.
+- Splitting a line keeps its quantity, and leaves no part under 1 and at most one with a fraction. No
+  line has more decimals than its product permits.
 - A line's discount is its own share without the tax, to within a centavo, or the whole amount if it
   cost nothing.
 - Prices and line totals are within the allowed adjustment, and just what was free is free.
 
 From those it's proved that an invoice's rows, as the new system reads them, come to the old total,
-hold the old quantity of each product, and have a discount only where an old line of that product was
-free or qualified for one. So is that its account comes to both totals, and that `moved` adds up to
-zero. (src/accepted.stet)
+hold the old quantity of each product in the decimals that it permits, and have a discount only where
+an old line of that product was free, weighed so little that its amount was 0.00, or qualified for one.
+So is that its account comes to both totals, and that `moved` adds up to zero. (src/accepted.stet)
 
 **That a good invoice is accepted is proved only in part.**
 - It's proved that other invoices can keep one out only by sharing its id, that unpacking refuses only
-  an unknown code or a size over the limits, and that a total is found wrong only if it is. With
-  tax rounded per line, it's also proved that no combination of the prices that were found is
-  overlooked, within the 5.00 bound.
+  an unknown code, too many decimals, a wrong amount or a size over the limits, and that a total is
+  found wrong only if it is. With tax rounded per line, it's also proved that no combination of the
+  prices that were found is overlooked, within the 5.00 bound.
 - If every two discounts have either no qualifying line in common, or one's lines all among the other's,
   it's proved that the order listed never decides whether they fit. One is then found too large only
   if some discount, with the others that lie within its lines, is more than those lines come to.
-- That the codes in a discount's `only` list are refused only if they're unknown is only tested.
+- That the codes in a discount's `only` list are refused only if they're unknown is only tested, and
+  so is the limit on a bundle's price per kilo.
 - Finding prices, the pools when tax is rounded per invoice, and taking the best match are only
   tested. src/search.tests compares whole invoices with brute force, within the bounds above. They have
   up to four lines, and up to 8 units on a line that's split in three, 50 on one that's split in two,
-  and 200 otherwise.
+  and 200 otherwise, both counted and weighed.
+- That a whole quantity of a weighed product is converted as a counted one is, is only tested.
 
 **Also only tested:** reading JSON, and making out the ids on a line that's otherwise unreadable; who
 gets an odd centavo; the exact order in which discounts are spread, including ties, and the figures
 given for one that's too large; that the recalculation divides its total rightly into net, IEPS and
-IVA, and the same for the account's row for rounding; the wording of notes and reasons; turning rows
-into CSV; saving the files; and the exit codes. test/recalculate.py audits the built program's files
-with arithmetic of its own.
+IVA, and the same for the account's row for rounding; the wording of notes and reasons; that a
+quantity has no trailing zeros; turning rows into CSV; saving the files; and the exit codes.
+test/recalculate.py audits the built program's files with arithmetic of its own.
