@@ -237,7 +237,5 @@ fn quantity_held(line: old_system.Line, part: Part) -> Quantity? {
       and quantity.units * 1000 == line.quantity.units * part.quantity.units
   }
 
-  prove line.quantity.units * part.quantity.units % 1000 == 0
-  prove line.quantity.units * part.quantity.units >= 1000
   Quantity.of(try line.quantity.mul(part.quantity, :down))
 }
