@@ -1,7 +1,8 @@
 # Notes
 
 ## Open questions
-- May a weighed line whose amount is 0.00 carry a discount? The new system can work out 0.01 for it, as for 0.001 at 4.00 when it rounds up. The line has to stay at nothing, so for now it's treated as a free case: it keeps its price, and that centavo is discounted, whether or not the line qualified for a discount at the bottom, which is what rule 3 is taken to be about. The other choice is to set the invoice aside.
+- Should `--join` put a free case on one row with paid goods, or a discount on one row with goods that didn't qualify for it? The ticket joins rows "wherever they can", but that row would no longer show what was free, or would carry a discount for lines that had no right to it. Rules 3 and 4 outrank the ticket, so for now they stay apart, and such a product still shows twice at one price.
+- May `--join` move a centavo? The new system rounds each row, so two rows can come to a centavo more or less as one, or to the same total with other taxes. For now they stay apart, even if another join would make up for it. The other choice is to join them where the invoice's total holds, and add the difference to the account.
 
 ## Rules that must always hold
 1. When the new system recalculates an accepted invoice, it gets what the customer paid, to the centavo.
@@ -14,6 +15,9 @@
 8. Discounts that fit in the order listed are spread in that order.
 9. A line is split only by whole units: every part is at least 1, and the fraction stays together on one part.
 10. A whole quantity is converted in the same way, whether its product is weighed or counted.
+11. A line of 0.00 that isn't marked free gets no discount.
+12. The same invoices are accepted with `--join` as without it, and the account has the same figures.
+13. Rows of different invoices, products or prices are never joined.
 
 ## Other rules
 The owner has decided these:
@@ -25,14 +29,18 @@ The owner has decided these:
 - When tax is rounded once for an invoice, the lines that have the same IEPS rate and the same IVA rate are added up first.
 - The file formats are as README.md defines them. import.csv passes names on unchanged, so a spreadsheet would run one that starts with `=`. Only the clerks' two CSV files guard against that.
 - Returns, withholdings and IEPS by the liter stay out for now. An invoice with a quantity of zero or less is set aside, and the rules can only give a tax as a rate.
-- A quantity is judged by its value, and is never rounded. It may have as many decimals as its product's `quantity_decimals`. A bundle is sold whole, but may hold a fraction of such a product.
+- A quantity is judged by its value, and is never rounded. It may have an exponent or be in quotes. It may have as many decimals as its product's `quantity_decimals`. A bundle is sold whole, but may hold a fraction of such a product.
 - A line's amount is its quantity times its price, rounded half up, unless it gives an `amount` that's the same rounded down or up. The total, the discounts and the account go by that amount, and one of 0.00 stays at nothing.
+- A line of 0.00 that isn't marked free takes the nearest allowed price that leaves it at nothing. If there's none, the invoice is set aside, and the clerk can mark the line free.
+- A joined row has the sum of its rows' quantities and of their discounts, and stands where the first of them stood. The others keep their order, and an invoice's rows are numbered from 1 without gaps.
 - The nearest pretax price comes from the old price of a unit or a kilo. For a product in a bundle, it comes from its share over its quantity.
 
 These fill in the details:
 - A bundle's amount is shared out once for the whole line, and not once for each bundle.
 - No price may be over a trillion pesos. So an invoice is set aside if a bundle's share for a fraction of a kilo comes to more than that for a whole one.
-- A quantity is read as an amount is, so it may have an exponent or be in quotes. One with over three decimals, or that isn't above zero, makes the invoice unreadable, and the reason gives its line counting from 0, as in `"lines[1].quantity"`. Other reasons count an invoice's lines from 1.
+- Rows aren't joined if together they'd hold over a trillion units, which no line may.
+- With `--join`, a line that discounts used up counts as a free case, and a line of 0.00 qualifies for no discount. Only the discounts that fell on rows of that product and price keep rows apart.
+- A quantity with over three decimals, or that isn't above zero, makes the invoice unreadable, and the reason gives its line counting from 0, as in `"lines[1].quantity"`. Other reasons count an invoice's lines from 1.
 - When an amount is shared out, odd centavos go to the largest remainders, and in a tie to the earlier line.
 - A discount's `only` list is matched against the code on the old line. Listing a product doesn't cover that product inside a bundle.
 - Codes and invoice numbers are compared exactly, including case and spaces. An unknown code in an `only` list sets the invoice aside. If a discount is also too large, the reason gives whichever fault is met first, in the last order that was tried.
