@@ -59,9 +59,9 @@ spec fn has_fair_discount(
 ) -> Bool {
   net = formulas.net(line, mode)
   if line.discount < 0 or net < 0 { return false }
-  if source.free or (source.price > 0 and source.centavos() == 0) { return net == 0 }
+  if source.free { return net == 0 }
   if line.discount == 0 { return true }
-  product.is_discountable and any discount in invoice.discounts {
+  source.centavos() > 0 and product.is_discountable and any discount in invoice.discounts {
     if discount.only is some(skus) { skus.has(source.sku) }
   }
 }

@@ -267,3 +267,20 @@ test "an old amount is rounded half up, though the new system rounds down" {
   expect outcome.explanations()
     == ["K-16: no prices within the allowed adjustment were found that come to 23.75"]
 }
+
+test "a line of 0.00 that can't stay at nothing is set aside, unless it's marked free" {
+  var limits = example_rules()
+  limits.rounding.mode = :up
+  input = invoice_text("J-7", [line_text("0.001", "QUESO", "4.00")], "0.00")
+    + invoice_text("J-8", [line_text("0.001", "QUESO", "4.00", `,"free":true`)], "0.00")
+  outcome = convert(input, limits)
+  expect outcome.imported() == ["J-8 QUESO 0.001 4.00 0.01"]
+  expect outcome.explanations() == [
+    "J-7: QUESO on line 1 is 0.00 and isn't marked free, but no allowed price leaves it at nothing",
+  ]
+}
+
+test "a line of 0.00 is given a lower price, and no discount" {
+  input = invoice_text("J-9", [line_text("0.001", "QUESO", "5.00", `,"amount":0.00`)], "0.00")
+  expect convert(input, example_rules()).imported() == ["J-9 QUESO 0.001 4.99 0.00"]
+}

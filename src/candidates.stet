@@ -57,7 +57,8 @@ pub fn reach(rules: Rules) -> Amount { min(rules.allowed.line_total, max_move) }
 // Returns the best candidate for each total that the item can be brought to.
 pub fn for_item(item: Item, rules: Rules) -> List<Candidate> {
   target = Target.of(item, rules)
-  if target.paid == 0 { return [target.given_away()] }
+  if item.is_free_case() { return [target.given_away()] }
+  if target.paid == 0 { return [target.at_nothing() else return []] }
 
   // What was paid for may not become free.
   lowest = max(target.paid - target.allowed.line_total, 0.01)
@@ -114,6 +115,12 @@ fn Target.given_away(self) -> Candidate {
   var line = @line(@quantity, @price)
   line.discount = line.amount(@rounding.mode)
   Candidate { lines: [line], charge: Totals {}, cost: Cost {} }
+}
+
+// A line of 0.00 gets no discount, so its price alone has to leave it at nothing.
+fn Target.at_nothing(self) -> Candidate? {
+  line = try @line_for(@quantity, 0)
+  Candidate { lines: [line], charge: Totals {}, cost: Cost { price_change: @change(line) } }
 }
 
 // Returns the lowest and highest unit prices that are allowed and that the new system can hold.

@@ -145,13 +145,31 @@ test "a free weighed line is discounted by what the new system works out for it"
     == ["QUESO 0.333 x 189.9 - {amount}"]
 }
 
-test "a line whose amount is 0.00 stays at nothing, even if the new system rounds it up" {
+test "a line whose amount is 0.00 stays at nothing by its price, and never by a discount" {
   var limits = example_rules()
   invoice = invoice_of([sold(0.001, "QUESO", 4), sold(1, "ARROZ", 30)])
   expect converted(invoice, limits) == ["QUESO 0.001 x 4", "ARROZ 1 x 30"]
 
   limits.rounding.mode = :up
-  expect converted(invoice, limits) == ["QUESO 0.001 x 4 - 0.01", "ARROZ 1 x 30"]
+  expect converted(invoice, limits) fails :not_at_nothing(0, "QUESO")
+
+  limits.allowed.unit_price = 4
+  expect converted(invoice, limits) == ["QUESO 0.001 x 0", "ARROZ 1 x 30"]
+}
+
+test "a line of 0.00 takes the nearest price that leaves it at nothing" {
+  (mode, price_decimals, old_price, new_price): (Round, Int, Money, Str) = each(
+    (:half_up, 2, 5.01, "4.99"),
+    (:half_up, 6, 5.01, "4.999999"),
+    (:half_even, 2, 5.02, "5"),
+    (:half_down, 4, 5.01, "5"),
+    (:down, 2, 9.99, "9.99"),
+    (:up, 2, 0.02, "0"),
+  )
+  var limits = example_rules()
+  limits.rounding = Rounding { mode, price_decimals, tax: each(:per_line, :per_invoice) }
+  line = old_system.Line { ..sold(0.001, "QUESO", old_price), amount: 0 }
+  expect converted(invoice_of([line]), limits) == ["QUESO 0.001 x {new_price}"]
 }
 
 type Sku = soap | rice | beer | party | kibble | basket
@@ -174,6 +192,10 @@ fn Sale.line(self) -> old_system.Line {
     price: Money.units(min(Int(@centavos) * 10.pow(@price_scale), 100_000_000_000_000)),
     free: @free,
   }
+}
+
+fn is_tiny(line: old_system.Line) -> Bool {
+  not line.free and line.price > 0 and amount_of(line) == 0
 }
 
 test "under any rules, an invoice passes the checks or is refused" (
@@ -202,7 +224,9 @@ test "under any rules, an invoice passes the checks or is refused" (
   entries = convert(invoice, limits) catch refusal {
     is_huge_basket =
       invoice.lines.any(line => line.sku == "CANASTA" and line.price > 500_000_000_000)
-    expect refusal is :no_match(_) | :no_price(..) or (refusal is :too_dear(..) and is_huge_basket)
+    expect refusal is :no_match(_) | :no_price(..)
+      or (refusal is :too_dear(..) and is_huge_basket)
+      or (refusal is :not_at_nothing(at, _) and is_tiny(invoice.lines[at]))
     return
   }
 

@@ -55,18 +55,24 @@ pub fn Entry.has_no_crumbs(self) -> Bool {
     and (@lines.size == 1 or @lines.all(line => line.quantity >= 1))
 }
 
-// What cost nothing is discounted in full. Anything else keeps its own discount, without the tax.
+// A free case is discounted in full. Anything else keeps its own discount, without the tax.
 pub fn Entry.keeps_discount(self, mode: Round) -> Bool {
   claim if result and not @item.is_free and @item.centavos_paid() != 0 { @passes_on_discount() }
-  claim if result and (@item.is_free or @item.rounds_to_nothing()) {
+  claim if result and @item.is_free {
     every line in @lines { formulas.net(line, mode) == 0 }
   }
 
+  claim if result and not @item.is_free and @item.listed == 0 {
+    every line in @lines { line.discount == 0 }
+  }
+
   if not @lines.all(line => 0 <= line.discount <= line.amount(mode)) { return false }
-  is_like_free = @item.is_free or @item.rounds_to_nothing()
-  if not is_like_free and @item.shares.is_empty() { return @lines.all(line => line.discount == 0) }
+  if not @item.is_free and (@item.shares.is_empty() or @item.listed == 0) {
+    return @lines.all(line => line.discount == 0)
+  }
+
   if @item.paid() == 0 { return @lines.all(line => line.net(mode) == 0) }
-  if is_like_free { return false }
+  if @item.is_free { return false }
 
   rates = @item.product.rates
   rates.pretax_amount(@item.discount(), :floor)

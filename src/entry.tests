@@ -1,3 +1,4 @@
+import ./old_system
 import ./samples { example_rules, invoice_of, sold }
 
 // Two units of untaxed rice at 10.00, priced just as they were.
@@ -37,6 +38,13 @@ test "a discount that's invented, lost or changed is caught" {
 
   entry.lines[0].discount = each(-0.01, 0, 0.99, 1, 1.01, 20, 20.01)
   expect entry.keeps_discount(:half_up) == (entry.lines[0].discount == share)
+}
+
+test "a discount on a line of 0.00 is caught, unless it's marked free" {
+  line = old_system.Line { ..sold(0.001, "QUESO", 4), free: each(true, false) }
+  item = items.unpack(invoice_of([line]), example_rules())[0]
+  discounted = Line { quantity: 0.001, unit_price: 4, discount: 0.01, rates: item.product.rates }
+  expect Entry { item, lines: [discounted] }.keeps_discount(:up) == line.free
 }
 
 test "a price is caught if it's too far off, or has too many decimals" {

@@ -51,10 +51,8 @@ pub spec fn Item.millionths_nearest(self, rounding: Rounding) -> Int {
   }
 }
 
-// Whether it has a price, but weighs so little that its amount is 0.00.
-pub fn Item.rounds_to_nothing(self) -> Bool {
-  @listed == 0 and @old_price is some(price) and price > 0
-}
+// Whether it's marked free, or discounts used it up. A line of 0.00 has nothing to use up.
+pub fn Item.is_free_case(self) -> Bool { @is_free or (@paid() == 0 and not @shares.is_empty()) }
 
 // Whether its share of a bundle is over a trillion pesos a kilo, which no line's price may be.
 pub fn Item.is_too_dear(self) -> Bool {

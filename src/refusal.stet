@@ -12,6 +12,7 @@ pub type Refusal =
   | discount_too_large(name: Text, amount: Money, room: Money)
   | wrong_total(stated: Money, owed: Money)
   | no_price(old_line: Size, sku: Text, paid: Money, reach: Money)
+  | not_at_nothing(old_line: Size, sku: Text)
   | no_match(total: Money)
 
 pub fn Refusal.explanation(self) -> Text {
@@ -36,6 +37,8 @@ pub fn Refusal.explanation(self) -> Text {
     :no_price(old_line, sku, paid, reach) =>
       "no allowed price was found that brings {sku} on line {old_line + 1} "
         + "within {reach} of {paid}"
+    :not_at_nothing(old_line, sku) => "{sku} on line {old_line + 1} is 0.00 and isn't marked free, "
+      + "but no allowed price leaves it at nothing"
     :no_match(total) => "no prices within the allowed adjustment were found that come to {total}"
   }
 }

@@ -9,11 +9,12 @@ import ./rules { Rules }
 
 // Returns the lines for each item, in order.
 pub fn find_lines(items: [Item], rules: Rules) -> List<List<Line>> {
-  claim succeeds or fails :no_price(..) or fails :no_match(_)
+  claim succeeds or fails :no_price(..) or fails :not_at_nothing(..) or fails :no_match(_)
 
   ways = items.map(item => candidates.for_item(item, rules))
   if ways.find_where(found => found.is_empty()) is some(at) {
     item = items[at]
+    if item.paid() == 0 { fail Refusal.not_at_nothing(item.old_line, item.product.sku) }
     fail Refusal.no_price(item.old_line, item.product.sku, item.paid(), candidates.reach(rules))
   }
 

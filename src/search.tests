@@ -60,7 +60,7 @@ fn every_pricing(item: Item, limits: Rules, most_lines: Int) -> List<Entry> {
   rates = item.product.rates
   mode = limits.rounding.mode
   nearest = nearest_price(item, limits)
-  if item.paid() == 0 {
+  if item.is_free or (item.paid() == 0 and item.listed > 0) {
     line = Line { quantity: item.quantity, unit_price: nearest, rates }
     return [Entry { item, lines: [Line { ..line, discount: line.amount(mode) }] }]
   }
@@ -75,7 +75,9 @@ fn every_pricing(item: Item, limits: Rules, most_lines: Int) -> List<Entry> {
       if not is_within_bounds(lines, nearest, limits.rounding) { continue }
       for direction in [Round.floor, :ceiling] {
         discount = rates.pretax_amount(item.discount(), direction)
-        shares = discount.split_by_weights(lines.map(line => line.amount(mode).units)) else continue
+        amounts = lines.map(line => line.amount(mode).units)
+        weights = if discount == 0 { amounts.map(_ => 1) } else { amounts }
+        shares = discount.split_by_weights(weights) else continue
         pricing = Entry {
           item,
           lines: List.filled_by(count, at => Line { ..lines[at], discount: shares[at] }),
@@ -212,7 +214,7 @@ fn compare_with_brute_force(seed: u32, counted: Scope) {
     invoice = draw_invoice(edit rng, limits, scope)
     least = best_match(invoice, limits, scope.most_lines).map(best => cost_of(best, limits))
     found = conversion.convert(invoice, limits) catch refusal {
-      expect least is none and refusal is :no_match(_) | :no_price(..)
+      expect least is none and refusal is :no_match(_) | :no_price(..) | :not_at_nothing(..)
       continue
     }
 

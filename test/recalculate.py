@@ -158,18 +158,17 @@ def audit_product(invoice, line, part, rows, entry, rules):
         exact = line["price"] / factor
         assert Decimal(entry["listed"]) == amount_of(line), entry
     nearest = exact.quantize(step, decimal.ROUND_HALF_UP)
-    qualifies = part["sku"] != "beer" and any(
+    qualifies = part["sku"] != "beer" and amount_of(line) > 0 and any(
         line["sku"] in discount["only"] for discount in invoice["discounts"])
-    is_free = line["free"] or amount_of(line) == 0
     for row in rows:
         assert row["sku"] == part["sku"], row
         assert {name: Decimal(row[name + "_rate"]) for name in tax} == tax, row
         assert Decimal(row["unit_price"]) % step == 0, row
         assert abs(Decimal(row["unit_price"]) - nearest) <= rules["allowed"]["unit_price"], row
-        assert qualifies or is_free or row["discount"] == "0.00", row
+        assert qualifies or line["free"] or row["discount"] == "0.00", row
 
     total = audit_charge(rows, [entry], rules)
-    assert total == 0 or not is_free, rows
+    assert total == 0 or not (line["free"] or amount_of(line) == 0), rows
     assert total == Decimal(entry["paid"]) + Decimal(entry["moved"]), entry
     assert abs(Decimal(entry["moved"])) <= rules["allowed"]["line_total"], entry
 
