@@ -5,6 +5,7 @@ import ./conversion
 import ./formulas
 import ./import_file { Row }
 import ./items
+import ./layout { Layout }
 import ./new_system
 import ./old_system { Invoice }
 import ./rules { Product, Rules }
@@ -83,7 +84,9 @@ pub fn rows(invoice: Invoice, rules: Rules) -> Rows {
   claim if succeeds { is_account_of(result.account, invoice) }
 
   entries = conversion.convert(invoice, rules)
-  imported = import_file.rows(invoice, entries, rules.rounding)
+  pieces = layout.pieces_of(entries)
+  laid_out = Layout.of(pieces, layout.apart(pieces))
+  imported = import_file.rows(invoice, laid_out.rows, rules.rounding)
   prove comes_to_total(imported, invoice, rules)
   prove keeps_quantities(imported, invoice, rules)
   prove every entry in entries {
@@ -95,5 +98,5 @@ pub fn rows(invoice: Invoice, rules: Rules) -> Rows {
   }
 
   prove every row in imported { has_source(row, invoice, rules) }
-  Rows { imported, account: account.rows(invoice, entries, rules.rounding) }
+  Rows { imported, account: account.rows(invoice, entries, laid_out, rules.rounding) }
 }

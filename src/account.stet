@@ -3,6 +3,7 @@ import csv
 import ./entry { Entry, recalculate }
 import ./formulas
 import ./import_file
+import ./layout { Layout }
 import ./money { Money, quantity_text }
 import ./new_system { Rounding, Totals }
 import ./old_system { Invoice }
@@ -53,7 +54,7 @@ spec fn Row.describes(self, entry: Entry, invoice: Invoice, rounding: Rounding) 
 }
 
 // Returns a row for each entry, and one more if taxing them together changes the tax.
-pub fn rows(invoice: Invoice, entries: [Entry], rounding: Rounding) -> List<Row> {
+pub fn rows(invoice: Invoice, entries: [Entry], layout: Layout, rounding: Rounding) -> List<Row> {
   claim every row in result { row.invoice == invoice.id and row.adds_up() }
   claim entries.size <= result.size <= entries.size + 1
     and every at, entry in entries { result[at].describes(entry, invoice, rounding) }
@@ -67,14 +68,15 @@ pub fn rows(invoice: Invoice, entries: [Entry], rounding: Rounding) -> List<Row>
     == result.sum(row => row.new_total) - result.sum(row => row.paid)
 
   totals = recalculate(entries, rounding)
-  var found = List<Row>(), unexplained = totals, next_line = 1
+  var found = List<Row>(), unexplained = totals, next_piece = 0
   for entry in entries {
     invariant found.sum(row => row.new_total) + unexplained.gross() == totals.gross()
 
     charge = entry.charge(rounding)
-    found.push(entry_row(invoice, entry, charge, explain(invoice, entry, next_line, rounding)))
+    note = explain(invoice, entry, layout, next_piece, rounding)
+    found.push(entry_row(invoice, entry, charge, note))
     unexplained = unexplained.minus(charge)
-    next_line += entry.lines.size
+    next_piece += entry.lines.size
   }
 
   if unexplained != Totals {} { found.push(rounding_row(invoice, unexplained)) }
@@ -114,14 +116,23 @@ fn rounding_row(invoice: Invoice, difference: Totals) -> Row {
   }
 }
 
-// Names the entry's discounts, and then its new lines, which are numbered from `first_line`.
-fn explain(invoice: Invoice, entry: Entry, first_line: Int, rounding: Rounding) -> Text {
+// Names the entry's discounts, and then the row that holds each of its new lines. Those are the
+// layout's pieces from `first_piece` on.
+fn explain(
+  invoice: Invoice,
+  entry: Entry,
+  layout: Layout,
+  first_piece: Int,
+  rounding: Rounding,
+) -> Text {
   var parts =
     entry.item.shares.map(share => "{share.amount} of {invoice.discounts[share.discount].name}")
   for at, line in entry.lines {
     price = import_file.price_text(line.unit_price, rounding)
     discount = if line.discount == 0 { "" } else { " less {line.discount}" }
-    parts.push("new line {first_line + at} is {quantity_text(line.quantity)} at {price}{discount}")
+    place = layout.places[first_piece + at]
+    holds = if layout.rows[place].is_shared() { "is shared and includes" } else { "is" }
+    parts.push("new line {place + 1} {holds} {quantity_text(line.quantity)} at {price}{discount}")
   }
 
   parts.join(", ")

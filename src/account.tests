@@ -1,11 +1,11 @@
-import ./conversion
+import ./accepted
 import ./money { Amount }
 import ./old_system { Discount }
 import ./rules { Rules }
 import ./samples { example_rules, given, invoice_of, sold }
 
 fn account_of(invoice: Invoice, limits: Rules) -> List<Row> {
-  rows(invoice, conversion.convert(invoice, limits), limits.rounding)
+  accepted.rows(invoice, limits).account
 }
 
 test "a moved centavo shows on both lines" {

@@ -2,8 +2,8 @@
 import csv
 import decimal
 import time
-import ./entry { Entry, new_units }
 import ./formulas
+import ./layout
 import ./money { Measure, Money, Quantity, UnitPrice, quantity_text }
 import ./new_system { Line, Rate, Rates, Rounding }
 import ./old_system { Invoice }
@@ -53,45 +53,23 @@ pub spec fn units(imported: [Row], sku: Text) -> Int {
   imported.sum(row => if row.sku == sku { row.measure().units } else { 0 })
 }
 
-pub fn rows(invoice: Invoice, entries: [Entry], rounding: Rounding) -> List<Row> {
+pub fn rows(invoice: Invoice, laid_out: [layout.Row], rounding: Rounding) -> List<Row> {
   // The new system reads back just the lines that were checked, each under its own product.
-  claim result.map(row => row.as_line(rounding)) == entries.flat_map(entry => entry.lines)
-  claim result.map(row => row.sku)
-    == entries.flat_map(entry => entry.lines.map(_ => entry.item.product.sku))
+  claim result.map(row => row.as_line(rounding)) == laid_out.map(row => row.line)
+  claim result.map(row => row.sku) == laid_out.map(row => row.sku)
   claim every at, row in result { row.line == at + 1 and row.is_headed_as(invoice) }
-  claim every sku: Text { units(result, sku) == new_units(entries, sku) }
-  claim every row in result {
-    any entry in entries {
-      row.sku == entry.item.product.sku and entry.lines.has(row.as_line(rounding))
-    }
-  }
+  claim every sku: Text { units(result, sku) == layout.units(laid_out, sku) }
 
   var found = List<Row>()
-  for entry in entries {
-    found.append(entry_rows(invoice, entry, found.size + 1, rounding))
-  }
-
-  found
-}
-
-fn entry_rows(invoice: Invoice, entry: Entry, first_line: Size, rounding: Rounding) -> List<Row> {
-  claim result.map(row => row.as_line(rounding)) == entry.lines
-  claim result.map(row => row.sku) == entry.lines.map(_ => entry.item.product.sku)
-  claim every at, row in result {
-    row.line == first_line + at and row.is_headed_as(invoice) and row.sku == entry.item.product.sku
-  }
-
-  claim every sku: Text { units(result, sku) == entry.units(sku) }
-
-  var found = List<Row>()
-  for at, line in entry.lines {
+  for at, held in laid_out {
+    line = held.line
     row = Row {
       invoice: invoice.id,
       date: invoice.date,
       customer: invoice.customer,
       invoice_total: invoice.total,
-      line: first_line + at,
-      sku: entry.item.product.sku,
+      line: at + 1,
+      sku: held.sku,
       quantity: quantity_text(line.quantity),
       unit_price: price_text(line.unit_price, rounding),
       discount: line.discount,

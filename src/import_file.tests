@@ -1,4 +1,4 @@
-import ./conversion
+import ./accepted
 import ./samples { example_rules, given, invoice_of, sold }
 
 test "each new line is a numbered row" {
@@ -6,9 +6,7 @@ test "each new line is a numbered row" {
   invoice = invoice_of([sold(30, "JABON", 10), given(1, "CERVEZA", 146.74)])
   var writer = csv.Writer.for_programs(',')
   writer.write_header<Row>()
-  for row in rows(invoice, conversion.convert(invoice, rules), rules.rounding) {
-    writer.write_record(row)
-  }
+  for row in accepted.rows(invoice, rules).imported { writer.write_record(row) }
 
   text = writer.take_text()
   expect text.lines() == [
