@@ -2,6 +2,7 @@
 // old invoice, so they don't depend on how it was converted.
 import ./account
 import ./conversion
+import ./entry
 import ./formulas
 import ./import_file { Row }
 import ./items
@@ -86,17 +87,16 @@ pub fn rows(invoice: Invoice, rules: Rules) -> Rows {
   entries = conversion.convert(invoice, rules)
   pieces = layout.pieces_of(entries)
   laid_out = Layout.of(pieces, layout.apart(pieces))
+  lines = laid_out.rows.map(row => row.line)
+  if not laid_out.rows.all(row => row.is_faithful(invoice, rules.rounding))
+      or new_system.recalculate(lines, rules.rounding)
+        != entry.recalculate(entries, rules.rounding) {
+    panic("rows were joined that break the rules")
+  }
+
   imported = import_file.rows(invoice, laid_out.rows, rules.rounding)
   prove comes_to_total(imported, invoice, rules)
   prove keeps_quantities(imported, invoice, rules)
-  prove every entry in entries {
-    invoice.lines.get(entry.item.old_line) is some(source) and every line in entry.lines {
-      line.rates == entry.item.product.rates
-        and entry.item.product.permits(line.quantity)
-        and has_fair_discount(line, entry.item.product, source, invoice, rules.rounding.mode)
-    }
-  }
-
   prove every row in imported { has_source(row, invoice, rules) }
   Rows { imported, account: account.rows(invoice, entries, laid_out, rules.rounding) }
 }

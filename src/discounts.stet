@@ -218,7 +218,7 @@ fn spread_in_order(before: [Item], invoice: Invoice, order: [Int], rules: Rules)
   items
 }
 
-fn qualifies(item: Item, invoice: Invoice, discount: Discount) -> Bool {
+pub fn qualifies(item: Item, invoice: Invoice, discount: Discount) -> Bool {
   line = invoice.lines[item.old_line]
   if line.free or not item.product.is_discountable { return false }
   skus = discount.only else return true
