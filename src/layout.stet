@@ -73,12 +73,15 @@ fn Row.keeps_charge(self, rounding: Rounding) -> Bool {
     == new_system.recalculate(@pieces.map(piece => piece.line), rounding)
 }
 
-// A free case stays on a row that costs nothing. Any other row with a discount holds only goods
-// that qualified for all of it.
+// A free case stays on a row that costs nothing, and unless its price is nothing, has only free
+// cases beside it. Any other row with a discount holds only goods that qualified for all of it.
 fn Row.keeps_discounts(self, invoice: Invoice, mode: Round) -> Bool {
-  if @pieces.any(piece => piece.item.is_free_case()) and @line.net(mode) != 0 { return false }
-  if @line.discount == 0 or @pieces.all(piece => piece.item.is_free_case()) { return true }
+  if @pieces.any(piece => piece.item.is_free_case()) {
+    return @line.net(mode) == 0
+      and (@line.unit_price == 0 or @pieces.all(piece => piece.item.is_free_case()))
+  }
 
+  if @line.discount == 0 { return true }
   given = discounts_on(@pieces)
   not given.is_empty() and @pieces.all(piece => given.all(index => piece.qualifies(invoice, index)))
 }
