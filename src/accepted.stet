@@ -6,6 +6,7 @@ import ./entry
 import ./formulas
 import ./import_file { Row }
 import ./items
+import ./joining
 import ./layout { Layout }
 import ./new_system
 import ./old_system { Invoice }
@@ -79,14 +80,15 @@ pub spec fn is_account_of(explained: [account.Row], invoice: Invoice) -> Bool {
     and every row in explained { row.invoice == invoice.id and row.adds_up() }
 }
 
-pub fn rows(invoice: Invoice, rules: Rules) -> Rows {
+pub fn rows(invoice: Invoice, rules: Rules, join: Bool = false) -> Rows {
   claim if succeeds { result.are_all_for(invoice.id) }
   claim if succeeds { is_import_of(result.imported, invoice, rules) }
   claim if succeeds { is_account_of(result.account, invoice) }
 
   entries = conversion.convert(invoice, rules)
   pieces = layout.pieces_of(entries)
-  laid_out = Layout.of(pieces, layout.apart(pieces))
+  places = if join { joining.places(pieces, invoice, rules.rounding) } else { layout.apart(pieces) }
+  laid_out = Layout.of(pieces, places)
   lines = laid_out.rows.map(row => row.line)
   if not laid_out.rows.all(row => row.is_faithful(invoice, rules.rounding))
       or new_system.recalculate(lines, rules.rounding)

@@ -63,14 +63,14 @@ spec fn source_at(records: [Record], input_line: Int) -> [u8] {
   record.source + ['\n']
 }
 
-pub fn convert(input: [u8], rules: Rules) -> Outcome {
+pub fn convert(input: [u8], rules: Rules, join: Bool = false) -> Outcome {
   records = records_in(input)
-  outputs = place_all(records, rules)
+  outputs = place_all(records, rules, join)
   set_aside = outputs.set_aside_count
   Outcome { accepted: records.size - set_aside, set_aside, files: outputs.into_files() }
 }
 
-fn place_all(records: [Record], rules: Rules) -> Outputs {
+fn place_all(records: [Record], rules: Rules, join: Bool) -> Outputs {
   proved require are_in_order(records)
 
   // Each invoice ends up in exactly one place, and nothing else is imported.
@@ -92,7 +92,7 @@ fn place_all(records: [Record], rules: Rules) -> Outputs {
   // Nothing else about the other invoices keeps one out.
   claim every record in records {
     if record.contents is :invoice(invoice) and has_unique_id(record, records) {
-      if accepted.rows(invoice, rules) returns _ { result.reasons_for(record) == 0 }
+      if accepted.rows(invoice, rules, join) returns _ { result.reasons_for(record) == 0 }
     }
   }
 
@@ -107,7 +107,7 @@ fn place_all(records: [Record], rules: Rules) -> Outputs {
 
     invariant every other in records {
       if other.contents is :invoice(invoice) and has_unique_id(other, records) {
-        if accepted.rows(invoice, rules) returns _ { outputs.reasons_for(other) == 0 }
+        if accepted.rows(invoice, rules, join) returns _ { outputs.reasons_for(other) == 0 }
       }
     }
 
@@ -118,7 +118,10 @@ fn place_all(records: [Record], rules: Rules) -> Outputs {
     prove if record.id is not none { is_repeated != has_unique_id(record, records) }
     prove source_at(records, record.number) == record.source + ['\n']
     spec before = outputs
-    outputs.accept(record, is_repeated, rules) catch refusal { outputs.set_aside(record, refusal) }
+    outputs.accept(record, is_repeated, rules, join) catch refusal {
+      outputs.set_aside(record, refusal)
+    }
+
     proof placing_one(before, outputs, records, at, rules)
   }
 
@@ -138,7 +141,7 @@ fn count_ids(records: [Record]) -> Map<Text, Int> {
   uses_of_id
 }
 
-fn Outputs.accept(edit self, record: Record, is_repeated: Bool, rules: Rules) {
+fn Outputs.accept(edit self, record: Record, is_repeated: Bool, rules: Rules, join: Bool) {
   // No part of an invoice that's set aside is imported.
   claim if fails { identical(self, old self) }
   claim if succeeds {
@@ -149,7 +152,7 @@ fn Outputs.accept(edit self, record: Record, is_repeated: Bool, rules: Rules) {
     and @set_aside_count == old @set_aside_count
     and @reasons.rows == old @reasons.rows
   claim if record.contents is :invoice(invoice) and not is_repeated {
-    if accepted.rows(invoice, rules) returns _ { succeeds }
+    if accepted.rows(invoice, rules, join) returns _ { succeeds }
   }
 
   invoice = match record.contents {
@@ -158,7 +161,7 @@ fn Outputs.accept(edit self, record: Record, is_repeated: Bool, rules: Rules) {
   }
 
   if is_repeated { fail Refusal.repeated_id }
-  rows = accepted.rows(invoice, rules)
+  rows = accepted.rows(invoice, rules, join)
   @imported.add(rows.imported)
   @account.add(rows.account)
   prove @imported_as(invoice.id) == (old self).imported_as(invoice.id) + rows.imported

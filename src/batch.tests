@@ -284,3 +284,97 @@ test "a line of 0.00 is given a lower price, and no discount" {
   input = invoice_text("J-9", [line_text("0.001", "QUESO", "5.00", `,"amount":0.00`)], "0.00")
   expect convert(input, example_rules()).imported() == ["J-9 QUESO 0.001 4.99 0.00"]
 }
+
+// Returns the number of each imported row.
+fn Outcome.numbers(self) -> List<Text> {
+  csv.rows(@text_of("import.csv"), ',')[1..].map(row => row[4])
+}
+
+fn Outcome.notes(self) -> List<Text> {
+  csv.rows(@text_of("account.csv"), ',')[1..].map(row => row[14])
+}
+
+fn soap_rice_soap() -> Text {
+  lines = [
+    line_text("2", "JABON", "116.00"),
+    line_text("1", "ARROZ", "30.00"),
+    line_text("3", "JABON", "116.00"),
+  ]
+  invoice_text("J-1", lines, "610.00")
+}
+
+test "a joined row stands where the first stood, and the notes point to it" {
+  outcome = convert(soap_rice_soap(), example_rules(), join: true)
+  expect outcome.imported() == ["J-1 JABON 5 100.00 0.00", "J-1 ARROZ 1 30.00 0.00"]
+  expect outcome.numbers() == ["1", "2"]
+  expect outcome.notes() == [
+    "new line 1 is shared and includes 2 at 100.00",
+    "new line 2 is 1 at 30.00",
+    "new line 1 is shared and includes 3 at 100.00",
+  ]
+}
+
+test "nothing is joined without the option" {
+  outcome = convert(soap_rice_soap(), example_rules())
+  expect outcome.imported()
+    == ["J-1 JABON 2 100.00 0.00", "J-1 ARROZ 1 30.00 0.00", "J-1 JABON 3 100.00 0.00"]
+  expect outcome.notes()[2] == "new line 3 is 3 at 100.00"
+}
+
+test "a product that's both loose and in a bundle is joined, with its discounts" {
+  var limits = example_rules()
+  limits.catalog["CANASTA"].retain(part => part.product.sku != "DULCES")
+  lines = [
+    line_text("2", "CANASTA", "206.00"),
+    line_text("1.5", "QUESO", "180.00"),
+    line_text("1", "JABON", "116.00"),
+  ]
+  discounts = `,"discounts":[{"name":"pronto pago","amount":79.80}]`
+  outcome = convert(invoice_text("J-2", lines, "718.20", discounts), limits, join: true)
+  expect outcome.imported() == ["J-2 QUESO 2.5 180.00 45.00", "J-2 JABON 3 100.00 30.00"]
+  expect outcome.listed() == ["1 180.00", "2 232.00", "1.5 270.00", "1 116.00"]
+  expect outcome.notes()[3]
+    == "11.60 of pronto pago, new line 2 is shared and includes 1 at 100.00 less 10.00"
+}
+
+test "rows of different invoices, products or prices aren't joined" {
+  soap = line_text("1", "JABON", "116.00")
+  lines = [soap, line_text("1", "VASOS", "116.00"), line_text("1", "JABON", "58.00")]
+  input = invoice_text("J-3", lines, "290.00") + invoice_text("J-4", [soap], "116.00")
+  expect convert(input, example_rules(), join: true).imported() == [
+    "J-3 JABON 1 100.00 0.00",
+    "J-3 VASOS 1 100.00 0.00",
+    "J-3 JABON 1 50.00 0.00",
+    "J-4 JABON 1 100.00 0.00",
+  ]
+}
+
+test "rows are joined when tax is rounded per invoice, and a wrong total is still set aside" {
+  var limits = example_rules()
+  limits.rounding.tax = :per_invoice
+  soap = line_text("1", "JABON", "116.00")
+  lines = [
+    line_text("0.25", "QUESO", "180.00"),
+    soap,
+    line_text("0.45", "QUESO", "180.00"),
+    line_text("2", "JABON", "116.00"),
+    line_text("0.3", "QUESO", "180.00"),
+  ]
+  input = invoice_text("J-5", lines, "528.00") + invoice_text("J-6", [soap, soap], "116.00")
+  outcome = convert(input, limits, join: true)
+  expect outcome.imported() == ["J-5 QUESO 1 180.00 0.00", "J-5 JABON 3 100.00 0.00"]
+  expect outcome.explanations()
+    == ["J-6: its total is 116.00, but its lines less its discounts come to 232.00"]
+}
+
+test "each part of a split line has its own row in the note" {
+  lines = [line_text("30", "JABON", "10.00"), line_text("25", "JABON", "10.01")]
+  var limits = example_rules()
+  limits.allowed.line_total = 0
+  outcome = convert(invoice_text("A", lines, "550.25"), limits, join: true)
+  expect outcome.imported() == ["A JABON 30 8.62 0.00", "A JABON 25 8.63 0.00"]
+  expect outcome.notes() == [
+    "new line 1 is shared and includes 28 at 8.62, new line 2 is shared and includes 2 at 8.63",
+    "new line 1 is shared and includes 2 at 8.62, new line 2 is shared and includes 23 at 8.63",
+  ]
+}

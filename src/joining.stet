@@ -80,8 +80,9 @@ fn join_where_possible(drafts: [Draft], rounding: Rounding) -> List<Members> {
 
 // Returns a row that this one can be joined to, and what the two make together.
 fn Draft.partner_in(self, rows: Map<Draft, List<Members>>, rounding: Rounding) -> (Draft, Draft)? {
+  this_row = [self]
   for other, _ in rows {
-    if other.joined([self], rounding) is some(both) { return (other, both) }
+    if other.joined(this_row, rounding) is some(both) { return (other, both) }
   }
 
   none

@@ -1,4 +1,4 @@
-// netlines INVOICES --rules FILE --out FOLDER
+// netlines INVOICES --rules FILE --out FOLDER [--join]
 import cli
 import file_trees
 import io
@@ -15,6 +15,7 @@ data Options {
   invoices: cli.FileOrDash,  // the old invoices, one JSON object on each line, or - for stdin
   rules: cli.File,           // the tax rates, rounding, allowed adjustment, products and bundles
   out: cli.File,             // a new or empty folder for the results
+  join: Bool,                // join an invoice's rows of one product and price, where they can be
 }
 
 Options is cli.Cli {
@@ -42,7 +43,7 @@ fn main() -> u8 {
   options = cli.read<Options>("netlines") catch e { return cli.report(e) }
   outcome = {
     supplied = rules.parse(io.read(options.rules.path()))
-    batch.convert(io.reader_or_stdin(options.invoices.path()).read_all(), supplied)
+    batch.convert(io.reader_or_stdin(options.invoices.path()).read_all(), supplied, options.join)
   } catch e {
     return match e {
       io.Error(failure) => report(exit_bad_input, "{failure}")

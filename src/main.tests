@@ -61,6 +61,20 @@ test "the exit code is 0 if nothing is set aside" with scenarios {
   })
 }
 
+test "--join makes one row of a product that was rung up twice" with scenarios {
+  soap = `{"sku":"JABON","quantity":2,"price":116}`
+  input =
+    `{"id":"A","date":"2026-11-03","customer":"B","lines":[` + "{soap},{soap}" + `],"total":464}`
+  (option, row_count) = each(("", 2), (" --join", 1))
+  with_tool(() => {
+    expect run_command("- --rules rules --out out{option}", input: input)
+      == CommandResult { stdout: "1 accepted, 0 set aside\n" }
+    imported = read_file("out/import.csv") else panic("it's missing")
+    expect imported.lines().size == 1 + row_count
+    expect run_command("--help").stdout.contains("--join")
+  })
+}
+
 test "nothing is written if a file can't be used" with scenarios {
   with_tool(() => {
     expect run_command(each("x --rules rules --out out", "invoices --rules x --out out"))
