@@ -189,17 +189,23 @@ def audit(invoice, rows, account, rules):
     assert not list(rows_left), invoice
 
 
-def convert_and_audit(invoices, rules):
-    """Returns how many invoices were accepted."""
+def convert(invoices, rules, *options):
+    """Returns the rows of the import, the account and the reasons, each by invoice."""
     write_json_lines("invoices.jsonl", invoices)
     write_json_lines("rules.json", [rules])
     out = f"out{next(run_numbers)}"
     command = [os.environ["PROGRAM"], "invoices.jsonl", "--rules", "rules.json", "--out", out]
-    code = subprocess.run(command, stdout=subprocess.DEVNULL).returncode
+    code = subprocess.run([*command, *options], stdout=subprocess.DEVNULL).returncode
     imported, account, set_aside = (
         rows_by_invoice(f"{out}/{name}.csv") for name in ["import", "account", "set-aside"])
     assert code == (1 if set_aside else 0), code
     assert sorted([*imported, *set_aside]) == sorted(invoice["id"] for invoice in invoices)
+    return imported, account, set_aside
+
+
+def convert_and_audit(invoices, rules):
+    """Returns how many invoices were accepted."""
+    imported, account, _ = convert(invoices, rules)
     for invoice in invoices:
         if invoice["id"] in imported:
             audit(invoice, imported[invoice["id"]], account[invoice["id"]], rules)
@@ -244,17 +250,18 @@ def test_long_invoice_in_second_order(rules):
     assert convert_and_audit([invoice], rules) == 1
 
 
-for tax in ["per_line", "per_invoice"]:
-    for mode in ["half_up", "half_even", "half_down", "up", "down"]:
-        for decimals in [2, 4, 6]:
-            test_ordinary_invoices(make_rules(mode, decimals, tax))
-    test_long_invoices(make_rules(tax=tax))
-    test_long_invoice_in_second_order(make_rules(tax=tax))
-test_ordinary_invoices(make_rules(price="1000000000000", line="1000000000000"))
+if __name__ == "__main__":
+    for tax in ["per_line", "per_invoice"]:
+        for mode in ["half_up", "half_even", "half_down", "up", "down"]:
+            for decimals in [2, 4, 6]:
+                test_ordinary_invoices(make_rules(mode, decimals, tax))
+        test_long_invoices(make_rules(tax=tax))
+        test_long_invoice_in_second_order(make_rules(tax=tax))
+    test_ordinary_invoices(make_rules(price="1000000000000", line="1000000000000"))
 
-for tax in ["per_line", "per_invoice"]:
-    for mode in ["half_up", "half_even", "half_down", "up", "down"]:
-        for decimals in [2, 4, 6]:
-            test_weighed_invoices(make_rules(mode, decimals, tax))
-    test_long_weighed_invoice(make_rules(tax=tax))
-test_weighed_invoices(make_rules(price="1000000000000", line="1000000000000"))
+    for tax in ["per_line", "per_invoice"]:
+        for mode in ["half_up", "half_even", "half_down", "up", "down"]:
+            for decimals in [2, 4, 6]:
+                test_weighed_invoices(make_rules(mode, decimals, tax))
+        test_long_weighed_invoice(make_rules(tax=tax))
+    test_weighed_invoices(make_rules(price="1000000000000", line="1000000000000"))
