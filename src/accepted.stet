@@ -2,6 +2,7 @@
 // old invoice, so they don't depend on how it was converted.
 import ./account
 import ./conversion
+import ./discounts
 import ./entry
 import ./formulas
 import ./import_file { Row }
@@ -85,6 +86,16 @@ pub fn rows(invoice: Invoice, rules: Rules, join: Bool = false) -> Rows {
   claim if succeeds { is_import_of(result.imported, invoice, rules) }
   claim if succeeds { is_account_of(result.account, invoice) }
 
+  // Joining sets no invoice aside, and without it the rows are the new lines as they were found.
+  claim if conversion.convert(invoice, rules) returns found {
+    succeeds
+      and (join
+        or result.imported.map(row => row.as_line(rules.rounding))
+          == found.flat_map(each => each.lines))
+  }
+
+  claim if succeeds { conversion.convert(invoice, rules) returns _ }
+
   entries = conversion.convert(invoice, rules)
   pieces = layout.pieces_of(entries)
   places = if join { joining.places(pieces, invoice, rules.rounding) } else { layout.apart(pieces) }
@@ -99,6 +110,47 @@ pub fn rows(invoice: Invoice, rules: Rules, join: Bool = false) -> Rows {
   imported = import_file.rows(invoice, laid_out.rows, rules.rounding)
   prove comes_to_total(imported, invoice, rules)
   prove keeps_quantities(imported, invoice, rules)
-  prove every row in imported { has_source(row, invoice, rules) }
+  prove every row in laid_out.rows { is_entitled(row, row.pieces[0].item, invoice, rules) } by {
+    first_is_entitled(row, invoice, rules)
+  }
+
+  prove every at, row in imported { has_source(row, invoice, rules) } by {
+    item_is_source(row, laid_out.rows[at], invoice, rules)
+  }
+
   Rows { imported, account: account.rows(invoice, entries, laid_out, rules.rounding) }
+}
+
+// Whether the item's old line entitles the whole row to its rates, its decimals and its discount.
+spec fn is_entitled(row: layout.Row, item: items.Item, invoice: Invoice, rules: Rules) -> Bool {
+  invoice.lines.get(item.old_line) is some(source)
+    and item.comes_from(source, rules)
+    and row.sku == item.product.sku
+    and row.line.rates == item.product.rates
+    and item.product.permits(row.line.quantity)
+    and has_fair_discount(row.line, item.product, source, invoice, rules.rounding.mode)
+}
+
+proof fn first_is_entitled(row: layout.Row, invoice: Invoice, rules: Rules) {
+  require row.adds_up(), row.is_faithful(invoice, rules.rounding)
+
+  spec first = row.pieces[0]
+
+  require invoice.lines.get(first.item.old_line) is some(line)
+    and first.item.comes_from(line, rules)
+  require not discounts.has_stray_share(first.item, invoice)
+  require first.line.rates == first.item.product.rates
+
+  claim is_entitled(row, first.item, invoice, rules)
+
+  prove row.line.discount == 0 or first.may_have_discount(invoice)
+  prove if first.item.shares.first() is some(share) {
+    not discounts.is_excluded(first.item, invoice, share.discount)
+  }
+}
+
+proof fn item_is_source(row: Row, held: layout.Row, invoice: Invoice, rules: Rules) {
+  require held.pieces.size > 0, is_entitled(held, held.pieces[0].item, invoice, rules)
+  require row.sku == held.sku, row.as_line(rules.rounding) == held.line
+  claim has_source(row, invoice, rules)
 }

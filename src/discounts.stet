@@ -12,7 +12,7 @@ pub spec fn has_stray_share(item: Item, invoice: Invoice) -> Bool {
   any share in item.shares { is_excluded(item, invoice, share.discount) }
 }
 
-spec fn is_excluded(item: Item, invoice: Invoice, index: Int) -> Bool {
+pub spec fn is_excluded(item: Item, invoice: Invoice, index: Int) -> Bool {
   line = invoice.lines.get(item.old_line) else return true
   discount = invoice.discounts.get(index) else return true
   line.free

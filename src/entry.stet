@@ -67,10 +67,8 @@ pub fn Entry.keeps_discount(self, mode: Round) -> Bool {
   }
 
   if not @lines.all(line => 0 <= line.discount <= line.amount(mode)) { return false }
-  if not @item.is_free and (@item.shares.is_empty() or @item.listed == 0) {
-    return @lines.all(line => line.discount == 0)
-  }
-
+  if not @item.is_free and @item.shares.is_empty() { return @lines.all(line => line.discount == 0) }
+  if not @item.is_free and @item.listed == 0 { return false }
   if @item.paid() == 0 { return @lines.all(line => line.net(mode) == 0) }
   if @item.is_free { return false }
 

@@ -52,7 +52,7 @@ pub spec fn Item.millionths_nearest(self, rounding: Rounding) -> Int {
 }
 
 // Whether it's marked free, or discounts used it up. A line of 0.00 has nothing to use up.
-pub fn Item.is_free_case(self) -> Bool { @is_free or (@paid() == 0 and not @shares.is_empty()) }
+pub fn Item.is_free_case(self) -> Bool { @is_free or (@listed > 0 and @paid() == 0) }
 
 // Whether its share of a bundle is over a trillion pesos a kilo, which no line's price may be.
 pub fn Item.is_too_dear(self) -> Bool {
@@ -85,7 +85,7 @@ pub spec fn Item.comes_from(self, line: old_system.Line, rules: Rules) -> Bool {
     and if is_loose(line.sku, parts) {
       @old_price == line.price and @listed.units == line.centavos()
     } else {
-      @old_price is none
+      @old_price is none and @listed.units <= line.centavos()
     }
 }
 
