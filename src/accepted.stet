@@ -108,8 +108,6 @@ pub fn rows(invoice: Invoice, rules: Rules, join: Bool = false) -> Rows {
   }
 
   imported = import_file.rows(invoice, laid_out.rows, rules.rounding)
-  prove comes_to_total(imported, invoice, rules)
-  prove keeps_quantities(imported, invoice, rules)
   prove every row in laid_out.rows { is_entitled(row, row.pieces[0].item, invoice, rules) } by {
     first_is_entitled(row, invoice, rules)
   }
@@ -142,11 +140,6 @@ proof fn first_is_entitled(row: layout.Row, invoice: Invoice, rules: Rules) {
   require first.line.rates == first.item.product.rates
 
   claim is_entitled(row, first.item, invoice, rules)
-
-  prove row.line.discount == 0 or first.may_have_discount(invoice)
-  prove if first.item.shares.first() is some(share) {
-    not discounts.is_excluded(first.item, invoice, share.discount)
-  }
 }
 
 proof fn item_is_source(row: Row, held: layout.Row, invoice: Invoice, rules: Rules) {

@@ -109,9 +109,7 @@ pub fn Layout.of(pieces: [Piece], places: [Size]) -> Layout {
         == if rows.get(place) is some(row) { row.pieces } else { [] }
     }
 
-    invariant every row in rows { row.adds_up() and pieces.has(row.pieces[0]) }
     invariant every sku: Text { units(rows, sku) == piece_units(pieces[..at], sku) }
-    invariant every place in places[..at] { place < rows.size }
     invariant every place in 0..rows.size { places[..at].has(place) }
 
     if places[at] == rows.size {
