@@ -38,8 +38,7 @@ The owner has decided these:
 These fill in the details:
 - A bundle's amount is shared out once for the whole line, and not once for each bundle.
 - No price may be over a trillion pesos. So an invoice is set aside if a bundle's share for a fraction of a kilo comes to more than that for a whole one.
-- Rows aren't joined if together they'd hold over a trillion units, which no line may.
-- With `--join`, a line that discounts used up counts as a free case, and a line of 0.00 qualifies for no discount. Only the discounts that fell on rows of that product and price keep rows apart.
+- With `--join`, prices aren't chosen with joining in mind, so lines that had one old price stay apart if their new prices differ by a centavo. A discount that fell on neither of two rows doesn't keep them apart.
 - A quantity with over three decimals, or that isn't above zero, makes the invoice unreadable, and the reason gives its line counting from 0, as in `"lines[1].quantity"`. Other reasons count an invoice's lines from 1.
 - When an amount is shared out, odd centavos go to the largest remainders, and in a tie to the earlier line.
 - A discount's `only` list is matched against the code on the old line. Listing a product doesn't cover that product inside a bundle.

@@ -9,12 +9,14 @@ is set aside.
     $ tmp/main example/invoices.jsonl --rules example/rules.json --out tmp/results
     2 accepted, 1 set aside
 
+With `--join`, an invoice's rows of one product and price [become one](#joining-rows), where they can.
+
 The `--out` folder has to be new or empty, inside one that exists, and not `.` or a link. It gets all
 four of these files, or none:
 
 | File | What's in it |
 |-|-|
-| import.csv | A row for each new line, to import as it is. |
+| import.csv | A row for each new line, or for those that were joined, to import as it is. |
 | account.csv | A row for each product on each old line, which shows where its money went. |
 | set-aside.csv | Why each invoice was set aside, and its line in the input. |
 | set-aside.jsonl | Those invoices as they came, to correct and run again. |
@@ -75,7 +77,8 @@ The new system is taken to work like this, where `round` is to the centavo:
    what their qualifying lines come to, with tax and before any discount, and in a tie as listed.
 3. Tax is taken out of each price and discount. The price is the old one for a unit or a kilo, or in a
    bundle, the product's share over its quantity. A free case keeps its price, and is discounted in
-   full. So is a weighed line whose amount is 0.00, if the new system works out more for it.
+   full. A line of 0.00 that isn't marked free gets no discount, and takes the nearest allowed price
+   that leaves it at nothing. If there's none, the invoice is set aside, and the clerk can mark it free.
 4. Nearby prices are tried, on the line as it is and split in two or three. Of the combinations that
    give the old total, the one with the fewest splits is taken, then the fewest centavos moved, and
    then the nearest prices.
@@ -100,6 +103,24 @@ rules allow:
 - A line of over 50 units isn't divided in every possible way.
 - A product in a bundle may come to at most a trillion pesos a kilo, as any other price may.
 
+## Joining rows
+
+With `--join`, rows of one invoice that have the same product and the same unit price become one row of
+import.csv. Their quantities are added up, and so are their discounts. The joined row stands where the
+first of them stood, the others keep their order, and they're numbered from 1 without gaps.
+
+Rows are joined after the prices are found, so the same invoices are accepted, at the same prices, and
+the account has the same rows and figures. Rows stay apart if:
+- As one, their amount, IEPS or IVA would round to another centavo. Two rows of 1 at 85.34 with 16% IVA
+  on each come to 197.98, but one row of 2 comes to 197.99.
+- One is a free case, or was used up by discounts, and the other isn't, unless their price is 0.
+- One has a discount that the other didn't qualify for. A line of 0.00 qualifies for none.
+- Together they'd hold over a trillion units.
+
+If all the rows of a product and price can't be one, they're joined in pairs until no two can be, which
+may not give the fewest rows possible. That takes time in the square of the different rows that are
+left: about two seconds for 5,000 of one product at one price.
+
 ## Reading the account
 
 On each row of account.csv:
@@ -108,8 +129,9 @@ On each row of account.csv:
     paid + moved = new_total = net + ieps + iva
 
 An invoice's `moved` column adds up to zero. The `note` gives the row's share of each discount, in the
-order that they were spread, and the new lines that it became. If rounding tax per invoice changes the
-tax, that has a row of its own.
+order that they were spread, and the new lines that it became, by their numbers in import.csv. For a
+joined row it gives this line's part, as in `new line 1 is shared and includes 2 at 100.00`. If rounding
+tax per invoice changes the tax, that has a row of its own.
 
 ## What's proved
 
@@ -134,6 +156,9 @@ fault of its own, and then it saves nothing.
 - Each line's share of a bundle or a discount is in proportion, to within a centavo.
 - The rows to import hold just the lines that passed the checks below, under the right product and
   invoice, and each quantity and price reads back exactly from its text. (src/import_file.stet)
+- Each of those lines is on one row. A row's quantity and discount are the sums of its lines', which
+  all have its product and price, and it stands where the first of them stood. (src/layout.stet)
+- `--join` sets no invoice aside, and without it no lines are joined. (src/accepted.stet)
 - Each row of the account shows its own line's amounts in the right columns, and adds up.
   (src/account.stet)
 
@@ -142,13 +167,17 @@ accepted without these checks (src/conversion.stet). If one failed, the program 
 - Recalculating the new lines gives the old total.
 - Splitting a line keeps its quantity, and leaves no part under 1 and at most one with a fraction. No
   line has more decimals than its product permits.
-- A line's discount is its own share without the tax, to within a centavo, or the whole amount if it
-  cost nothing.
+- A line's discount is its own share without the tax, to within a centavo, or the whole amount if it's
+  a free case. A line of 0.00 that isn't marked free has none.
 - Prices and line totals are within the allowed adjustment, and just what was free is free.
 
-From those it's proved that an invoice's rows, as the new system reads them, come to the old total,
-hold the old quantity of each product in the decimals that it permits, and have a discount only where
-an old line of that product was free, weighed so little that its amount was 0.00, or qualified for one.
+The choice of rows to join isn't proved either, so every row is checked too (src/layout.stet): it's
+charged the same net amount, IEPS and IVA as its lines, a free case's row costs nothing, and any other
+row with a discount holds only goods that qualified for all of it.
+
+From those it's proved that an invoice's rows, joined or not, as the new system reads them, come to the
+old total, hold the old quantity of each product in the decimals that it permits, and have a discount
+only where an old line of that product was marked free, or was over 0.00 and qualified for one.
 So is that its account comes to both totals, and that `moved` adds up to zero. (src/accepted.stet)
 
 **That a good invoice is accepted is proved only in part.**
@@ -165,11 +194,13 @@ So is that its account comes to both totals, and that `moved` adds up to zero. (
   tested. src/search.tests compares whole invoices with brute force, within the bounds above. They have
   up to four lines, and up to 8 units on a line that's split in three, 50 on one that's split in two,
   and 200 otherwise, both counted and weighed.
+- That a line of 0.00 is refused only if no allowed price leaves it at nothing is only tested.
 - That a whole quantity of a weighed product is converted as a counted one is, is only tested.
 
-**Also only tested:** reading JSON, and making out the ids on a line that's otherwise unreadable; who
-gets an odd centavo; the exact order in which discounts are spread, including ties, and the figures
-given for one that's too large; that the recalculation divides its total rightly into net, IEPS and
-IVA, and the same for the account's row for rounding; the wording of notes and reasons; that a
-quantity has no trailing zeros; turning rows into CSV; saving the files; and the exit codes.
-test/recalculate.py audits the built program's files with arithmetic of its own.
+**Also only tested:** that `--join` leaves no two rows that could be joined, and that a note names the
+right row; reading JSON, and making out the ids on a line that's otherwise unreadable; who gets an odd
+centavo; the exact order in which discounts are spread, including ties, and the figures given for one
+that's too large; that the recalculation divides its total rightly into net, IEPS and IVA, and the same
+for the account's row for rounding; the wording of notes and reasons; that a quantity has no trailing
+zeros; turning rows into CSV; saving the files; and the exit codes.
+test/recalculate.py and test/join.py audit the built program's files with arithmetic of their own.
