@@ -142,7 +142,8 @@ fault of its own, and then it saves nothing.
 **Proved for every input:**
 - Each line of the input that isn't blank ends up in exactly one place. Either it's imported once,
   whole and with its account, or it's set aside with one reason and handed back as it came. Nothing
-  else is imported, and a repeated id never is. (src/records.stet, src/batch.stet)
+  else is imported, and a repeated id never is. Finding the ids on a line that can't be read is only
+  tested, and can miss one. (src/records.stet, src/batch.stet)
 - The recalculation and the removal of tax follow the formulas above, in every rounding mode, per line
   and per invoice. src/formulas.stet states them apart from the code. (src/new_system.stet)
 - Each product and bundle has the rates, decimals, contents and right to discounts that the rules give
@@ -156,51 +157,63 @@ fault of its own, and then it saves nothing.
 - Each line's share of a bundle or a discount is in proportion, to within a centavo.
 - The rows to import hold just the lines that passed the checks below, under the right product and
   invoice, and each quantity and price reads back exactly from its text. (src/import_file.stet)
-- Each of those lines is on one row. A row's quantity and discount are the sums of its lines', which
-  all have its product and price, and it stands where the first of them stood. (src/layout.stet)
-- `--join` sets no invoice aside, and without it no lines are joined. (src/accepted.stet)
+- Each of those lines is on one row, and a row's quantity and discount are the sums of its lines'.
+  (src/layout.stet)
+- `--join` sets no invoice aside, and with joining off, no lines are joined. That only the option turns
+  it on is only tested. (src/accepted.stet)
 - Each row of the account shows its own line's amounts in the right columns, and adds up.
   (src/account.stet)
 
-**Checked on every invoice,** since the search itself isn't proved. It's proved that no invoice is
-accepted without these checks (src/conversion.stet). If one failed, the program would stop.
+**Checked on every invoice,** since neither the search for prices nor the choice of rows to join is
+proved. If a check failed, the whole run would stop.
+
+It's proved that no invoice is accepted unless its new lines pass these checks (src/conversion.stet):
 - Recalculating the new lines gives the old total.
 - Splitting a line keeps its quantity, and leaves no part under 1 and at most one with a fraction. No
   line has more decimals than its product permits.
-- A line's discount is its own share without the tax, to within a centavo, or the whole amount if it's
-  a free case. A line of 0.00 that isn't marked free has none.
-- Prices and line totals are within the allowed adjustment, and just what was free is free.
+- A line's discount is its own share without the tax, to within a centavo. A free case, or a line that
+  discounts used up, is discounted in full instead. A line of 0.00 that isn't marked free has none.
+- Prices and line totals are within the allowed adjustment. A line costs nothing just when nothing was
+  paid for it, though one part of a split line may cost nothing.
 
-The choice of rows to join isn't proved either, so every row is checked too (src/layout.stet): it's
-charged the same net amount, IEPS and IVA as its lines, a free case's row costs nothing, and any other
-row with a discount holds only goods that qualified for all of it.
+Each row of the import is checked too (src/layout.stet):
+- Its lines all have its product and price, and it stands where the first of them stood.
+- It's charged the same net amount, IEPS and IVA as its lines.
+- If it holds a free case, or a line that discounts used up, it costs nothing. Any other row with a
+  discount holds only goods that qualified for all of it.
 
-From those it's proved that an invoice's rows, joined or not, as the new system reads them, come to the
-old total, hold the old quantity of each product in the decimals that it permits, and have a discount
-only where an old line of that product was marked free, or was over 0.00 and qualified for one.
-So is that its account comes to both totals, and that `moved` adds up to zero. (src/accepted.stet)
+From those checks, this is proved of each accepted invoice, joined or not (src/accepted.stet):
+- Its rows, as the new system reads them, come to the old total.
+- They hold the old quantity of each product, in the decimals that it permits.
+- A row has a discount only if some old line of that product was marked free, or was over 0.00 and
+  qualified for one.
+- Its account comes to both totals, and `moved` adds up to zero.
 
 **That a good invoice is accepted is proved only in part.**
 - It's proved that other invoices can keep one out only by sharing its id, that unpacking refuses only
   an unknown code, too many decimals, a wrong amount or a size over the limits, and that a total is
-  found wrong only if it is. With tax rounded per line, it's also proved that no combination of the
-  prices that were found is overlooked, within the 5.00 bound.
+  found wrong only if it is.
+- With tax rounded per line, it's proved that the step that combines prices overlooks no combination of
+  those that it's given, within the 5.00 bound.
 - If every two discounts have either no qualifying line in common, or one's lines all among the other's,
   it's proved that the order listed never decides whether they fit. One is then found too large only
   if some discount, with the others that lie within its lines, is more than those lines come to.
 - That the codes in a discount's `only` list are refused only if they're unknown is only tested, and
   so is the limit on a bundle's price per kilo.
-- Finding prices, the pools when tax is rounded per invoice, and taking the best match are only
-  tested. src/search.tests compares whole invoices with brute force, within the bounds above. They have
-  up to four lines, and up to 8 units on a line that's split in three, 50 on one that's split in two,
-  and 200 otherwise, both counted and weighed.
+- Finding prices and handing them to that step are only tested. So are combining them when tax is
+  rounded per invoice, and taking the best match. src/search.tests compares whole invoices with brute
+  force, within the bounds above. They have up to four lines, and up to 8 units on a line that's split
+  in three, 50 on one that's split in two, and 200 otherwise, both counted and weighed.
 - That a line of 0.00 is refused only if no allowed price leaves it at nothing is only tested.
 - That a whole quantity of a weighed product is converted as a counted one is, is only tested.
 
-**Also only tested:** that `--join` leaves no two rows that could be joined, and that a note names the
-right row; reading JSON, and making out the ids on a line that's otherwise unreadable; who gets an odd
-centavo; the exact order in which discounts are spread, including ties, and the figures given for one
-that's too large; that the recalculation divides its total rightly into net, IEPS and IVA, and the same
-for the account's row for rounding; the wording of notes and reasons; that a quantity has no trailing
-zeros; turning rows into CSV; saving the files; and the exit codes.
+**Also only tested:**
+- That `--join` leaves no two rows that could be joined, and that a note names the right row.
+- Who gets an odd centavo, the exact order in which discounts are spread, including ties, and the
+  figures given for one that's too large.
+- That the recalculation divides its total rightly into net, IEPS and IVA, and that the account's row
+  for rounding does.
+- The wording of notes and reasons, and that a quantity has no trailing zeros.
+- Reading JSON, turning rows into CSV, saving the files, and the exit codes.
+
 test/recalculate.py and test/join.py audit the built program's files with arithmetic of their own.
