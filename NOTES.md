@@ -1,8 +1,7 @@
 # Notes
 
 ## Open questions
-- Should `--join` put a free case on one row with paid goods, or a discount on one row with goods that didn't qualify for it? The ticket joins rows "wherever they can", but that row would no longer show what was free, or would carry a discount for lines that had no right to it. Rules 3 and 4 outrank the ticket, so for now they stay apart, and such a product still shows twice at one price.
-- May `--join` move a centavo? The new system rounds each row, so two rows can come to a centavo more or less as one, or to the same total with other taxes. For now they stay apart, even if another join would make up for it. The other choice is to join them where the invoice's total holds, and add the difference to the account.
+None.
 
 ## Rules that must always hold
 1. When the new system recalculates an accepted invoice, it gets what the customer paid, to the centavo.
@@ -33,6 +32,8 @@ The owner has decided these:
 - A line's amount is its quantity times its price, rounded half up, unless it gives an `amount` that's the same rounded down or up. The total, the discounts and the account go by that amount, and one of 0.00 stays at nothing.
 - A line of 0.00 that isn't marked free takes the nearest allowed price that leaves it at nothing. If there's none, the invoice is set aside, and the clerk can mark the line free.
 - A joined row has the sum of its rows' quantities and of their discounts, and stands where the first of them stood. The others keep their order, and an invoice's rows are numbered from 1 without gaps.
+- With `--join`, a free case stays on its own row, and so do goods that didn't qualify for another row's discount. Such a product still shows twice at one price.
+- `--join` moves no centavo. Rows that would round differently as one stay apart, even if another join would make up for it.
 - The nearest pretax price comes from the old price of a unit or a kilo. For a product in a bundle, it comes from its share over its quantity.
 
 These fill in the details:
