@@ -103,6 +103,52 @@ test "an id counts wherever an invoice on the line gives it" {
   expect not imports_twin_of(concat([before, `{`, earlier, id, later]))
 }
 
+// Returns the line and the id of each invoice that's set aside, and its reason as far as any colon.
+fn Outcome.listing(self) -> List<Text> {
+  @reasons().map(row => "{row[0]} [{row[1]}] {row[2].cut(':').0}")
+}
+
+const unreadable = "it can't be read"
+const repeated = "another invoice in the file has the same id"
+
+test "an invoice that follows a cut one on its line keeps its twin out" {
+  twin = soap_invoice("B-2", "116")
+  input = `{"id":"A-1","date":"2026-11-03",` + twin + twin + soap_invoice("C-3", "116")
+  outcome = convert(input, example_rules())
+  expect outcome.first_column("import.csv") == ["C-3"]
+  expect outcome.listing() == ["1 [A-1] {unreadable}", "2 [B-2] {repeated}"]
+}
+
+test "a stray quote, capitals or a wrapper doesn't hide an id" {
+  lines = [
+    soap_invoice("B-2", "116").replace(`{"id"`, `{"customer":"Tubos 3" SA","id"`),
+    soap_invoice("B-2", "116"),
+    soap_invoice("B-3", "116").replace(`"id"`, `"ID"`),
+    soap_invoice("B-3", "116"),
+    `{"invoice":` + soap_invoice("B-4", "116").replace("\n", "}\n"),
+    soap_invoice("B-4", "116"),
+    soap_invoice("C-3", "116"),
+  ]
+  outcome = convert(lines.join(""), example_rules())
+  expect outcome.first_column("import.csv") == ["C-3"]
+  expect outcome.listing() == [
+    "1 [B-2] {unreadable}",
+    "2 [B-2] {repeated}",
+    "3 [B-3] {unreadable}",
+    "4 [B-3] {repeated}",
+    "5 [B-4] {unreadable}",
+    "6 [B-4] {repeated}",
+  ]
+}
+
+test "an id that's cut short hides no other, and keeps nothing out" {
+  twin = soap_invoice("B-2", "116")
+  input = `{"id":"A-` + twin + twin + `{"id":"C-` + "\n" + soap_invoice("C-3", "116")
+  outcome = convert(input, example_rules())
+  expect outcome.first_column("import.csv") == ["C-3"]
+  expect outcome.listing()[1..] == ["2 [B-2] {repeated}", "3 [] {unreadable}"]
+}
+
 test "what only looks like an invoice's id keeps nothing out" {
   expect imports_twin_of(
     each(
