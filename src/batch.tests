@@ -149,6 +149,56 @@ test "an id that's cut short hides no other, and keeps nothing out" {
   expect outcome.listing()[1..] == ["2 [B-2] {repeated}", "3 [] {unreadable}"]
 }
 
+table Debris   | written: Str {
+  quote        | `"`
+  backslash    | `\`
+  open_object  | `{`
+  close_object | `}`
+  open_list    | `[`
+  comma        | `,`
+  field        | `"invoice":`
+  cut_text     | `"customer":"Lu`
+  no_value     | `"id":,`
+  broken_text  | `"id":"\x"`
+}
+
+table IdField | written: Str              | id: Str {
+  plain       | `"id":"A"`                | "A"
+  capitals    | `"ID":"B"`                | "B"
+  spaced      | "\"Id\" \t: \"C\""        | "C"
+  escaped     | `"\u0069\u0044":"\u0044"` | "D"
+  number      | `"iD":1001`               | "1001"
+  negative    | `"id":-7`                 | "-7"
+  with_point  | `"id":12.0`               | "12"
+}
+
+type Scrap = debris(Debris) | id(IdField)
+
+test "a damaged line counts under just the ids that it shows" (scraps: List<Scrap>) {
+  var line = "?", shown = List<Text>()
+  for scrap in scraps {
+    match scrap {
+      :debris(debris) => line.add(debris.written)
+      :id(field) => {
+        line.add(field.written)
+        shown.push(field.id)
+      }
+    }
+  }
+
+  ids = IdField.all.map(field => Text(field.id))
+  twins = ids.map(id => soap_invoice(id, "116")).join("")
+  outcome = convert("{line}\n{twins}", example_rules())
+  expect outcome.first_column("import.csv") == ids.filter(id => not shown.has(id))
+  expect csv.unescape_formula(outcome.reasons()[0][1]) == (shown.first() else "")
+}
+
+test "whatever comes before an id, it keeps that id out" (position: u8, junk: List<u8>) {
+  other = soap_invoice("B", "116").bytes
+  cut = other[..Int(position) % other.size]
+  expect not imports_twin_of(concat([cut, junk, soap_invoice("1001", "116")]))
+}
+
 test "what only looks like an invoice's id keeps nothing out" {
   expect imports_twin_of(
     each(
