@@ -17,6 +17,7 @@ None.
 11. A line of 0.00 that isn't marked free gets no discount.
 12. The same invoices are accepted with `--join` as without it, and the account has the same figures.
 13. Rows of different invoices, products or prices are never joined.
+14. An invoice is never imported if another line of the file shows the same id, however damaged the rest of that line is.
 
 ## Other rules
 The owner has decided these:
@@ -46,6 +47,7 @@ These fill in the details:
 - Codes and invoice numbers are compared exactly, including case and spaces. An unknown code in an `only` list sets the invoice aside. If a discount is also too large, the reason gives whichever fault is met first, in the last order that was tried.
 - A line that was paid for never becomes free, however large the allowed adjustment is. One that discounts used up is treated as a free case.
 - When tax is rounded per invoice, a line's total is what the new system would charge for that line alone. That's what the allowed adjustment limits.
-- Invoices that share an id are all set aside, since only a clerk can tell which is right. A line that can't be read counts too, under every invoice `id` that can still be made out on it, whether text or a whole number. A run knows nothing of earlier runs.
+- Invoices that share an id are all set aside, since only a clerk can tell which is right. A run knows nothing of earlier runs.
+- On a line that can't be read, an id in digits counts as it's written, with any minus sign, and one such as `12.0` or `1e3` counts by its value. A text runs to the next quote that isn't escaped, so a line that starts `{"id":"A-{"id":"B-2"` counts under both `A-{` and `B-2`, and is listed under `A-{`. A byte that isn't UTF-8 is read as �.
 - The reason for an unreadable invoice gives only the first fault that's found, and no line of the file, which is in the `input_line` column. An unknown field's name is cut short after 100 bytes, and has � for each ASCII control character. A near miss gets a hint ("Did you mean discounts?").
 - Blank lines in the invoices file are skipped. A file with no invoices gives files with only headings, and exit code 0.

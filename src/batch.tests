@@ -97,9 +97,16 @@ test "an id counts wherever an invoice on the line gives it" {
   other = soap_invoice("B", "116").replace("\n", "")
   deep = "[".repeat(200) + "]".repeat(200)
   before = each("", other, "[{other},")
-  earlier = each("", `"id":"B",`, `"customer":"\"}\\",`, `"total":,`, `"lines":` + deep + ",")
-  id = each(`"id":"1001"`, `"id" : 1001`, `"\u0069d":"\u0031001"`)
-  later = each("", `}`, `,"id":"B"}`)
+  earlier = each(
+    "",
+    `"customer":{`,
+    `"id":"B",`,
+    `"customer":"\"}\\",`,
+    `"total":,`,
+    `"lines":` + deep + ",",
+  )
+  id = each(`"id":"1001"`, `"id" : 1001`, `"id":1.001e3`, `"\u0069d":"\u0031001"`)
+  later = each("", `}`, `.`, `,"id":"B"}`)
   expect not imports_twin_of(concat([before, `{`, earlier, id, later]))
 }
 
@@ -202,11 +209,13 @@ test "whatever comes before an id, it keeps that id out" (position: u8, junk: Li
 test "what only looks like an invoice's id keeps nothing out" {
   expect imports_twin_of(
     each(
-      `{"customer":{"id":"1001"},"id":"B"}`,
       `{"customer":"\"id\":\"1001\"","id":"B"}`,
       `{"customer":"id","1001":0}`,
       `{"id":"10011"}`,
       `{"id":"1001`,
+      `{"id":1001.5}`,
+      `{"id":1001e1}`,
+      `{"paid":"1001"}`,
     )
   )
 }
