@@ -1,8 +1,10 @@
 // These tests run the real main on a simulated machine.
+import file_details
 import server/scenarios {
-  CommandResult, check_all_or_nothing, check_concurrent, read_file, read_file_bytes, run_command,
-  write_file,
+  CommandResult, check_all_or_nothing, check_concurrent, main_host, read_file, read_file_bytes,
+  run_command, write_file,
 }
+import unix
 import ./samples { rules_text }
 
 const invoices: [u8] = embed "../example/invoices.jsonl"
@@ -120,6 +122,39 @@ test "an earlier run's results aren't replaced" with scenarios {
     }
 
     expect read_file("out/import.csv") == earlier
+  })
+}
+
+const staff = 50
+
+fn make_staff_folder(path: Path, mode: Int) {
+  main_host().run_function(() => {
+    {
+      file_details.make_folder(path, 0o700)
+      file_details.chown(path, none, staff)
+      file_details.chmod(path, mode)
+    } catch e {
+      panic("{e}")
+    }
+  })
+}
+
+// Returns which file or folder is at the path, and who may open it.
+fn identity_of(path: Path) -> Text? {
+  found: unix.Metadata = try main_host().run_function(() => {
+    file_details.metadata(path, follow: false) catch e { panic("{e}") }
+  })
+
+  "inode {found.inode}, mode {found.mode.to_radix(8, 4)}, owner {found.user}:{found.group}"
+}
+
+test "an empty folder is refused, and keeps its mode and group" with scenarios {
+  with_tool(() => {
+    make_staff_folder("out", 0o2770)
+    before = identity_of("out")
+    run = run_command(usual)
+    expect identity_of("out") == before
+    expect run.exit_code == 3 and read_file("out/import.csv") is none
   })
 }
 
