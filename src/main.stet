@@ -22,6 +22,18 @@ Options is cli.Cli {
   invoices as "INVOICES", rules as "--rules FILE", out as "--out FOLDER"
 }
 
+// A run never replaces a folder, or changes who may open one. It writes only by saving a tree, and
+// only under a name that's free.
+claim never uses files except [
+  files.read,
+  file_trees.save_tree_with,
+  file_trees.TreeWriter.add_file,
+]
+
+claim before file_trees.save_tree_with(_, options, _) {
+  not options.allow_empty_target and not options.replace_target
+}
+
 // The folder appears whole or not at all, and never replaces an earlier run's results.
 fn save(folder: Path, files: [OutputFile]) {
   options = system.TreeOptions {

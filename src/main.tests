@@ -2,7 +2,7 @@
 import file_details
 import server/scenarios {
   CommandResult, check_all_or_nothing, check_concurrent, main_host, read_file, read_file_bytes,
-  run_command, write_file,
+  run_command, set_disk_fault, start_command, wait, write_file,
 }
 import unix
 import ./samples { rules_text }
@@ -155,6 +155,24 @@ test "an empty folder is refused, and keeps its mode and group" with scenarios {
     run = run_command(usual)
     expect identity_of("out") == before
     expect run.exit_code == 3 and read_file("out/import.csv") is none
+  })
+}
+
+test "a folder that appears at any time in a run is left as it is" with scenarios {
+  seconds = each(0..8)
+  with_tool(() => {
+    set_disk_fault(:slow(1s), optional: true)
+    run = start_command(usual)
+    wait(1s * seconds)
+    if identity_of("out") is not none {
+      expect run.wait_for_exit(1m) == 1
+      return
+    }
+
+    make_staff_folder("out", 0o2770)
+    before = identity_of("out")
+    expect run.wait_for_exit(1m) == 3
+    expect identity_of("out") == before and read_file("out/import.csv") is none
   })
 }
 
