@@ -18,6 +18,7 @@ None.
 12. The same invoices are accepted with `--join` as without it, and the account has the same figures.
 13. Rows of different invoices, products or prices are never joined.
 14. An invoice is never imported if another line of the file shows the same id, however damaged the rest of that line is.
+15. A run never replaces an existing folder, or changes who may open it.
 
 ## Other rules
 The owner has decided these:

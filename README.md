@@ -11,8 +11,9 @@ is set aside.
 
 With `--join`, an invoice's rows of one product and price [become one](#joining-rows), where they can.
 
-The `--out` folder has to be new or empty, inside one that exists, and not `.` or a link. It gets all
-four of these files, or none:
+The `--out` folder has to be new, and inside one that exists. A folder that's already there is refused
+and left as it was, even if it's empty. To share the results with a group, name a new folder inside
+that group's. It gets all four of these files, or none:
 
 | File | What's in it |
 |-|-|
@@ -168,6 +169,8 @@ fault of its own, and then it saves nothing.
   it on is only tested. (src/accepted.stet)
 - Each row of the account shows its own line's amounts in the right columns, and adds up.
   (src/account.stet)
+- A run writes only through the library's call that saves a whole folder, and never lets it replace one,
+  empty or not. That the call then leaves an existing folder as it was is only tested. (src/main.stet)
 
 **Checked on every invoice,** since neither the search for prices nor the choice of rows to join is
 proved. If a check failed, the whole run would stop.

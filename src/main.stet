@@ -1,5 +1,6 @@
 // netlines INVOICES --rules FILE --out FOLDER [--join]
 import cli
+import error
 import file_trees
 import io
 import system
@@ -14,7 +15,7 @@ const exit_not_saved = 3
 data Options {
   invoices: cli.FileOrDash,  // the old invoices, one JSON object on each line, or - for stdin
   rules: cli.File,           // the tax rates, rounding, allowed adjustment, products and bundles
-  out: cli.File,             // a new or empty folder for the results
+  out: cli.File,             // a new folder for the results, inside one that exists
   join: Bool,                // join an invoice's rows of one product and price, where they can be
 }
 
@@ -34,14 +35,9 @@ claim before file_trees.save_tree_with(_, options, _) {
   not options.allow_empty_target and not options.replace_target
 }
 
-// The folder appears whole or not at all, and never replaces an earlier run's results.
+// The folder appears whole or not at all.
 fn save(folder: Path, files: [OutputFile]) {
-  options = system.TreeOptions {
-    max_total_bytes: Size.largest(),
-    mode: 0o666,
-    allow_empty_target: true,
-  }
-
+  options = system.TreeOptions { max_total_bytes: Size.largest(), mode: 0o666 }
   file_trees.save_tree_with(folder, options, tree => {
     for file in files { tree.add_file(file.name, fill: add => add(file.contents)) }
   })
@@ -49,6 +45,18 @@ fn save(folder: Path, files: [OutputFile]) {
 
 fn report(exit_code: u8, message: Str) -> u8 {
   io.report(exit_code, "netlines: {system.unquoted_line(message)}")
+}
+
+fn report_not_saved(folder: Path, failure: error.Error) -> u8 {
+  // A name such as `.` is refused as invalid, and only a folder can hold a new one.
+  is_folder = (io.stat(folder)?.kind == :folder) catch _ { false }
+  why = if is_folder and failure.code is "exists" | "invalid" {
+    "{failure.subject}: it already exists. Name a new folder, which may be inside that one"
+  } else {
+    failure.operator_message()
+  }
+
+  report(exit_not_saved, "couldn't save the results: {why}")
 }
 
 fn main() -> u8 {
@@ -63,9 +71,7 @@ fn main() -> u8 {
     }
   }
 
-  save(options.out.path(), outcome.files) catch e {
-    return report(exit_not_saved, "couldn't save the results: {e.operator_message()}")
-  }
+  save(options.out.path(), outcome.files) catch e { return report_not_saved(options.out.path(), e) }
 
   exit_code: u8 = if outcome.set_aside == 0 { 0 } else { exit_set_aside }
   io.write_stdout("{outcome.accepted} accepted, {outcome.set_aside} set aside\n") catch e {

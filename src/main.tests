@@ -112,15 +112,19 @@ test "rules whose decimals can't be used name the product or the bundle" with sc
   })
 }
 
+fn refused_as_existing(folder: Str) -> CommandResult {
+  CommandResult {
+    exit_code: 3,
+    stderr: "netlines: couldn't save the results: {folder}: it already exists. "
+      + "Name a new folder, which may be inside that one\n",
+  }
+}
+
 test "an earlier run's results aren't replaced" with scenarios {
   with_tool(() => {
     _ = run_command("first --rules rules --out out")
     earlier = read_file("out/import.csv")
-    expect run_command(usual) == CommandResult {
-      exit_code: 3,
-      stderr: "netlines: couldn't save the results: out: it already exists\n",
-    }
-
+    expect run_command(usual) == refused_as_existing("out")
     expect read_file("out/import.csv") == earlier
   })
 }
@@ -152,14 +156,31 @@ test "an empty folder is refused, and keeps its mode and group" with scenarios {
   with_tool(() => {
     make_staff_folder("out", 0o2770)
     before = identity_of("out")
-    run = run_command(usual)
-    expect identity_of("out") == before
-    expect run.exit_code == 3 and read_file("out/import.csv") is none
+    name = each("out", "out/.")
+    expect run_command("invoices --rules rules --out {name}") == refused_as_existing(name)
+    expect identity_of("out") == before and read_file("out/import.csv") is none
+    expect not run_command("--help").stdout.contains("empty")
+  })
+}
+
+test "the new folder may be inside one that's in use, which is left as it was" with scenarios {
+  with_tool(() => {
+    make_staff_folder("clerks", 0o2770)
+    write_file("clerks/earlier.txt", "October\n")
+    before = identity_of("clerks")
+    expect run_command("first --rules rules --out clerks") == refused_as_existing("clerks")
+    expect run_command("first --rules rules --out clerks/november")
+      == CommandResult { stdout: "1 accepted, 0 set aside\n" }
+    for name in ["import.csv", "account.csv", "set-aside.csv", "set-aside.jsonl"] {
+      expect read_file("clerks/november/{name}") is not none and read_file("clerks/{name}") is none
+    }
+
+    expect identity_of("clerks") == before and read_file("clerks/earlier.txt") == "October\n"
   })
 }
 
 test "a folder that appears at any time in a run is left as it is" with scenarios {
-  seconds = each(0..8)
+  seconds = each(0..16)
   with_tool(() => {
     set_disk_fault(:slow(1s), optional: true)
     run = start_command(usual)
