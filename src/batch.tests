@@ -220,6 +220,23 @@ test "what only looks like an invoice's id keeps nothing out" {
   )
 }
 
+test "ids that differ only by capitals, or by spaces at either end, are repeats" {
+  ids = ["A-1", "A-1 ", "a-1", "A-01", "A 1"]
+  input = ids.map(id => soap_invoice(id, "116")).join("")
+    + `{"id":" c-3","date":"2026-11`
+    + "\n"
+    + soap_invoice("C-3", "116")
+  outcome = convert(input, example_rules())
+  expect outcome.first_column("import.csv") == ["A-01", "A 1"]
+  expect outcome.listing() == [
+    "1 [A-1] {repeated}",
+    "2 [A-1 ] {repeated}",
+    "3 [a-1] {repeated}",
+    "6 [ c-3] {unreadable}",
+    "7 [C-3] {repeated}",
+  ]
+}
+
 // The first two are one id, spelled two ways. The others only look like it.
 table Id  | written: Str | meant: Str {
   plain   | "A"          | "A"
