@@ -5,7 +5,7 @@ import csv
 import ./accepted
 import ./account
 import ./import_file
-import ./records { Record, are_in_order, byte_order_mark, records_in }
+import ./records { Record, are_in_order, byte_order_mark, key_of, records_in }
 import ./refusal { Refusal }
 import ./rules { Rules }
 import ./sheet { Sheet }
@@ -87,6 +87,13 @@ fn place_all(records: [Record], rules: Rules, join: Bool) -> Outputs {
   // A repeated id is never imported.
   claim every record in records {
     has_unique_id(record, records) or not result.mentions(record.id)
+  }
+
+  // No sale is imported under two spellings of its id.
+  claim every id: Text, other: Text {
+    if result.mentions(id) and result.mentions(other) and key_of(id) == key_of(other) {
+      id == other
+    }
   }
 
   // Nothing else about the other invoices keeps one out.

@@ -237,12 +237,17 @@ test "ids that differ only by capitals, or by spaces at either end, are repeats"
   ]
 }
 
-// The first two are one id, spelled two ways. The others only look like it.
-table Id  | written: Str | meant: Str {
-  plain   | "A"          | "A"
-  escaped | `\u0041`     | "A"
-  lower   | "a"          | "a"
-  spaced  | "A "         | "A "
+// Ids count as the same if they're of one `sale`. The others only look alike.
+table Id         | written: Str | meant: Str   | sale: Int {
+  plain          | "Añ z"       | "Añ z"       | 1
+  escaped        | `\u0041ñ z`  | "Añ z"       | 1
+  other_case     | "añ Z"       | "añ Z"       | 1
+  space_after    | "Añ z "      | "Añ z "      | 1
+  spaces_around  | "  añ z  "   | "  añ z  "   | 1
+  capital_accent | "AÑ z"       | "AÑ z"       | 2
+  space_inside   | "Añ  z"      | "Añ  z"      | 3
+  tab_after      | `Añ z\t`     | "Añ z\t"     | 4
+  no_break_space | "Añ z\u{a0}" | "Añ z\u{a0}" | 5
 }
 
 type Kind = matched | unmatched | negative | garbled | blank
@@ -268,7 +273,7 @@ test "each line of the input ends up in the right file, once" (lines: InputLines
   var ids = List<Text>(), numbers = List<Text>(), originals = ""
   for at, line in lines {
     same_id = lines.count(
-      other => other.id.meant == line.id.meant and other.kind is :matched | :unmatched | :negative
+      other => other.id.sale == line.id.sale and other.kind is :matched | :unmatched | :negative
     )
     if line.kind is :matched and same_id == 1 {
       ids.push(line.id.meant)
@@ -283,6 +288,14 @@ test "each line of the input ends up in the right file, once" (lines: InputLines
   expect outcome.first_column("set-aside.csv") == numbers
   expect outcome.text_of("set-aside.jsonl") == originals
   expect (outcome.accepted, outcome.set_aside) == (ids.size, numbers.size)
+}
+
+test "two ids keep each other out just if they're the same, whether or not a line can be read" {
+  first = InputLine { id: each(Id.all), kind: each(Kind.matched, :negative) }
+  second = InputLine { id: each(Id.all), kind: :matched }
+  outcome = convert(first.text() + second.text(), example_rules())
+  expect outcome.first_column("import.csv").has(second.id.meant)
+    == (first.id.sale != second.id.sale)
 }
 
 // Returns a line of the input, given its lines and whatever follows them.

@@ -8,6 +8,12 @@ pub const byte_order_mark = "\u{feff}"
 
 pub type Contents = invoice(Invoice) | unreadable(Refusal)
 
+// What's compared to find repeated ids. It can't be mixed up with an id as it's written.
+pub type IdKey = distinct Text
+
+// Spaces at either end don't count, and nor does the case of the letters A to Z.
+pub fn key_of(id: Str) -> IdKey { IdKey(id.trim_chars(" ").lower_ascii()) }
+
 // One line of the input. One that's unreadable may have any number of `ids`, and `id` is the first.
 pub type Record {
   pub readonly number: Int,
