@@ -45,7 +45,7 @@ These fill in the details:
 - A quantity with over three decimals, or that isn't above zero, makes the invoice unreadable, and the reason gives its line counting from 0, as in `"lines[1].quantity"`. Other reasons count an invoice's lines from 1.
 - When an amount is shared out, odd centavos go to the largest remainders, and in a tie to the earlier line.
 - A discount's `only` list is matched against the code on the old line. Listing a product doesn't cover that product inside a bundle.
-- Codes and invoice numbers are compared exactly, including case and spaces. An unknown code in an `only` list sets the invoice aside. If a discount is also too large, the reason gives whichever fault is met first, in the last order that was tried.
+- Codes are compared exactly, including case and spaces. An unknown code in an `only` list sets the invoice aside. If a discount is also too large, the reason gives whichever fault is met first, in the last order that was tried.
 - A line that was paid for never becomes free, however large the allowed adjustment is. One that discounts used up is treated as a free case.
 - When tax is rounded per invoice, a line's total is what the new system would charge for that line alone. That's what the allowed adjustment limits.
 - Invoices that share an id are all set aside, since only a clerk can tell which is right. A run knows nothing of earlier runs.

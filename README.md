@@ -48,10 +48,15 @@ product rounded down or up. On a free line, it's what the line would have cost.
 An invoice with any other field is set aside. The reason names the field and its place, counting from
 0, as in `"lines[1].gratis": isn't a known field`.
 
-Invoices that share an id are all set aside. On a line that can't be read, every `"id"`, in any
-capitals, with a colon and an undamaged text or whole number after it, counts as an invoice's id,
-wherever it stands. That may set a good invoice aside. The line is listed under the first such id. An id
-that is itself damaged can't be found, so it keeps nothing out.
+Invoices that share an id are all set aside. Ids count as the same if they differ only by spaces at
+either end, or by the case of the letters A to Z, as `"A-1"`, `"A-1 "` and `"a-1"` do. Any other
+difference keeps them apart, such as a space inside, a tab, a leading zero, or `ñ` for `Ñ`. Ids are
+written as they came, and product codes are compared exactly.
+
+On a line that can't be read, every `"id"`, in any capitals, with a colon and an undamaged text or whole
+number after it, counts as an invoice's id, wherever it stands. That may set a good invoice aside. The
+line is listed under the first such id. An id that is itself damaged can't be found, so it keeps nothing
+out.
 
 ## The rules
 
@@ -148,8 +153,9 @@ fault of its own, and then it saves nothing.
 **Proved for every input:**
 - Each line of the input that isn't blank ends up in exactly one place. Either it's imported once,
   whole and with its account, or it's set aside with one reason and handed back as it came. Nothing
-  else is imported, and a repeated id never is. Finding the ids on a line that can't be read is only
-  tested. (src/records.stet, src/batch.stet)
+  else is imported, and a repeated id never is, in any of its spellings. Which spellings count as the
+  same, and finding the ids on a line that can't be read, are only tested.
+  (src/records.stet, src/batch.stet)
 - The recalculation and the removal of tax follow the formulas above, in every rounding mode, per line
   and per invoice. src/formulas.stet states them apart from the code. (src/new_system.stet)
 - Each product and bundle has the rates, decimals, contents and right to discounts that the rules give

@@ -5,7 +5,7 @@ import csv
 import ./accepted
 import ./account
 import ./import_file
-import ./records { Record, are_in_order, byte_order_mark, key_of, records_in }
+import ./records { IdKey, Record, are_in_order, byte_order_mark, key_of, records_in }
 import ./refusal { Refusal }
 import ./rules { Rules }
 import ./sheet { Sheet }
@@ -54,7 +54,7 @@ spec fn Outputs.mentions(self, id: Text?) -> Bool {
 }
 
 spec fn has_unique_id(record: Record, records: [Record]) -> Bool {
-  record.id is some(id) and records.count(other => other.ids.has(id)) == 1
+  record.id is some(id) and records.count(other => other.keys.has(key_of(id))) == 1
 }
 
 spec fn source_at(records: [Record], input_line: Int) -> [u8] {
@@ -121,7 +121,7 @@ fn place_all(records: [Record], rules: Rules, join: Bool) -> Outputs {
     invariant outputs.originals
       == outputs.reasons.rows.flat_map(row => source_at(records, row.input_line))
 
-    is_repeated = record.id is some(id) and uses_of_id[id] > 1
+    is_repeated = record.id is some(id) and uses_of_id[key_of(id)] > 1
     prove if record.id is not none { is_repeated != has_unique_id(record, records) }
     prove source_at(records, record.number) == record.source + ['\n']
     spec before = outputs
@@ -135,14 +135,14 @@ fn place_all(records: [Record], rules: Rules, join: Bool) -> Outputs {
   outputs
 }
 
-fn count_ids(records: [Record]) -> Map<Text, Int> {
-  claim every id: Text {
-    (result.get(id) else 0) == records.count(record => record.ids.has(id))
+fn count_ids(records: [Record]) -> Map<IdKey, Int> {
+  claim every key: IdKey {
+    (result.get(key) else 0) == records.count(record => record.keys.has(key))
   }
 
-  var uses_of_id = Map<Text, Int>()
+  var uses_of_id = Map<IdKey, Int>()
   for record in records {
-    for id in record.ids { uses_of_id.increment(id) }
+    for key in record.keys { uses_of_id.increment(key) }
   }
 
   uses_of_id

@@ -9,11 +9,11 @@ const digits = ascii_set("0123456789")
 
 // Returns each text or whole number that follows an `"id":`, in order. Damage can leave quotes and
 // braces unpaired, so every quote is tried as the start of one.
-pub fn ids_in(source: [u8]) -> Set<Text> {
+pub fn ids_in(source: [u8]) -> List<Text> {
   text = source.utf8_lossy()
-  var ids = Set<Text>()
+  var ids = List<Text>()
   for at, byte in text.bytes {
-    if byte == '"' and id_at_start(text[at..]) is some(id) { ids.add(id) }
+    if byte == '"' and id_at_start(text[at..]) is some(id) { ids.push(id) }
   }
 
   ids

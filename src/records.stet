@@ -14,21 +14,21 @@ pub type IdKey = distinct Text
 // Spaces at either end don't count, and nor does the case of the letters A to Z.
 pub fn key_of(id: Str) -> IdKey { IdKey(id.trim_chars(" ").lower_ascii()) }
 
-// One line of the input. One that's unreadable may have any number of `ids`, and `id` is the first.
+// One line of the input. One that's unreadable may show any number of ids, and `id` is the first.
 pub type Record {
   pub readonly number: Int,
   pub readonly source: [u8],
   pub readonly contents: Contents,
   pub readonly id: Text?,
-  pub readonly ids: Set<Text>,
+  pub readonly keys: Set<IdKey>,
 }
   claim if old_system.parse(@source) returns invoice { @contents == :invoice(invoice) }
 
   // Repeats are looked for under the very id that an invoice would be imported with.
   claim if @contents is :invoice(invoice) {
-    @id == invoice.id and every id in @ids { id == invoice.id }
+    @id == invoice.id and every key in @keys { key == key_of(invoice.id) }
   }
-  claim if @id is some(id) { @ids.has(id) }
+  claim if @id is some(id) { @keys.has(key_of(id)) }
 
 pub spec fn lines_of(input: [u8]) -> [List<u8>] {
   (input.strip_prefix(byte_order_mark) else input).parts('\n')
@@ -64,8 +64,10 @@ fn Record.read(number: Int, source: [u8]) -> Record {
 
   invoice = old_system.parse(source) catch refusal {
     ids = damaged_line.ids_in(source)
-    return Record { number, source, contents: :unreadable(refusal), id: ids.keys().first(), ids }
+    keys = Set.of(ids.map(id => key_of(id)))
+    return Record { number, source, contents: :unreadable(refusal), id: ids.first(), keys }
   }
 
-  Record { number, source, id: invoice.id, ids: Set.of([invoice.id]), contents: :invoice(invoice) }
+  keys = Set.of([key_of(invoice.id)])
+  Record { number, source, id: invoice.id, keys, contents: :invoice(invoice) }
 }
