@@ -74,6 +74,16 @@ test "a spreadsheet can't run an id as a formula" {
   expect outcome.text_of("set-aside.csv").contains("'=B")
 }
 
+test "an id that looks like a number has no mark in the clerks' files" {
+  input = ["E1234", "00123", "=1+1"].map(id => soap_invoice(id, "116")).join("")
+    + soap_invoice("E-12", "116").replace(`"total":116`, `"total":117`)
+  outcome = convert(input, example_rules())
+  expect outcome.first_column("import.csv") == ["E1234", "00123", "=1+1"]
+  expect outcome.first_column("account.csv") == ["E1234", "00123", "'=1+1"]
+  expect outcome.explanations()
+    == ["E-12: its total is 117.00, but its lines less its discounts come to 116.00"]
+}
+
 test "damage to one invoice leaves the next alone" (position: u8, new_byte: u8?) {
   var damaged = soap_invoice("A", "116").into_bytes()
   at = Int(position) % damaged.size
