@@ -1,3 +1,4 @@
+import json
 import ./samples { example_rules }
 
 fn soap_invoice(id: Str, price: Str) -> Text {
@@ -82,6 +83,41 @@ test "an id that looks like a number has no mark in the clerks' files" {
   expect outcome.first_column("account.csv") == ["E1234", "00123", "'=1+1"]
   expect outcome.explanations()
     == ["E-12: its total is 117.00, but its lines less its discounts come to 116.00"]
+}
+
+table IdPart     | text: Str {
+  letter         | "E"
+  zero           | "0"
+  digits         | "1234567"
+  dash           | "1-"
+  plus           | "E+"
+  point          | "."
+  slash          | "/"
+  space          | " "
+  apostrophe     | "'"
+  truth          | "TRUE"
+  separator_hint | "sep="
+}
+
+// Returns how an id reads in import.csv, account.csv and set-aside.csv.
+fn readings_of(id: Str) -> List<Text> {
+  escaped = json.quote(id)
+  written = escaped[1..escaped.size - 1]
+  accepted = convert(soap_invoice(written, "116"), example_rules())
+  [
+    accepted.first_column("import.csv")[0],
+    accepted.first_column("account.csv")[0],
+    convert(soap_invoice(written, "99"), example_rules()).reasons()[0][1],
+  ]
+}
+
+test "an id reads the same in all three files, unless it's a formula" (parts: List<IdPart>) {
+  id = parts.map(part => part.text).join("") + "7"
+  expect readings_of(id) == [id, id, id]
+  for sign in ["=", "+", "-", "@"] {
+    formula = "{sign}A{id}"
+    expect readings_of(formula) == [formula, "'{formula}", "'{formula}"]
+  }
 }
 
 test "damage to one invoice leaves the next alone" (position: u8, new_byte: u8?) {
