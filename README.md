@@ -144,6 +144,19 @@ order that they were spread, and the new lines that it became, by their numbers 
 joined row it gives this line's part, as in `new line 1 is shared and includes 2 at 100.00`. If rounding
 tax per invoice changes the tax, that has a row of its own.
 
+## Cells that get a `'`
+
+In account.csv and set-aside.csv, a cell gets a `'` in front if a spreadsheet could run it as a formula.
+That's one that starts with `=`, `@`, a tab or a line break, or with a `+` or `-` that doesn't just begin
+a number or a phone number. The full-width forms of those signs count too. Inside a cell, such a sign gets
+a `'` after a comma, a semicolon, a tab, a line break or an opening quote, where a spreadsheet might
+start a new cell. import.csv has no marks.
+
+An id gets the mark for no other reason, so `E1234`, `00123` and `'A-1` read the same in all three files,
+and `=1+1` is `'=1+1` in the clerks' two. A spreadsheet may still show `00123` as 123, unless that column
+is opened as text. A product code, a note or a reason also gets the mark if a spreadsheet would change it,
+as it would `007`, `1E5` or `TRUE`, or if it starts with a `'` that could be taken for one.
+
 ## What's proved
 
 The proofs run from an invoice and the rules, once their JSON is read, to the rows that are handed to
@@ -228,6 +241,6 @@ From those checks, this is proved of each accepted invoice, joined or not (src/a
 - That the recalculation divides its total rightly into net, IEPS and IVA, and that the account's row
   for rounding does.
 - The wording of notes and reasons, and that a quantity has no trailing zeros.
-- Reading JSON, turning rows into CSV, saving the files, and the exit codes.
+- Reading JSON, turning rows into CSV, which cells get a `'`, saving the files, and the exit codes.
 
 test/recalculate.py and test/join.py audit the built program's files with arithmetic of their own.

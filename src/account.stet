@@ -28,9 +28,9 @@ pub data Row {
 
 pub Row is csv.Csv
 
-// The columns as far as `quantity`. It's held as text, so a sheet for people would otherwise put a
-// ' before 2.5, and a spreadsheet couldn't add it up.
-pub const first_columns: List<csv.ColumnFormat> = [:words, :general, :words, :words, :general]
+// The columns as far as `quantity`. A sheet for people would otherwise put a ' before the id 00123,
+// which a clerk then couldn't look up, and before 2.5, which a spreadsheet couldn't add up.
+pub const first_columns: List<csv.ColumnFormat> = [:general, :general, :words, :words, :general]
 
 pub spec fn Row.adds_up(self) -> Bool {
   @listed - @free - @discount == @paid

@@ -18,7 +18,7 @@ data SetAsideRow is csv.Csv { input_line: Int, invoice: Text?, reason: Text }
 type Outputs {
   imported: Sheet<import_file.Row> = sheet.start(csv.Writer.for_programs(',')),
   account: Sheet<account.Row> = sheet.start(csv.Writer.for_people(',', account.first_columns)),
-  reasons: Sheet<SetAsideRow> = sheet.start(csv.Writer.for_people(',')),
+  reasons: Sheet<SetAsideRow> = sheet.start(csv.Writer.for_people(',', [:general, :general])),
   originals: List<u8> = [],
   set_aside_count: Int = 0,
 }
@@ -191,8 +191,12 @@ fn Outputs.set_aside(edit self, record: Record, refusal: Refusal) {
 fn Outputs.into_files(take self) -> List<OutputFile> {
   [
     OutputFile { name: "import.csv", contents: @imported.into_text().into_bytes() },
-    OutputFile { name: "account.csv", contents: concat([byte_order_mark, @account.into_text()]) },
-    OutputFile { name: "set-aside.csv", contents: concat([byte_order_mark, @reasons.into_text()]) },
+    OutputFile { name: "account.csv", contents: for_clerks(@account.into_text(), id_column: 0) },
+    OutputFile { name: "set-aside.csv", contents: for_clerks(@reasons.into_text(), id_column: 1) },
     OutputFile { name: "set-aside.jsonl", contents: @originals },
   ]
+}
+
+fn for_clerks(text: Str, id_column: Size) -> List<u8> {
+  concat([byte_order_mark, sheet.with_only_formulas_marked(text, id_column)])
 }

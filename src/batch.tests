@@ -120,6 +120,19 @@ test "an id reads the same in all three files, unless it's a formula" (parts: Li
   }
 }
 
+test "a signed number has no mark, and a formula after a separator has its own" {
+  (id, shown) = each(("-12", "-12"), ("A;=1", "A;'=1"), ("'=1", "'=1"), ("'1,\"\n", "'1,\"\n"))
+  expect readings_of(id) == [id, shown, shown]
+}
+
+test "the other columns keep their marks" {
+  var limits = example_rules()
+  limits.catalog["007"] = limits.catalog["JABON"]
+  input = soap_invoice("A\\n", "116") + soap_invoice("'007", "116").replace("JABON", "007")
+  rows = csv.rows(convert(input, limits).text_of("account.csv"), ',')
+  expect rows[2][..3] == ["'007", "1", "'007"]
+}
+
 test "damage to one invoice leaves the next alone" (position: u8, new_byte: u8?) {
   var damaged = soap_invoice("A", "116").into_bytes()
   at = Int(position) % damaged.size

@@ -20,3 +20,24 @@ pub fn Sheet.add(edit self, rows: [Row]) {
 }
 
 pub fn Sheet.into_text(take self) -> Text { @writer.take_text() }
+
+// Even in a :general column, a writer for people puts a ' before a few cells that can't run as
+// formulas, such as 'A-1 and sep=. This takes that mark off again, in one column of its text.
+pub fn with_only_formulas_marked(text: Str, column: Size) -> Text {
+  var reader = csv.reader(text, ','), changes = List<csv.Change>()
+  {
+    while reader.next() {
+      cell = reader.row[column]
+      unmarked = cell.strip_prefix("'") else continue
+      is_harmless = unmarked.get(0) is some('\'' | 'a'..='z' | 'A'..='Z')
+      if is_harmless and csv.unescape_formula(cell) == unmarked {
+        changes.push(:set(reader.row_number, column, unmarked))
+      }
+    }
+
+    if changes.is_empty() { return text }
+    csv.with_changes(text, csv.Writer.for_programs(','), changes)
+  } catch _ {
+    panic("a writer's text reads back")
+  }
+}
