@@ -35,6 +35,9 @@ claim before file_trees.save_tree_with(_, options, _) {
   not options.allow_empty_target and not options.replace_target
 }
 
+// No invoice is converted until a save has been tried.
+claim before batch.convert(_, _, _) { file_trees.save_tree_with called }
+
 // The folder appears whole or not at all.
 fn save(folder: Path, files: [OutputFile]) {
   options = system.TreeOptions { max_total_bytes: Size.largest(), mode: 0o666 }
