@@ -23,7 +23,8 @@ that group's. It gets all four of these files, or none:
 | set-aside.jsonl | Those invoices as they came, to correct and run again. |
 
 The exit code is 0 if every invoice was accepted, 1 if some were set aside, 2 if the options or an
-input file can't be used, and 3 if the results couldn't be saved.
+input file can't be used, and 3 if the results couldn't be saved. A bad `--out` is refused once the input
+is read, before any invoice is converted. A folder that appears after that is refused at the end.
 
 ## The invoices
 
@@ -190,6 +191,8 @@ fault of its own, and then it saves nothing.
   (src/account.stet)
 - A run writes only through the library's call that saves a whole folder, and never lets it replace one,
   empty or not. That the call then leaves an existing folder as it was is only tested. (src/main.stet)
+- No invoice is converted until that call has been tried. That trying it finds a bad `--out` is only
+  tested. (src/main.stet)
 
 **Checked on every invoice,** since neither the search for prices nor the choice of rows to join is
 proved. If a check failed, the whole run would stop.

@@ -35,13 +35,21 @@ claim before file_trees.save_tree_with(_, options, _) {
   not options.allow_empty_target and not options.replace_target
 }
 
-// No invoice is converted until a save has been tried.
-claim before batch.convert(_, _, _) { file_trees.save_tree_with called }
+// No invoice is converted until a save has been tried, and nothing stood in its way.
+claim before batch.convert(_, _, _) { file_trees.save_tree_with called and try_saving returned _ }
+
+const tree_options = system.TreeOptions { max_total_bytes: Size.largest(), mode: 0o666 }
+
+type CalledOff {}
+
+// Begins a save and calls it off, so it fails as a real one would, and leaves nothing behind.
+fn try_saving(folder: Path) {
+  file_trees.save_tree_with(folder, tree_options, _ => fail CalledOff {}) catch CalledOff(_) {}
+}
 
 // The folder appears whole or not at all.
 fn save(folder: Path, files: [OutputFile]) {
-  options = system.TreeOptions { max_total_bytes: Size.largest(), mode: 0o666 }
-  file_trees.save_tree_with(folder, options, tree => {
+  file_trees.save_tree_with(folder, tree_options, tree => {
     for file in files { tree.add_file(file.name, fill: add => add(file.contents)) }
   })
 }
@@ -64,9 +72,9 @@ fn report_not_saved(folder: Path, failure: error.Error) -> u8 {
 
 fn main() -> u8 {
   options = cli.read<Options>("netlines") catch e { return cli.report(e) }
-  outcome = {
-    supplied = rules.parse(io.read(options.rules.path()))
-    batch.convert(io.reader_or_stdin(options.invoices.path()).read_all(), supplied, options.join)
+  (supplied, invoices) = {
+    parsed = rules.parse(io.read(options.rules.path()))
+    (parsed, io.reader_or_stdin(options.invoices.path()).read_all())
   } catch e {
     return match e {
       io.Error(failure) => report(exit_bad_input, "{failure}")
@@ -74,7 +82,10 @@ fn main() -> u8 {
     }
   }
 
-  save(options.out.path(), outcome.files) catch e { return report_not_saved(options.out.path(), e) }
+  folder = options.out.path()
+  try_saving(folder) catch e { return report_not_saved(folder, e) }
+  outcome = batch.convert(invoices, supplied, options.join)
+  save(folder, outcome.files) catch e { return report_not_saved(folder, e) }
 
   exit_code: u8 = if outcome.set_aside == 0 { 0 } else { exit_set_aside }
   io.write_stdout("{outcome.accepted} accepted, {outcome.set_aside} set aside\n") catch e {

@@ -179,6 +179,34 @@ test "the new folder may be inside one that's in use, which is left as it was" w
   })
 }
 
+test "an --out with no parent, or that's a file, is refused" with scenarios {
+  (name, why) = each(("missing/out", "no such file or folder"), ("first", "it already exists"))
+  with_tool(() => {
+    expect run_command("invoices --rules rules --out {name}") == CommandResult {
+      exit_code: 3,
+      stderr: "netlines: couldn't save the results: {name}: {why}\n",
+    }
+
+    expect identity_of("missing") is none
+  })
+}
+
+test "a fault in the options or the input comes before a bad --out" with scenarios {
+  (arguments, named) = each(
+    ("invoices --rules faulty", "in the rules"),
+    ("invoices --rules x", "no such file"),
+    ("x --rules rules", "no such file"),
+    ("invoices --rules rules --unknown", "--unknown"),
+  )
+  with_tool(() => {
+    write_file("faulty", rules_text.replace("half_up", "nearest"))
+    write_file("out/earlier.txt", "October\n")
+    run = run_command("{arguments} --out {each("out", "missing/out")}")
+    expect run.exit_code == 2 and run.stdout == "" and run.stderr.contains(named)
+    expect read_file("out/earlier.txt") == "October\n" and read_file("out/import.csv") is none
+  })
+}
+
 test "a folder that appears at any time in a run is left as it is" with scenarios {
   seconds = each(0..16)
   with_tool(() => {
