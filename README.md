@@ -13,7 +13,7 @@ With `--join`, an invoice's rows of one product and price [become one](#joining-
 
 The `--out` folder has to be new, and inside one that exists. A folder that's already there is refused
 and left as it was, even if it's empty. To share the results with a group, name a new folder inside
-that group's. It gets all four of these files, or none:
+that group's. The new folder gets all four of these files, or none:
 
 | File | What's in it |
 |-|-|
@@ -151,7 +151,7 @@ In account.csv and set-aside.csv, a cell gets a `'` in front if a spreadsheet co
 That's one that starts with `=`, `@`, a tab or a line break, or with a `+` or `-` that doesn't just begin
 a number or a phone number. The full-width forms of those signs count too. Inside a cell, such a sign gets
 a `'` after a comma, a semicolon, a tab, a line break or an opening quote, where a spreadsheet might
-start a new cell. import.csv has no marks.
+start a new cell, even if it has one there already. import.csv has no marks.
 
 An id gets the mark for no other reason, so `E1234`, `00123` and `'A-1` read the same in all three files,
 and `=1+1` is `'=1+1` in the clerks' two. A spreadsheet may still show `00123` as 123, unless that column
