@@ -86,7 +86,9 @@ The new system is taken to work like this, where `round` is to the centavo:
 1. Each bundle's amount is shared among its products, by what they'd sell for by themselves.
 2. Each discount in turn is shared among the lines that qualify, by what's left to pay on them. They're
    taken in the order listed. If one doesn't fit, they're all taken afresh, narrowest first: that's by
-   what their qualifying lines come to, with tax and before any discount, and in a tie as listed.
+   what their qualifying lines come to, with tax and before any discount, and in a tie as listed. A line
+   qualifies unless it's marked free, it's a line of 0.00, its product isn't discountable, or the
+   discount's `only` list leaves it out.
 3. Tax is taken out of each price and discount. The price is the old one for a unit or a kilo, or in a
    bundle, the product's share over its quantity. A free case keeps its price, and is discounted in
    full. A line of 0.00 that isn't marked free gets no discount, and takes the nearest allowed price
@@ -122,7 +124,10 @@ import.csv. Their quantities are added up, and so are their discounts. The joine
 first of them stood, the others keep their order, and they're numbered from 1 without gaps.
 
 Rows are joined after the prices are found, so the same invoices are accepted, at the same prices, and
-the account has the same rows and figures. Rows stay apart if:
+the account has the same rows and figures. Prices aren't chosen with joining in mind, so **lines with one
+old price often get different new ones, and stay apart.** JABON 1 at 99.00, twice, becomes 85.34 and 85.35.
+
+Rows of one product and new price also stay apart if:
 - As one, their amount, IEPS or IVA would round to another centavo. Two rows of 1 at 85.34 with 16% IVA
   on each come to 197.98, but one row of 2 comes to 197.99.
 - One is a free case, or was used up by discounts, and the other isn't, unless their price is 0.
