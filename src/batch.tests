@@ -1,88 +1,72 @@
 import json
+import ./runs { invoice_text, line_text, one_soap, repeated, run, sale, unreadable }
 import ./samples { example_rules }
 
-fn soap_invoice(id: Str, price: Str) -> Text {
-  template = `{"id":"ID","date":"2026-11-03","customer":"Peña, S.A.","total":PRICE,`
-    + `"lines":[{"sku":"JABON","quantity":1,"price":PRICE}]}`
-  template.replace("ID", id).replace("PRICE", price) + "\n"
-}
-
-fn Outcome.text_of(self, name: Str) -> Text {
-  file = @files.first_where(file => file.name == name) else panic("there's no such file")
-  file.contents.utf8_lossy()
-}
-
-fn Outcome.rows_of(self, name: Str) -> List<Text> {
-  text = @text_of(name)
-  text.lines()[1..].map(line => Text(line))
-}
-
 test "an invoice that's set aside is explained and kept, and the rest go on" {
-  unmatched = soap_invoice("A", "99") + "oops\n"
-  outcome = convert(unmatched + soap_invoice("B", "116"), example_rules())
-  expect (outcome.accepted, outcome.set_aside) == (1, 2)
-  expect outcome.rows_of("import.csv")
+  unmatched = one_soap("A", "99") + "oops\n"
+  results = run(unmatched + one_soap("B", "116"))
+  expect (results.accepted, results.set_aside) == (1, 2)
+  expect results.imported.text.lines()[1..]
     == [`B,2026-11-03,"Peña, S.A.",116.00,1,JABON,1,100.00,0.00,0.000000,0.160000`]
-  expect outcome.rows_of("account.csv").size == 1
-  expect outcome.text_of("set-aside.jsonl") == unmatched
-
-  reasons = outcome.rows_of("set-aside.csv")
-  expect reasons[0] == "1,A,no prices within the allowed adjustment were found that come to 99.00"
-  expect reasons[1].starts_with("2,,") and reasons[1].contains("it can't be read")
+  expect results.account.rows.size == 1
+  expect results.originals == unmatched
+  expect results.refusals() == [
+    "1 | A | no prices within the allowed adjustment were found that come to 99.00",
+    "2 |  | {unreadable}",
+  ]
 }
 
 test "invoices with the same id are all set aside, even if one can't be read" {
-  input = soap_invoice("A", "116") + soap_invoice("A", each("116", "232", "-1", `116,"total":116`))
-  outcome = convert(input, example_rules())
-  expect outcome.rows_of("import.csv").is_empty() and outcome.set_aside == 2
-  expect outcome.rows_of("set-aside.csv")[0] == "1,A,another invoice in the file has the same id"
+  input = one_soap("A", "116") + one_soap("A", each("116", "232", "-1", `116,"total":116`))
+  results = run(input)
+  expect results.imported.rows.is_empty() and results.set_aside == 2
+  expect results.refusals()[0] == "1 | A | {repeated}"
 }
 
 test "a line that isn't UTF-8 is set aside under its id, and keeps its twin out" {
-  latin1 = soap_invoice("A", "232").bytes.replace("ñ", [0xf1])
-  outcome = convert(concat([latin1, soap_invoice("A", "116")]), example_rules())
-  expect outcome.rows_of("import.csv").is_empty()
-  expect outcome.rows_of("set-aside.csv")[0] == "1,A,it can't be read: must be JSON in UTF-8"
+  latin1 = one_soap("A", "232").bytes.replace("ñ", [0xf1])
+  results = run(concat([latin1, one_soap("A", "116")]))
+  expect results.imported.rows.is_empty()
+  expect results.reasons.cells("input_line invoice reason")[0]
+    == "1 | A | it can't be read: must be JSON in UTF-8"
 }
-
-fn Outcome.reasons(self) -> List<List<Text>> { copy csv.rows(@text_of("set-aside.csv"), ',')[1..] }
 
 test "the reason for an unknown field names it, and no other line of the file" {
   free_case = `,{"sku":"JABON","quantity":1,"price":116,"gratis":true}]`
-  input = soap_invoice("M-7", "116")
-    + soap_invoice("M-8", "116").replace(`"lines"`, `"folio":"77","lines"`)
-    + soap_invoice("M-9", "116").replace("]", free_case)
-    + soap_invoice("M-10", "116").replace(`"lines"`, `"discount":[],"lines"`)
-  outcome = convert(input, example_rules())
-  expect outcome.accepted == 1
-  expect outcome.reasons() == [
-    ["2", "M-8", `it can't be read: "folio": isn't a known field`],
-    ["3", "M-9", `it can't be read: "lines[1].gratis": isn't a known field`],
-    ["4", "M-10", `it can't be read: "discount": isn't a known field. Did you mean discounts?`],
+  input = one_soap("M-7", "116")
+    + one_soap("M-8", "116").replace(`"lines"`, `"folio":"77","lines"`)
+    + one_soap("M-9", "116").replace("]", free_case)
+    + one_soap("M-10", "116").replace(`"lines"`, `"discount":[],"lines"`)
+  results = run(input)
+  expect results.accepted == 1
+  expect results.reasons.cells("input_line invoice reason") == [
+    `2 | M-8 | it can't be read: "folio": isn't a known field`,
+    `3 | M-9 | it can't be read: "lines[1].gratis": isn't a known field`,
+    `4 | M-10 | it can't be read: "discount": isn't a known field. Did you mean discounts?`,
   ]
 }
 
 test "blank lines, CR LF and a byte-order mark are allowed" {
-  input = "\u{feff}{soap_invoice("A", "116")}\n{soap_invoice("B", "99")}".replace("\n", "\r\n")
-  outcome = convert(input, example_rules())
-  expect (outcome.accepted, outcome.set_aside) == (1, 1)
-  expect outcome.rows_of("set-aside.csv")[0].starts_with("3,B,")
+  input = "\u{feff}{one_soap("A", "116")}\n{one_soap("B", "99")}".replace("\n", "\r\n")
+  results = run(input)
+  expect (results.accepted, results.set_aside) == (1, 1)
+  expect results.reasons.cells("input_line invoice") == ["3 | B"]
 }
 
 test "a spreadsheet can't run an id as a formula" {
-  outcome = convert(soap_invoice("=A", "116") + soap_invoice("=B", "99"), example_rules())
-  expect outcome.text_of("account.csv").contains("'=A")
-  expect outcome.text_of("set-aside.csv").contains("'=B")
+  results = run(one_soap("=A", "116") + one_soap("=B", "99"))
+  expect results.account.cells("invoice") == ["'=A"]
+  expect results.reasons.cells("invoice") == ["'=B"]
 }
 
 test "an id that looks like a number has no mark in the clerks' files" {
-  input = ["E1234", "00123", "=1+1"].map(id => soap_invoice(id, "116")).join("")
-    + soap_invoice("E-12", "116").replace(`"total":116`, `"total":117`)
-  outcome = convert(input, example_rules())
-  expect outcome.first_column("import.csv") == ["E1234", "00123", "=1+1"]
-  expect outcome.first_column("account.csv") == ["E1234", "00123", "'=1+1"]
-  expect outcome.explanations()
-    == ["E-12: its total is 117.00, but its lines less its discounts come to 116.00"]
+  input = ["E1234", "00123", "=1+1"].map(id => one_soap(id, "116")).join("")
+    + one_soap("E-12", "116").replace(`"total":116`, `"total":117`)
+  results = run(input)
+  expect results.imported.cells("invoice") == ["E1234", "00123", "=1+1"]
+  expect results.account.cells("invoice") == ["E1234", "00123", "'=1+1"]
+  expect results.reasons.cells("invoice reason")
+    == ["E-12 | its total is 117.00, but its lines less its discounts come to 116.00"]
 }
 
 table IdPart     | text: Str {
@@ -103,11 +87,11 @@ table IdPart     | text: Str {
 fn readings_of(id: Str) -> List<Text> {
   escaped = json.quote(id)
   written = escaped[1..escaped.size - 1]
-  accepted = convert(soap_invoice(written, "116"), example_rules())
+  accepted = run(one_soap(written, "116"))
   [
-    accepted.first_column("import.csv")[0],
-    accepted.first_column("account.csv")[0],
-    convert(soap_invoice(written, "99"), example_rules()).reasons()[0][1],
+    accepted.imported.cells("invoice")[0],
+    accepted.account.cells("invoice")[0],
+    run(one_soap(written, "99")).reasons.cells("invoice")[0],
   ]
 }
 
@@ -126,34 +110,33 @@ test "a signed number has no mark, and a formula after a separator has its own" 
 }
 
 test "the other columns keep their marks" {
-  var limits = example_rules()
-  limits.catalog["007"] = limits.catalog["JABON"]
-  input = soap_invoice("A\\n", "116") + soap_invoice("'007", "116").replace("JABON", "007")
-  rows = csv.rows(convert(input, limits).text_of("account.csv"), ',')
-  expect rows[2][..3] == ["'007", "1", "'007"]
+  var rules = example_rules()
+  rules.catalog["007"] = rules.catalog["JABON"]
+  input = one_soap("A\\n", "116") + one_soap("'007", "116").replace("JABON", "007")
+  expect run(input, rules).account.cells("invoice old_line old_sku")[1] == "'007 | 1 | '007"
 }
 
 test "damage to one invoice leaves the next alone" (position: u8, new_byte: u8?) {
-  var damaged = soap_invoice("A", "116").into_bytes()
+  var damaged = one_soap("A", "116").into_bytes()
   at = Int(position) % damaged.size
   if new_byte is some(byte) { damaged[at] = byte } else { damaged.truncate(at) }
-  outcome = convert(concat([damaged, "\n", soap_invoice("next", "116")]), example_rules())
-  expect outcome.rows_of("import.csv").any(row => row.starts_with("next,"))
+  results = run(concat([damaged, "\n", one_soap("next", "116")]))
+  expect results.imported.cells("invoice").has("next")
 }
 
 fn imports_twin_of(line: [u8]) -> Bool {
-  convert(concat([line, "\n", soap_invoice("1001", "116")]), example_rules()).accepted > 0
+  run(concat([line, "\n", one_soap("1001", "116")])).accepted > 0
 }
 
 test "whatever follows an id, it keeps that id out" (position: u8, junk: List<u8>, is_cut: Bool) {
-  (start, some(rest)) = soap_invoice("1001", "232").bytes.cut(',') else panic("it has a comma")
+  (start, some(rest)) = one_soap("1001", "232").bytes.cut(',') else panic("it has a comma")
   at = Int(position) % rest.size
   end = if is_cut { at } else { rest.size }
   expect not imports_twin_of(concat([start, ",", rest[..at], junk, rest[at..end]]))
 }
 
 test "an id counts wherever an invoice on the line gives it" {
-  other = soap_invoice("B", "116").replace("\n", "")
+  other = one_soap("B", "116").replace("\n", "")
   deep = "[".repeat(200) + "]".repeat(200)
   before = each("", other, "[{other},")
   earlier = each(
@@ -169,50 +152,42 @@ test "an id counts wherever an invoice on the line gives it" {
   expect not imports_twin_of(concat([before, `{`, earlier, id, later]))
 }
 
-// Returns the line and the id of each invoice that's set aside, and its reason as far as any colon.
-fn Outcome.listing(self) -> List<Text> {
-  @reasons().map(row => "{row[0]} [{row[1]}] {row[2].cut(':').0}")
-}
-
-const unreadable = "it can't be read"
-const repeated = "another invoice in the file has the same id"
-
 test "an invoice that follows a cut one on its line keeps its twin out" {
-  twin = soap_invoice("B-2", "116")
-  input = `{"id":"A-1","date":"2026-11-03",` + twin + twin + soap_invoice("C-3", "116")
-  outcome = convert(input, example_rules())
-  expect outcome.first_column("import.csv") == ["C-3"]
-  expect outcome.listing() == ["1 [A-1] {unreadable}", "2 [B-2] {repeated}"]
+  twin = one_soap("B-2", "116")
+  input = `{"id":"A-1","date":"2026-11-03",` + twin + twin + one_soap("C-3", "116")
+  results = run(input)
+  expect results.imported.cells("invoice") == ["C-3"]
+  expect results.refusals() == ["1 | A-1 | {unreadable}", "2 | B-2 | {repeated}"]
 }
 
 test "a stray quote, capitals or a wrapper doesn't hide an id" {
   lines = [
-    soap_invoice("B-2", "116").replace(`{"id"`, `{"customer":"Tubos 3" SA","id"`),
-    soap_invoice("B-2", "116"),
-    soap_invoice("B-3", "116").replace(`"id"`, `"ID"`),
-    soap_invoice("B-3", "116"),
-    `{"invoice":` + soap_invoice("B-4", "116").replace("\n", "}\n"),
-    soap_invoice("B-4", "116"),
-    soap_invoice("C-3", "116"),
+    one_soap("B-2", "116").replace(`{"id"`, `{"customer":"Tubos 3" SA","id"`),
+    one_soap("B-2", "116"),
+    one_soap("B-3", "116").replace(`"id"`, `"ID"`),
+    one_soap("B-3", "116"),
+    `{"invoice":` + one_soap("B-4", "116").replace("\n", "}\n"),
+    one_soap("B-4", "116"),
+    one_soap("C-3", "116"),
   ]
-  outcome = convert(lines.join(""), example_rules())
-  expect outcome.first_column("import.csv") == ["C-3"]
-  expect outcome.listing() == [
-    "1 [B-2] {unreadable}",
-    "2 [B-2] {repeated}",
-    "3 [B-3] {unreadable}",
-    "4 [B-3] {repeated}",
-    "5 [B-4] {unreadable}",
-    "6 [B-4] {repeated}",
+  results = run(lines.join(""))
+  expect results.imported.cells("invoice") == ["C-3"]
+  expect results.refusals() == [
+    "1 | B-2 | {unreadable}",
+    "2 | B-2 | {repeated}",
+    "3 | B-3 | {unreadable}",
+    "4 | B-3 | {repeated}",
+    "5 | B-4 | {unreadable}",
+    "6 | B-4 | {repeated}",
   ]
 }
 
 test "an id that's cut short hides no other, and keeps nothing out" {
-  twin = soap_invoice("B-2", "116")
-  input = `{"id":"A-` + twin + twin + `{"id":"C-` + "\n" + soap_invoice("C-3", "116")
-  outcome = convert(input, example_rules())
-  expect outcome.first_column("import.csv") == ["C-3"]
-  expect outcome.listing()[1..] == ["2 [B-2] {repeated}", "3 [] {unreadable}"]
+  twin = one_soap("B-2", "116")
+  input = `{"id":"A-` + twin + twin + `{"id":"C-` + "\n" + one_soap("C-3", "116")
+  results = run(input)
+  expect results.imported.cells("invoice") == ["C-3"]
+  expect results.refusals()[1..] == ["2 | B-2 | {repeated}", "3 |  | {unreadable}"]
 }
 
 table Debris   | written: Str {
@@ -253,16 +228,16 @@ test "a damaged line counts under just the ids that it shows" (scraps: List<Scra
   }
 
   ids = IdField.all.map(field => Text(field.id))
-  twins = ids.map(id => soap_invoice(id, "116")).join("")
-  outcome = convert("{line}\n{twins}", example_rules())
-  expect outcome.first_column("import.csv") == ids.filter(id => not shown.has(id))
-  expect csv.unescape_formula(outcome.reasons()[0][1]) == (shown.first() else "")
+  twins = ids.map(id => one_soap(id, "116")).join("")
+  results = run("{line}\n{twins}")
+  expect results.imported.cells("invoice") == ids.filter(id => not shown.has(id))
+  expect csv.unescape_formula(results.reasons.cells("invoice")[0]) == (shown.first() else "")
 }
 
 test "whatever comes before an id, it keeps that id out" (position: u8, junk: List<u8>) {
-  other = soap_invoice("B", "116").bytes
+  other = one_soap("B", "116").bytes
   cut = other[..Int(position) % other.size]
-  expect not imports_twin_of(concat([cut, junk, soap_invoice("1001", "116")]))
+  expect not imports_twin_of(concat([cut, junk, one_soap("1001", "116")]))
 }
 
 test "what only looks like an invoice's id keeps nothing out" {
@@ -281,18 +256,18 @@ test "what only looks like an invoice's id keeps nothing out" {
 
 test "ids that differ only by capitals, or by spaces at either end, are repeats" {
   ids = ["A-1", "A-1 ", "a-1", "A-01", "A 1"]
-  input = ids.map(id => soap_invoice(id, "116")).join("")
+  input = ids.map(id => one_soap(id, "116")).join("")
     + `{"id":" c-3","date":"2026-11`
     + "\n"
-    + soap_invoice("C-3", "116")
-  outcome = convert(input, example_rules())
-  expect outcome.first_column("import.csv") == ["A-01", "A 1"]
-  expect outcome.listing() == [
-    "1 [A-1] {repeated}",
-    "2 [A-1 ] {repeated}",
-    "3 [a-1] {repeated}",
-    "6 [ c-3] {unreadable}",
-    "7 [C-3] {repeated}",
+    + one_soap("C-3", "116")
+  results = run(input)
+  expect results.imported.cells("invoice") == ["A-01", "A 1"]
+  expect results.refusals() == [
+    "1 | A-1 | {repeated}",
+    "2 | A-1  | {repeated}",
+    "3 | a-1 | {repeated}",
+    "6 |  c-3 | {unreadable}",
+    "7 | C-3 | {repeated}",
   ]
 }
 
@@ -315,16 +290,12 @@ type InputLines = List<InputLine> where it.size <= 8
 
 fn InputLine.text(self) -> Text {
   match @kind {
-    :matched => soap_invoice(@id.written, "116")
-    :unmatched => soap_invoice(@id.written, "99")
-    :negative => soap_invoice(@id.written, "-1")
+    :matched => one_soap(@id.written, "116")
+    :unmatched => one_soap(@id.written, "99")
+    :negative => one_soap(@id.written, "-1")
     :garbled => "oops\n"
     :blank => " \n"
   }
-}
-
-fn Outcome.first_column(self, name: Str) -> List<Text> {
-  csv.rows(@text_of(name), ',')[1..].map(row => row[0])
 }
 
 // The proofs stop at the rows, so this looks at the files themselves.
@@ -342,42 +313,19 @@ test "each line of the input ends up in the right file, once" (lines: InputLines
     }
   }
 
-  outcome = convert(lines.map(line => line.text()).join(""), example_rules())
-  expect outcome.first_column("import.csv") == ids and outcome.first_column("account.csv") == ids
-  expect outcome.first_column("set-aside.csv") == numbers
-  expect outcome.text_of("set-aside.jsonl") == originals
-  expect (outcome.accepted, outcome.set_aside) == (ids.size, numbers.size)
+  results = run(lines.map(line => line.text()).join(""))
+  expect results.imported.cells("invoice") == ids and results.account.cells("invoice") == ids
+  expect results.reasons.cells("input_line") == numbers
+  expect results.originals == originals
+  expect (results.accepted, results.set_aside) == (ids.size, numbers.size)
 }
 
 test "two ids keep each other out just if they're the same, whether or not a line can be read" {
   first = InputLine { id: each(Id.all), kind: each(Kind.matched, :negative) }
   second = InputLine { id: each(Id.all), kind: :matched }
-  outcome = convert(first.text() + second.text(), example_rules())
-  expect outcome.first_column("import.csv").has(second.id.meant)
-    == (first.id.sale != second.id.sale)
+  results = run(first.text() + second.text())
+  expect results.imported.cells("invoice").has(second.id.meant) == (first.id.sale != second.id.sale)
 }
-
-// Returns a line of the input, given its lines and whatever follows them.
-fn invoice_text(id: Str, lines: [Text], total: Str, more: Str = "") -> Text {
-  fields = `"id":"` + id + `","date":"2026-11-03","customer":"Tienda Lupita"`
-  "\{{fields},\"lines\":[{lines.join(",")}]{more},\"total\":{total}}\n"
-}
-
-fn line_text(quantity: Str, sku: Str, price: Str, more: Str = "") -> Text {
-  "\{\"sku\":\"{sku}\",\"quantity\":{quantity},\"price\":{price}{more}}"
-}
-
-// Returns each imported row's invoice, product, quantity, unit price and discount.
-fn Outcome.imported(self) -> List<Text> {
-  csv.rows(@text_of("import.csv"), ',')[1..].map(row => "{row[0]} {row[5..9].join(" ")}")
-}
-
-// Returns the quantity and the listed amount on each row of the account.
-fn Outcome.listed(self) -> List<Text> {
-  csv.rows(@text_of("account.csv"), ',')[1..].map(row => row[4..6].join(" "))
-}
-
-fn Outcome.explanations(self) -> List<Text> { @reasons().map(row => row[1..].join(": ")) }
 
 test "weighed and counted goods are imported together, and their quantities written plainly" {
   lines = [
@@ -385,11 +333,15 @@ test "weighed and counted goods are imported together, and their quantities writ
     line_text("2.500", "CROQUETAS", "58.00"),
     line_text("2.0", "JABON", "116.00"),
   ]
-  outcome = convert(invoice_text("K-1", lines, "611.53"), example_rules())
-  expect outcome.imported()
-    == ["K-1 QUESO 1.235 189.90 0.00", "K-1 CROQUETAS 2.5 50.00 0.00", "K-1 JABON 2 100.00 0.00"]
-  expect outcome.listed() == ["1.235 234.53", "2.5 145.00", "2 232.00"]
-  expect outcome.rows_of("account.csv")[1].ends_with(",new line 2 is 2.5 at 50.00")
+  results = run(invoice_text("K-1", lines, "611.53"))
+  expect results.imported.cells(sale) == [
+    "K-1 | QUESO | 1.235 | 189.90 | 0.00",
+    "K-1 | CROQUETAS | 2.5 | 50.00 | 0.00",
+    "K-1 | JABON | 2 | 100.00 | 0.00",
+  ]
+  expect results.account.cells("quantity listed")
+    == ["1.235 | 234.53", "2.5 | 145.00", "2 | 232.00"]
+  expect results.account.cells("note")[1] == "new line 2 is 2.5 at 50.00"
 }
 
 test "the total goes by the printed amount, or else by rounding half up" {
@@ -398,12 +350,13 @@ test "the total goes by the printed amount, or else by rounding half up" {
     + invoice_text("K-3", [line_text("0.125", "QUESO", "189.96", `,"amount":23.74`)], "23.74")
     + invoice_text("K-4", [line_text("0.125", "QUESO", "189.96", `,"amount":23.73`)], "23.73")
     + invoice_text("K-5", [cheese], "23.74")
-  outcome = convert(input, example_rules())
-  expect outcome.imported() == ["K-2 QUESO 0.125 189.96 0.00", "K-3 QUESO 0.125 189.95 0.00"]
-  expect outcome.listed() == ["0.125 23.75", "0.125 23.74"]
-  expect outcome.explanations() == [
-    "K-4: the amount on line 1 is 23.73, but its quantity times its price is 23.74 or 23.75",
-    "K-5: its total is 23.74, but its lines less its discounts come to 23.75",
+  results = run(input)
+  expect results.imported.cells(sale)
+    == ["K-2 | QUESO | 0.125 | 189.96 | 0.00", "K-3 | QUESO | 0.125 | 189.95 | 0.00"]
+  expect results.account.cells("quantity listed") == ["0.125 | 23.75", "0.125 | 23.74"]
+  expect results.reasons.cells("invoice reason") == [
+    "K-4 | the amount on line 1 is 23.73, but its quantity times its price is 23.74 or 23.75",
+    "K-5 | its total is 23.74, but its lines less its discounts come to 23.75",
   ]
 }
 
@@ -415,14 +368,14 @@ test "the reason for a quantity that isn't permitted says which line" {
     + invoice_text("K-9", [soap, line_text("0.5", "CANASTA", "236.00")], "234.00")
     + invoice_text("K-10", [soap, line_text("1.0005", "QUESO", "200.00")], "316.10")
     + invoice_text("K-11", [soap, line_text("0.000", "QUESO", "200.00")], "116.00")
-  outcome = convert(input, example_rules())
-  expect outcome.imported() == ["K-6 DULCES 0.25 100.00 0.00"]
-  expect outcome.explanations() == [
-    "K-7: the quantity on line 2 is 1.5, but JABON is only sold whole",
-    "K-8: the quantity on line 2 is 0.125, but DULCES may have at most 2 decimals",
-    "K-9: the quantity on line 2 is 0.5, but CANASTA is only sold whole",
-    `K-10: it can't be read: "lines[1].quantity": must have at most 3 digits after the point`,
-    `K-11: it can't be read: "lines[1].quantity": must be more than 0 and at most 1000000000000`,
+  results = run(input)
+  expect results.imported.cells(sale) == ["K-6 | DULCES | 0.25 | 100.00 | 0.00"]
+  expect results.reasons.cells("invoice reason") == [
+    "K-7 | the quantity on line 2 is 1.5, but JABON is only sold whole",
+    "K-8 | the quantity on line 2 is 0.125, but DULCES may have at most 2 decimals",
+    "K-9 | the quantity on line 2 is 0.5, but CANASTA is only sold whole",
+    `K-10 | it can't be read: "lines[1].quantity": must have at most 3 digits after the point`,
+    `K-11 | it can't be read: "lines[1].quantity": must be more than 0 and at most 1000000000000`,
   ]
 }
 
@@ -432,60 +385,53 @@ test "weighed goods can be in a bundle, be discounted and be free" {
     line_text("0.333", "QUESO", "189.90", `,"free":true`),
   ]
   discounts = `,"discounts":[{"name":"pronto pago","amount":63.72}]`
-  expect convert(invoice_text("K-12", lines, "573.48", discounts), example_rules()).imported() == [
-    "K-12 QUESO 1.5 162.00 24.30",
-    "K-12 DULCES 0.75 100.00 7.50",
-    "K-12 JABON 3 90.00 27.00",
-    "K-12 QUESO 0.333 189.90 63.24",
+  expect run(invoice_text("K-12", lines, "573.48", discounts)).imported.cells(sale) == [
+    "K-12 | QUESO | 1.5 | 162.00 | 24.30",
+    "K-12 | DULCES | 0.75 | 100.00 | 7.50",
+    "K-12 | JABON | 3 | 90.00 | 27.00",
+    "K-12 | QUESO | 0.333 | 189.90 | 63.24",
   ]
 }
 
 test "a weighed line that needs a split is set aside if it's under 2" {
   input = invoice_text("K-13", [line_text("2.5", "CROQUETAS", "39.60")], "99.00")
     + invoice_text("K-14", [line_text("1.5", "CROQUETAS", "66.00")], "99.00")
-  outcome = convert(input, example_rules())
-  expect outcome.imported() == ["K-13 CROQUETAS 1.5 34.14 0.00", "K-13 CROQUETAS 1 34.14 0.00"]
-  expect outcome.explanations()
-    == ["K-14: no prices within the allowed adjustment were found that come to 99.00"]
+  results = run(input)
+  expect results.imported.cells(sale)
+    == ["K-13 | CROQUETAS | 1.5 | 34.14 | 0.00", "K-13 | CROQUETAS | 1 | 34.14 | 0.00"]
+  expect results.reasons.cells("invoice reason")
+    == ["K-14 | no prices within the allowed adjustment were found that come to 99.00"]
 }
 
 test "an old amount is rounded half up, though the new system rounds down" {
-  var limits = example_rules()
-  limits.rounding.mode = :down
-  limits.rounding.tax = :per_invoice
+  var rules = example_rules()
+  rules.rounding.mode = :down
+  rules.rounding.tax = :per_invoice
   input = invoice_text("K-15", [line_text("1.235", "QUESO", "189.90")], "234.53")
     + invoice_text("K-16", [line_text("0.125", "QUESO", "189.96")], "23.75")
     + invoice_text("K-17", [line_text("0.001", "QUESO", "4.00")], "0.00")
-  outcome = convert(input, limits)
-  expect outcome.imported() == ["K-15 QUESO 1.235 189.91 0.00", "K-17 QUESO 0.001 4.00 0.00"]
-  expect outcome.explanations()
-    == ["K-16: no prices within the allowed adjustment were found that come to 23.75"]
+  results = run(input, rules)
+  expect results.imported.cells(sale)
+    == ["K-15 | QUESO | 1.235 | 189.91 | 0.00", "K-17 | QUESO | 0.001 | 4.00 | 0.00"]
+  expect results.reasons.cells("invoice reason")
+    == ["K-16 | no prices within the allowed adjustment were found that come to 23.75"]
 }
 
 test "a line of 0.00 that can't stay at nothing is set aside, unless it's marked free" {
-  var limits = example_rules()
-  limits.rounding.mode = :up
+  var rules = example_rules()
+  rules.rounding.mode = :up
   input = invoice_text("J-7", [line_text("0.001", "QUESO", "4.00")], "0.00")
     + invoice_text("J-8", [line_text("0.001", "QUESO", "4.00", `,"free":true`)], "0.00")
-  outcome = convert(input, limits)
-  expect outcome.imported() == ["J-8 QUESO 0.001 4.00 0.01"]
-  expect outcome.explanations() == [
-    "J-7: QUESO on line 1 is 0.00 and isn't marked free, but no allowed price leaves it at nothing",
+  results = run(input, rules)
+  expect results.imported.cells(sale) == ["J-8 | QUESO | 0.001 | 4.00 | 0.01"]
+  expect results.reasons.cells("invoice reason") == [
+    "J-7 | QUESO on line 1 is 0.00 and isn't marked free, but no allowed price leaves it at nothing",
   ]
 }
 
 test "a line of 0.00 is given a lower price, and no discount" {
   input = invoice_text("J-9", [line_text("0.001", "QUESO", "5.00", `,"amount":0.00`)], "0.00")
-  expect convert(input, example_rules()).imported() == ["J-9 QUESO 0.001 4.99 0.00"]
-}
-
-// Returns the number of each imported row.
-fn Outcome.numbers(self) -> List<Text> {
-  csv.rows(@text_of("import.csv"), ',')[1..].map(row => row[4])
-}
-
-fn Outcome.notes(self) -> List<Text> {
-  csv.rows(@text_of("account.csv"), ',')[1..].map(row => row[14])
+  expect run(input).imported.cells(sale) == ["J-9 | QUESO | 0.001 | 4.99 | 0.00"]
 }
 
 fn soap_rice_soap() -> Text {
@@ -498,10 +444,11 @@ fn soap_rice_soap() -> Text {
 }
 
 test "a joined row stands where the first stood, and the notes point to it" {
-  outcome = convert(soap_rice_soap(), example_rules(), join: true)
-  expect outcome.imported() == ["J-1 JABON 5 100.00 0.00", "J-1 ARROZ 1 30.00 0.00"]
-  expect outcome.numbers() == ["1", "2"]
-  expect outcome.notes() == [
+  results = run(soap_rice_soap(), join: true)
+  expect results.imported.cells(sale)
+    == ["J-1 | JABON | 5 | 100.00 | 0.00", "J-1 | ARROZ | 1 | 30.00 | 0.00"]
+  expect results.imported.cells("line") == ["1", "2"]
+  expect results.account.cells("note") == [
     "new line 1 is shared and includes 2 at 100.00",
     "new line 2 is 1 at 30.00",
     "new line 1 is shared and includes 3 at 100.00",
@@ -509,25 +456,30 @@ test "a joined row stands where the first stood, and the notes point to it" {
 }
 
 test "nothing is joined without the option" {
-  outcome = convert(soap_rice_soap(), example_rules())
-  expect outcome.imported()
-    == ["J-1 JABON 2 100.00 0.00", "J-1 ARROZ 1 30.00 0.00", "J-1 JABON 3 100.00 0.00"]
-  expect outcome.notes()[2] == "new line 3 is 3 at 100.00"
+  results = run(soap_rice_soap())
+  expect results.imported.cells(sale) == [
+    "J-1 | JABON | 2 | 100.00 | 0.00",
+    "J-1 | ARROZ | 1 | 30.00 | 0.00",
+    "J-1 | JABON | 3 | 100.00 | 0.00",
+  ]
+  expect results.account.cells("note")[2] == "new line 3 is 3 at 100.00"
 }
 
 test "a product that's both loose and in a bundle is joined, with its discounts" {
-  var limits = example_rules()
-  limits.catalog["CANASTA"].retain(part => part.product.sku != "DULCES")
+  var rules = example_rules()
+  rules.catalog["CANASTA"].retain(part => part.product.sku != "DULCES")
   lines = [
     line_text("2", "CANASTA", "206.00"),
     line_text("1.5", "QUESO", "180.00"),
     line_text("1", "JABON", "116.00"),
   ]
   discounts = `,"discounts":[{"name":"pronto pago","amount":79.80}]`
-  outcome = convert(invoice_text("J-2", lines, "718.20", discounts), limits, join: true)
-  expect outcome.imported() == ["J-2 QUESO 2.5 180.00 45.00", "J-2 JABON 3 100.00 30.00"]
-  expect outcome.listed() == ["1 180.00", "2 232.00", "1.5 270.00", "1 116.00"]
-  expect outcome.notes()[3]
+  results = run(invoice_text("J-2", lines, "718.20", discounts), rules, join: true)
+  expect results.imported.cells(sale)
+    == ["J-2 | QUESO | 2.5 | 180.00 | 45.00", "J-2 | JABON | 3 | 100.00 | 30.00"]
+  expect results.account.cells("quantity listed")
+    == ["1 | 180.00", "2 | 232.00", "1.5 | 270.00", "1 | 116.00"]
+  expect results.account.cells("note")[3]
     == "11.60 of pronto pago, new line 2 is shared and includes 1 at 100.00 less 10.00"
 }
 
@@ -535,17 +487,17 @@ test "rows of different invoices, products or prices aren't joined" {
   soap = line_text("1", "JABON", "116.00")
   lines = [soap, line_text("1", "VASOS", "116.00"), line_text("1", "JABON", "58.00")]
   input = invoice_text("J-3", lines, "290.00") + invoice_text("J-4", [soap], "116.00")
-  expect convert(input, example_rules(), join: true).imported() == [
-    "J-3 JABON 1 100.00 0.00",
-    "J-3 VASOS 1 100.00 0.00",
-    "J-3 JABON 1 50.00 0.00",
-    "J-4 JABON 1 100.00 0.00",
+  expect run(input, join: true).imported.cells(sale) == [
+    "J-3 | JABON | 1 | 100.00 | 0.00",
+    "J-3 | VASOS | 1 | 100.00 | 0.00",
+    "J-3 | JABON | 1 | 50.00 | 0.00",
+    "J-4 | JABON | 1 | 100.00 | 0.00",
   ]
 }
 
 test "rows are joined when tax is rounded per invoice, and a wrong total is still set aside" {
-  var limits = example_rules()
-  limits.rounding.tax = :per_invoice
+  var rules = example_rules()
+  rules.rounding.tax = :per_invoice
   soap = line_text("1", "JABON", "116.00")
   lines = [
     line_text("0.25", "QUESO", "180.00"),
@@ -555,19 +507,21 @@ test "rows are joined when tax is rounded per invoice, and a wrong total is stil
     line_text("0.3", "QUESO", "180.00"),
   ]
   input = invoice_text("J-5", lines, "528.00") + invoice_text("J-6", [soap, soap], "116.00")
-  outcome = convert(input, limits, join: true)
-  expect outcome.imported() == ["J-5 QUESO 1 180.00 0.00", "J-5 JABON 3 100.00 0.00"]
-  expect outcome.explanations()
-    == ["J-6: its total is 116.00, but its lines less its discounts come to 232.00"]
+  results = run(input, rules, join: true)
+  expect results.imported.cells(sale)
+    == ["J-5 | QUESO | 1 | 180.00 | 0.00", "J-5 | JABON | 3 | 100.00 | 0.00"]
+  expect results.reasons.cells("invoice reason")
+    == ["J-6 | its total is 116.00, but its lines less its discounts come to 232.00"]
 }
 
 test "each part of a split line has its own row in the note" {
   lines = [line_text("30", "JABON", "10.00"), line_text("25", "JABON", "10.01")]
-  var limits = example_rules()
-  limits.allowed.line_total = 0
-  outcome = convert(invoice_text("A", lines, "550.25"), limits, join: true)
-  expect outcome.imported() == ["A JABON 30 8.62 0.00", "A JABON 25 8.63 0.00"]
-  expect outcome.notes() == [
+  var rules = example_rules()
+  rules.allowed.line_total = 0
+  results = run(invoice_text("A", lines, "550.25"), rules, join: true)
+  expect results.imported.cells(sale)
+    == ["A | JABON | 30 | 8.62 | 0.00", "A | JABON | 25 | 8.63 | 0.00"]
+  expect results.account.cells("note") == [
     "new line 1 is shared and includes 28 at 8.62, new line 2 is shared and includes 2 at 8.63",
     "new line 1 is shared and includes 2 at 8.62, new line 2 is shared and includes 23 at 8.63",
   ]
