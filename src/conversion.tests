@@ -3,6 +3,7 @@ import ./money { Measure, Money }
 import ./new_system { Rates, Rounding }
 import ./old_system { Discount }
 import ./rules { Allowed, Part, Product }
+import ./runs { goods, invoice_text, line_text, run }
 import ./samples { amount_of, describe, example_rules, given, invoice_of, sold }
 
 fn converted(invoice: Invoice, limits: Rules) -> List<Text> {
@@ -170,6 +171,23 @@ test "a line of 0.00 takes the nearest price that leaves it at nothing" {
   limits.rounding = Rounding { mode, price_decimals, tax: each(:per_line, :per_invoice) }
   line = old_system.Line { ..sold(0.001, "QUESO", old_price), amount: 0 }
   expect converted(invoice_of([line]), limits) == ["QUESO 0.001 x {new_price}"]
+}
+
+test "a line of 0.00 that can't stay at nothing is set aside, unless it's marked free" {
+  var rules = example_rules()
+  rules.rounding.mode = :up
+  input = invoice_text("J-7", [line_text("0.001", "QUESO", "4.00")], "0.00")
+    + invoice_text("J-8", [line_text("0.001", "QUESO", "4.00", `,"free":true`)], "0.00")
+  results = run(input, rules)
+  expect results.imported.cells(goods) == ["J-8 | QUESO | 0.001 | 4.00 | 0.01"]
+  expect results.reasons.cells("invoice reason") == [
+    "J-7 | QUESO on line 1 is 0.00 and isn't marked free, but no allowed price leaves it at nothing",
+  ]
+}
+
+test "a line of 0.00 is given a lower price, and no discount" {
+  input = invoice_text("J-9", [line_text("0.001", "QUESO", "5.00", `,"amount":0.00`)], "0.00")
+  expect run(input).imported.cells(goods) == ["J-9 | QUESO | 0.001 | 4.99 | 0.00"]
 }
 
 type Sku = soap | rice | beer | party | kibble | basket

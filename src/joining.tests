@@ -4,6 +4,7 @@ import ./layout { Layout }
 import ./money { Measure, Money }
 import ./old_system { Discount }
 import ./rules { Rules }
+import ./runs { goods, invoice_text, line_text, run }
 import ./samples { describe, example_rules, given, invoice_of, sold }
 
 fn joined_layout(invoice: Invoice, limits: Rules) -> Layout {
@@ -146,4 +147,99 @@ test "every row passes the checks, and no two that are left would as one" (
       expect not both.is_faithful(invoice, rounding)
     }
   }
+}
+
+// The rest of these tests look at the files, where joined rows are numbered and named in notes.
+
+fn soap_rice_soap() -> Text {
+  lines = [
+    line_text("2", "JABON", "116.00"),
+    line_text("1", "ARROZ", "30.00"),
+    line_text("3", "JABON", "116.00"),
+  ]
+  invoice_text("J-1", lines, "610.00")
+}
+
+test "a joined row stands where the first stood, and the notes point to it" {
+  results = run(soap_rice_soap(), join: true)
+  expect results.imported.cells(goods)
+    == ["J-1 | JABON | 5 | 100.00 | 0.00", "J-1 | ARROZ | 1 | 30.00 | 0.00"]
+  expect results.imported.cells("line") == ["1", "2"]
+  expect results.account.cells("note") == [
+    "new line 1 is shared and includes 2 at 100.00",
+    "new line 2 is 1 at 30.00",
+    "new line 1 is shared and includes 3 at 100.00",
+  ]
+}
+
+test "nothing is joined without the option" {
+  results = run(soap_rice_soap())
+  expect results.imported.cells(goods) == [
+    "J-1 | JABON | 2 | 100.00 | 0.00",
+    "J-1 | ARROZ | 1 | 30.00 | 0.00",
+    "J-1 | JABON | 3 | 100.00 | 0.00",
+  ]
+  expect results.account.cells("note")[2] == "new line 3 is 3 at 100.00"
+}
+
+test "a product that's both loose and in a bundle is joined, with its discounts" {
+  var rules = example_rules()
+  rules.catalog["CANASTA"].retain(part => part.product.sku != "DULCES")
+  lines = [
+    line_text("2", "CANASTA", "206.00"),
+    line_text("1.5", "QUESO", "180.00"),
+    line_text("1", "JABON", "116.00"),
+  ]
+  discounts = `,"discounts":[{"name":"pronto pago","amount":79.80}]`
+  results = run(invoice_text("J-2", lines, "718.20", discounts), rules, join: true)
+  expect results.imported.cells(goods)
+    == ["J-2 | QUESO | 2.5 | 180.00 | 45.00", "J-2 | JABON | 3 | 100.00 | 30.00"]
+  expect results.account.cells("quantity listed")
+    == ["1 | 180.00", "2 | 232.00", "1.5 | 270.00", "1 | 116.00"]
+  expect results.account.cells("note")[3]
+    == "11.60 of pronto pago, new line 2 is shared and includes 1 at 100.00 less 10.00"
+}
+
+test "rows of different invoices, products or prices aren't joined" {
+  soap = line_text("1", "JABON", "116.00")
+  lines = [soap, line_text("1", "VASOS", "116.00"), line_text("1", "JABON", "58.00")]
+  input = invoice_text("J-3", lines, "290.00") + invoice_text("J-4", [soap], "116.00")
+  expect run(input, join: true).imported.cells(goods) == [
+    "J-3 | JABON | 1 | 100.00 | 0.00",
+    "J-3 | VASOS | 1 | 100.00 | 0.00",
+    "J-3 | JABON | 1 | 50.00 | 0.00",
+    "J-4 | JABON | 1 | 100.00 | 0.00",
+  ]
+}
+
+test "rows are joined when tax is rounded per invoice, and a wrong total is still set aside" {
+  var rules = example_rules()
+  rules.rounding.tax = :per_invoice
+  soap = line_text("1", "JABON", "116.00")
+  lines = [
+    line_text("0.25", "QUESO", "180.00"),
+    soap,
+    line_text("0.45", "QUESO", "180.00"),
+    line_text("2", "JABON", "116.00"),
+    line_text("0.3", "QUESO", "180.00"),
+  ]
+  input = invoice_text("J-5", lines, "528.00") + invoice_text("J-6", [soap, soap], "116.00")
+  results = run(input, rules, join: true)
+  expect results.imported.cells(goods)
+    == ["J-5 | QUESO | 1 | 180.00 | 0.00", "J-5 | JABON | 3 | 100.00 | 0.00"]
+  expect results.reasons.cells("invoice reason")
+    == ["J-6 | its total is 116.00, but its lines less its discounts come to 232.00"]
+}
+
+test "each part of a split line has its own row in the note" {
+  lines = [line_text("30", "JABON", "10.00"), line_text("25", "JABON", "10.01")]
+  var rules = example_rules()
+  rules.allowed.line_total = 0
+  results = run(invoice_text("A", lines, "550.25"), rules, join: true)
+  expect results.imported.cells(goods)
+    == ["A | JABON | 30 | 8.62 | 0.00", "A | JABON | 25 | 8.63 | 0.00"]
+  expect results.account.cells("note") == [
+    "new line 1 is shared and includes 28 at 8.62, new line 2 is shared and includes 2 at 8.63",
+    "new line 1 is shared and includes 2 at 8.62, new line 2 is shared and includes 23 at 8.63",
+  ]
 }

@@ -19,6 +19,19 @@ pub fn one_soap(id: Str, price: Str) -> Text {
   invoice_text(id, [line_text("1", "JABON", price)], price)
 }
 
+// Ids count as the same if they're of one `sale`. The others only look alike.
+pub table Id     | written: Str | meant: Str   | sale: Int {
+  plain          | "Añ z"       | "Añ z"       | 1
+  escaped        | `\u0041ñ z`  | "Añ z"       | 1
+  other_case     | "añ Z"       | "añ Z"       | 1
+  space_after    | "Añ z "      | "Añ z "      | 1
+  spaces_around  | "  añ z  "   | "  añ z  "   | 1
+  capital_accent | "AÑ z"       | "AÑ z"       | 2
+  space_inside   | "Añ  z"      | "Añ  z"      | 3
+  tab_after      | `Añ z\t`     | "Añ z\t"     | 4
+  no_break_space | "Añ z\u{a0}" | "Añ z\u{a0}" | 5
+}
+
 pub data CsvFile { text: Text, headings: List<Text>, rows: List<List<Text>> }
 
 pub data Results {
@@ -56,7 +69,7 @@ pub fn CsvFile.cells(self, headings: Str) -> List<Text> {
 }
 
 // The headings of import.csv that say what was sold, and for how much.
-pub const sale = "invoice sku quantity unit_price discount"
+pub const goods = "invoice sku quantity unit_price discount"
 
 // Returns the line, the id and the reason of each invoice that's set aside. The library's account
 // of a fault in the JSON comes after a colon, and is left off.
