@@ -4,9 +4,7 @@ import ./old_system { Discount }
 import ./rules { Rules }
 import ./samples { example_rules, given, invoice_of, sold }
 
-fn account_of(invoice: Invoice, limits: Rules) -> List<Row> {
-  accepted.rows(invoice, limits).account
-}
+fn account_of(invoice: Invoice, rules: Rules) -> List<Row> { accepted.rows(invoice, rules).account }
 
 test "a moved centavo shows on both lines" {
   account = account_of(invoice_of([sold(1, "JABON", 99), sold(1, "ARROZ", 30)]), example_rules())
@@ -84,9 +82,9 @@ test "free cases and undiscountable products don't make a discount wider" {
 }
 
 test "rounding tax per invoice gets a row of its own" {
-  var limits = example_rules()
-  limits.rounding.tax = :per_invoice
-  account = account_of(invoice_of(List.filled(3, sold(1, "JABON", 100))), limits)
+  var rules = example_rules()
+  rules.rounding.tax = :per_invoice
+  account = account_of(invoice_of(List.filled(3, sold(1, "JABON", 100))), rules)
   expect account.map(row => row.moved) == [-0.01, 0, 0, 0.01]
   expect account[3].iva == 0.01 and account[3].note == "from rounding tax per invoice"
 }

@@ -1,7 +1,8 @@
+import ./rules { Product }
 import ./samples { describe, example_rules, first_parts }
 
 fn soap(quantity: money.Quantity, listed: Money, discount: Money = 0) -> Item {
-  product = rules.Product { sku: "JABON", rates: Rates { iva: 0.16 }, is_discountable: true }
+  product = Product { sku: "JABON", rates: Rates { iva: 0.16 }, is_discountable: true }
   shares: List<items.Share> = [items.Share { discount: 0, amount: discount }]
   Item { old_line: 0, product, quantity, listed, shares }
 }
@@ -14,8 +15,8 @@ fn allowing(unit_price: UnitPrice, line_total: Money, decimals: Int = 2) -> Rule
 }
 
 // Describes the candidates that have this many lines, in order of their totals.
-fn ways(item: Item, limits: Rules, lines: Int = 1) -> List<Text> {
-  for_item(item, limits)
+fn ways(item: Item, rules: Rules, lines: Int = 1) -> List<Text> {
+  for_item(item, rules)
     .filter(way => way.lines.size == lines)
     .sorted_by(way => way.charge.gross())
     .map(way => "{describe(way.lines)} = {way.charge.gross()}")
@@ -81,9 +82,9 @@ fn with_ieps(take item: Item, ieps: new_system.Rate) -> Item {
   item
 }
 
-fn rounded(take limits: Rules, mode: Round) -> Rules {
-  limits.rounding.mode = mode
-  limits
+fn rounded(take rules: Rules, mode: Round) -> Rules {
+  rules.rounding.mode = mode
+  rules
 }
 
 test "of the prices that give one total, the nearest is taken" {
@@ -92,8 +93,8 @@ test "of the prices that give one total, the nearest is taken" {
 }
 
 test "a split is found though all of its taxes round the same way" {
-  limits = rounded(allowing(0, 0), :up)
-  expect ways(with_ieps(soap(9, 152.73), 0.265), limits, lines: 3)
+  rules = rounded(allowing(0, 0), :up)
+  expect ways(with_ieps(soap(9, 152.73), 0.265), rules, lines: 3)
     == ["3 x 11.56, 3 x 11.56, 3 x 11.56 = 152.73"]
 }
 
@@ -103,14 +104,14 @@ test "a split is found where the two prices are less than a centavo apart" {
 }
 
 test "three lines can also take up a centavo for another line" {
-  limits = rounded(allowing(0.01, 0.01), :down)
-  expect ways(with_ieps(soap(8, 278.40), 1.6), limits, lines: 3)
+  rules = rounded(allowing(0.01, 0.01), :down)
+  expect ways(with_ieps(soap(8, 278.40), 1.6), rules, lines: 3)
     .has("4 x 11.54, 2 x 11.54, 2 x 11.54 = 278.41")
 }
 
 test "a tie for a discount's odd centavo is tried each way" {
-  limits = rounded(allowing(0, 0), :up)
-  expect ways(with_ieps(soap(6, 212.04, 129.84), 0.265), limits, lines: 3)
+  rules = rounded(allowing(0, 0), :up)
+  expect ways(with_ieps(soap(6, 212.04, 129.84), 0.265), rules, lines: 3)
     == ["1 x 24.08 - 14.75, 1 x 24.08 - 14.75, 4 x 24.08 - 58.98 = 82.20"]
 }
 
@@ -125,8 +126,8 @@ test "a large quantity is split in three at prices less than a centavo apart" {
 }
 
 test "a huge quantity is split at counts that round in different ways" {
-  limits = rounded(allowing(0.001, 0, decimals: 3), :half_even)
-  expect ways(with_ieps(soap(1_000_000, 50_000), 2), limits, lines: 3).size == 1
+  rules = rounded(allowing(0.001, 0, decimals: 3), :half_even)
+  expect ways(with_ieps(soap(1_000_000, 50_000), 2), rules, lines: 3).size == 1
 }
 
 test "a split can use any allowed price, and not just the next one or whole centavos" {
@@ -139,8 +140,8 @@ test "three lines can have three prices" {
 }
 
 test "two large parts can use a price at the limit" {
-  limits = rounded(allowing(0.0002, 0, decimals: 4), :down)
-  expect ways(soap(100, 20_750), limits, lines: 2).size == 1
+  rules = rounded(allowing(0.0002, 0, decimals: 4), :down)
+  expect ways(soap(100, 20_750), rules, lines: 2).size == 1
 }
 
 test "a weighed line is split by whole units, and one under 2 never is" {
@@ -200,18 +201,18 @@ test "with two decimals, every total that one or two lines can reach is found" (
 ) {
   var item = soap(Measure(units) - Measure.units(grams else 0), Money.units(Int(centavos) + 1))
   if has_ieps { item.product.rates.ieps = 0.265 }
-  var limits = allowing(UnitPrice.units(price_leeway * 10_000), Money.units(leeway))
-  limits.rounding.mode = mode
+  var rules = allowing(UnitPrice.units(price_leeway * 10_000), Money.units(leeway))
+  rules.rounding.mode = mode
 
   var fewest_lines = Map<Money, Int>()
   for lines in every_pricing(item, price_leeway) {
-    total = new_system.recalculate(lines, limits.rounding).gross()
-    if total > 0 and (total - item.listed).abs() <= limits.allowed.line_total {
+    total = new_system.recalculate(lines, rules.rounding).gross()
+    if total > 0 and (total - item.listed).abs() <= rules.allowed.line_total {
       fewest_lines[total] = min(fewest_lines.get(total) else 2, lines.size)
     }
   }
 
-  found = for_item(item, limits).filter(way => way.lines.size <= 2)
+  found = for_item(item, rules).filter(way => way.lines.size <= 2)
   expect Map.of(found, way => (way.charge.gross(), Int(way.lines.size))) == fewest_lines
 }
 
@@ -244,8 +245,8 @@ fn every_pricing(item: Item, leeway: Int) -> List<List<Line>> {
 }
 
 test "a case of 24 can be matched by itself, at any price up to ten pesos" {
-  limits = allowing(0.02, 0)
+  rules = allowing(0.02, 0)
   for centavos in 1..=1000 {
-    expect for_item(soap(24, Money.units(24 * centavos)), limits).size == 1
+    expect for_item(soap(24, Money.units(24 * centavos)), rules).size == 1
   }
 }

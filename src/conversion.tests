@@ -6,8 +6,8 @@ import ./rules { Allowed, Part, Product }
 import ./runs { goods, invoice_text, line_text, run }
 import ./samples { amount_of, describe, example_rules, given, invoice_of, sold }
 
-fn converted(invoice: Invoice, limits: Rules) -> List<Text> {
-  convert(invoice, limits).map(entry => "{entry.item.product.sku} {describe(entry.lines)}")
+fn converted(invoice: Invoice, rules: Rules) -> List<Text> {
+  convert(invoice, rules).map(entry => "{entry.item.product.sku} {describe(entry.lines)}")
 }
 
 test "prices that divide evenly aren't adjusted" {
@@ -18,11 +18,11 @@ test "prices that divide evenly aren't adjusted" {
 
 test "a centavo that one line can't reach is moved to another" {
   invoice = invoice_of([sold(1, "JABON", 99), sold(1, "ARROZ", 30)])
-  var limits = example_rules()
-  expect converted(invoice, limits) == ["JABON 1 x 85.34", "ARROZ 1 x 30.01"]
+  var rules = example_rules()
+  expect converted(invoice, rules) == ["JABON 1 x 85.34", "ARROZ 1 x 30.01"]
 
-  limits.allowed.line_total = 0
-  expect converted(invoice, limits) fails :no_price(0, "JABON", 99, 0)
+  rules.allowed.line_total = 0
+  expect converted(invoice, rules) fails :no_price(0, "JABON", 99, 0)
 }
 
 test "a free case can't take up a centavo" {
@@ -32,30 +32,30 @@ test "a free case can't take up a centavo" {
 
 test "a line that's allowed to move further than the search goes is told how far it went" {
   // At 8.62 the line comes to 9999.20, which these limits allow.
-  limits = Rules { ..example_rules(), allowed: Allowed { unit_price: 0, line_total: 1 } }
-  expect reason_for(sold(1000, "JABON", 10), limits)
+  rules = Rules { ..example_rules(), allowed: Allowed { unit_price: 0, line_total: 1 } }
+  expect reason_for(sold(1000, "JABON", 10), rules)
     == "no allowed price was found that brings JABON on line 1 within 0.50 of 10000.00"
 }
 
 test "the nearest price never disproves the reason" (dozens: u8, centavos: u16, leeway: u8) {
   line = sold(Measure(12 * (Int(dozens) + 1)), "JABON", Money.units(Int(centavos) + 100))
   allowed = Allowed { unit_price: 0, line_total: Money.units(10 * Int(leeway)) }
-  limits = Rules { ..example_rules(), allowed }
-  reason = reason_for(line, limits) else return
+  rules = Rules { ..example_rules(), allowed }
+  reason = reason_for(line, rules) else return
 
   // Unless it names a distance, a clerk will take it to mean the one in the rules.
   named = reason.cut_text(" within ").1.map(rest => rest.cut(' ').0)
   ruled_out = decimal.read(named else "", 2) else allowed.line_total.units
   rates = Rates { iva: 0.16 }
   paid = amount_of(line)
-  unit_price = rates.pretax_price(paid, line.quantity, limits.rounding)
+  unit_price = rates.pretax_price(paid, line.quantity, rules.rounding)
   nearest = new_system.Line { quantity: line.quantity, unit_price, rates }
-  expect (new_system.recalculate([nearest], limits.rounding).gross() - paid).abs().units > ruled_out
+  expect (new_system.recalculate([nearest], rules.rounding).gross() - paid).abs().units > ruled_out
 }
 
 // Returns what a clerk is told, if no price is found for the line.
-fn reason_for(line: old_system.Line, limits: Rules) -> Text? {
-  _ = convert(invoice_of([line]), limits) catch refusal {
+fn reason_for(line: old_system.Line, rules: Rules) -> Text? {
+  _ = convert(invoice_of([line]), rules) catch refusal {
     if refusal is :no_price(..) { return refusal.explanation() }
   }
 
@@ -67,15 +67,15 @@ test "discounts that fit as listed aren't reordered to find prices" {
   lines = [sold(1, "JABON", 220), sold(1, "ARROZ", 220)]
   general = Discount { name: "a", amount: 22 }
   soap_only = Discount { name: "b", amount: 110, only: ["JABON"] }
-  var limits = example_rules()
-  limits.allowed.line_total = 0
-  expect converted(invoice_of(lines, [general, soap_only]), limits) fails :no_price(
+  var rules = example_rules()
+  rules.allowed.line_total = 0
+  expect converted(invoice_of(lines, [general, soap_only]), rules) fails :no_price(
     0,
     "JABON",
     99,
     0,
   )
-  expect converted(invoice_of(lines, [soap_only, general]), limits).size == 2
+  expect converted(invoice_of(lines, [soap_only, general]), rules).size == 2
 }
 
 test "an old invoice that doesn't add up is set aside" {
@@ -85,28 +85,28 @@ test "an old invoice that doesn't add up is set aside" {
 
 test "a line is split only if moving centavos isn't enough" {
   invoice = invoice_of([sold(30, "JABON", 10), sold(1, "ARROZ", 30)])
-  var limits = example_rules()
-  expect converted(invoice, limits) == ["JABON 30 x 8.62", "ARROZ 1 x 30.02"]
+  var rules = example_rules()
+  expect converted(invoice, rules) == ["JABON 30 x 8.62", "ARROZ 1 x 30.02"]
 
-  limits.allowed.line_total = 0.01
-  expect converted(invoice, limits) == ["JABON 28 x 8.62, 2 x 8.63", "ARROZ 1 x 30"]
+  rules.allowed.line_total = 0.01
+  expect converted(invoice, rules) == ["JABON 28 x 8.62, 2 x 8.63", "ARROZ 1 x 30"]
 }
 
 test "when tax is rounded per invoice, lines with the same rates are matched together" {
   // By themselves, these lines are each 86.21 + 13.79. Taxed together they'd come to 300.01.
   invoice = invoice_of(List.filled(3, sold(1, "JABON", 100)))
-  var limits = example_rules()
-  expect converted(invoice, limits) == ["JABON 1 x 86.21", "JABON 1 x 86.21", "JABON 1 x 86.21"]
+  var rules = example_rules()
+  expect converted(invoice, rules) == ["JABON 1 x 86.21", "JABON 1 x 86.21", "JABON 1 x 86.21"]
 
-  limits.rounding.tax = :per_invoice
-  expect converted(invoice, limits) == ["JABON 1 x 86.2", "JABON 1 x 86.21", "JABON 1 x 86.21"]
+  rules.rounding.tax = :per_invoice
+  expect converted(invoice, rules) == ["JABON 1 x 86.2", "JABON 1 x 86.21", "JABON 1 x 86.21"]
 }
 
 test "when tax is rounded per invoice, only other rates can make up a skipped total" {
-  var limits = example_rules()
-  limits.rounding.tax = :per_invoice
-  expect converted(invoice_of([sold(2, "JABON", 49.50)]), limits) fails :no_match(99)
-  expect converted(invoice_of([sold(2, "JABON", 49.50), sold(1, "ARROZ", 30)]), limits)
+  var rules = example_rules()
+  rules.rounding.tax = :per_invoice
+  expect converted(invoice_of([sold(2, "JABON", 49.50)]), rules) fails :no_match(99)
+  expect converted(invoice_of([sold(2, "JABON", 49.50), sold(1, "ARROZ", 30)]), rules)
     == ["JABON 2 x 42.67", "ARROZ 1 x 30.01"]
 }
 
@@ -118,9 +118,9 @@ test "a weighed line's price comes from the old price, and not from its rounded 
 
 // The example's rules, with a bundle PAQUETE that holds only this much cheese.
 fn with_packet(quantity: money.Quantity) -> Rules {
-  var limits = example_rules()
-  limits.catalog["PAQUETE"] = [Part { ..limits.catalog["QUESO"][0], quantity }]
-  limits
+  var rules = example_rules()
+  rules.catalog["PAQUETE"] = [Part { ..rules.catalog["QUESO"][0], quantity }]
+  rules
 }
 
 test "a bundle of one weighed product is still a bundle" {
@@ -131,31 +131,31 @@ test "a bundle of one weighed product is still a bundle" {
 
 test "a gram may cost a trillion pesos a kilo, and no more" {
   line = each(sold(0.001, "QUESO", 1_000_000_000_000), sold(1, "PAQUETE", 1_000_000_000))
-  limits = with_packet(0.001)
-  expect converted(invoice_of([line]), limits) == ["QUESO 0.001 x 1000000000000"]
+  rules = with_packet(0.001)
+  expect converted(invoice_of([line]), rules) == ["QUESO 0.001 x 1000000000000"]
 
   dearer = given(1, "PAQUETE", each(1_000_000_000.01, 1_000_000_000_000))
-  expect converted(invoice_of([dearer]), limits) fails :too_dear(0, "QUESO")
+  expect converted(invoice_of([dearer]), rules) fails :too_dear(0, "QUESO")
 }
 
 test "a free weighed line is discounted by what the new system works out for it" {
-  var limits = example_rules()
+  var rules = example_rules()
   (mode, amount) = each((Round.half_up, "63.24"), (Round.down, "63.23"))
-  limits.rounding.mode = mode
-  expect converted(invoice_of([given(0.333, "QUESO", 189.90)]), limits)
+  rules.rounding.mode = mode
+  expect converted(invoice_of([given(0.333, "QUESO", 189.90)]), rules)
     == ["QUESO 0.333 x 189.9 - {amount}"]
 }
 
 test "a line whose amount is 0.00 stays at nothing by its price, and never by a discount" {
-  var limits = example_rules()
+  var rules = example_rules()
   invoice = invoice_of([sold(0.001, "QUESO", 4), sold(1, "ARROZ", 30)])
-  expect converted(invoice, limits) == ["QUESO 0.001 x 4", "ARROZ 1 x 30"]
+  expect converted(invoice, rules) == ["QUESO 0.001 x 4", "ARROZ 1 x 30"]
 
-  limits.rounding.mode = :up
-  expect converted(invoice, limits) fails :not_at_nothing(0, "QUESO")
+  rules.rounding.mode = :up
+  expect converted(invoice, rules) fails :not_at_nothing(0, "QUESO")
 
-  limits.allowed.unit_price = 4
-  expect converted(invoice, limits) == ["QUESO 0.001 x 0", "ARROZ 1 x 30"]
+  rules.allowed.unit_price = 4
+  expect converted(invoice, rules) == ["QUESO 0.001 x 0", "ARROZ 1 x 30"]
 }
 
 test "a line of 0.00 takes the nearest price that leaves it at nothing" {
@@ -167,10 +167,10 @@ test "a line of 0.00 takes the nearest price that leaves it at nothing" {
     (:down, 2, 9.99, "9.99"),
     (:up, 2, 0.02, "0"),
   )
-  var limits = example_rules()
-  limits.rounding = Rounding { mode, price_decimals, tax: each(:per_line, :per_invoice) }
+  var rules = example_rules()
+  rules.rounding = Rounding { mode, price_decimals, tax: each(:per_line, :per_invoice) }
   line = old_system.Line { ..sold(0.001, "QUESO", old_price), amount: 0 }
-  expect converted(invoice_of([line]), limits) == ["QUESO 0.001 x {new_price}"]
+  expect converted(invoice_of([line]), rules) == ["QUESO 0.001 x {new_price}"]
 }
 
 test "a line of 0.00 that can't stay at nothing is set aside, unless it's marked free" {
@@ -224,22 +224,22 @@ test "under any rules, an invoice passes the checks or is refused" (
   rates: Rates,
 ) {
   set_time_limit(120s)
-  var limits = Rules { ..example_rules(), rounding, allowed }
+  var rules = Rules { ..example_rules(), rounding, allowed }
   product = Product { sku: "JABON", rates, is_discountable: true }
-  limits.catalog["JABON"] = [Part { product, quantity: 1, weight: 1 }]
-  limits.catalog["CROQUETAS"][0].product.rates = rates
+  rules.catalog["JABON"] = [Part { product, quantity: 1, weight: 1 }]
+  rules.catalog["CROQUETAS"][0].product.rates = rates
   var invoice = Invoice {
     ..invoice_of([sold(1, "ARROZ", 0)]),
     lines: sales.map(sale => sale.line()),
   }
 
-  unpacked = items.unpack(invoice, limits) catch :too_large { return }
+  unpacked = items.unpack(invoice, rules) catch :too_large { return }
   room = unpacked.filter(item => item.product.is_discountable).sum(item => item.paid())
   amount = (room * percent).div(100, :down)
   invoice.discounts = [Discount { name: "a", amount }]
   invoice.total = unpacked.sum(item => item.paid()) - amount
 
-  entries = convert(invoice, limits) catch refusal {
+  entries = convert(invoice, rules) catch refusal {
     is_huge_basket =
       invoice.lines.any(line => line.sku == "CANASTA" and line.price > 500_000_000_000)
     expect refusal is :no_match(_) | :no_price(..)
@@ -256,24 +256,24 @@ test "a whole quantity of a weighed product is converted as a counted one is" (
   centavos: u16,
   rounding: Rounding,
 ) {
-  limits = Rules { ..example_rules(), rounding }
+  rules = Rules { ..example_rules(), rounding }
   outcomes = ["JABON", "CROQUETAS"].map(sku => {
     invoice = invoice_of([sold(Measure(1 + Int(count)), sku, Money.units(centavos))])
-    describe(convert(invoice, limits)[0].lines) catch :no_price(..) | :no_match(_) { "set aside" }
+    describe(convert(invoice, rules)[0].lines) catch :no_price(..) | :no_match(_) { "set aside" }
   })
 
   expect outcomes[0] == outcomes[1]
 }
 
 test "the largest amount and quantity are converted" {
-  var limits = example_rules()
-  limits.rounding.price_decimals = each(2, 6)
-  limits.rounding.tax = each(:per_line, :per_invoice)
+  var rules = example_rules()
+  rules.rounding.price_decimals = each(2, 6)
+  rules.rounding.tax = each(:per_line, :per_invoice)
   line = each(
     sold(1_000_000_000_000, "JABON", 1),
     sold(1, "ARROZ", 1_000_000_000_000),
     sold(999_999_999_999.999, "CROQUETAS", 1),
   )
-  expect recalculate(convert(invoice_of([line]), limits), limits.rounding).gross()
+  expect recalculate(convert(invoice_of([line]), rules), rules.rounding).gross()
     == 1_000_000_000_000
 }

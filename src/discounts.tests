@@ -139,23 +139,23 @@ fn plain_spread(take unpacked: List<Item>, invoice: Invoice, order: [Int]) -> Li
 }
 
 test "discounts are spread as listed, or else narrowest first, and in no other order" {
-  limits = example_rules()
+  rules = example_rules()
   var rng = random.new(1), second_tries = 0, refusals = 0
   for _ in 0..3000 {
     invoice = draw_invoice(edit rng)
-    var unpacked = items.unpack(invoice, limits)
+    var unpacked = items.unpack(invoice, rules)
     listed = List.filled_by(invoice.discounts.size, index => index)
     narrowest = listed.sorted_by(index => (plain_balances(unpacked, invoice, index).sum(), index))
     expected = plain_spread(unpacked, invoice, listed) catch _ {
       second_tries += 1
       plain_spread(unpacked, invoice, narrowest) catch refusal {
         refusals += 1
-        expect spread(edit unpacked, invoice, limits) fails refusal
+        expect spread(edit unpacked, invoice, rules) fails refusal
         continue
       }
     }
 
-    spread(edit unpacked, invoice, limits)
+    spread(edit unpacked, invoice, rules)
     expect unpacked == expected
   }
 

@@ -52,21 +52,21 @@ test "a price is caught if it's too far off, or has too many decimals" {
   entry.lines[0].unit_price = each(9.98, 10.02)
   expect entry.is_within_limits(example_rules())
   entry.lines[0].unit_price = each(9.97, 10.03, 10.001)
-  var limits = example_rules()
-  limits.allowed.line_total = 1
-  expect not entry.is_within_limits(limits)
+  var rules = example_rules()
+  rules.allowed.line_total = 1
+  expect not entry.is_within_limits(rules)
 }
 
 test "a total that's too far off is caught" {
-  var entry = rice(), limits = example_rules()
+  var entry = rice(), rules = example_rules()
   entry.lines[0].unit_price = each(9.98, 10.02)
-  limits.allowed.line_total = 0.03
-  expect not entry.is_within_limits(limits)
+  rules.allowed.line_total = 0.03
+  expect not entry.is_within_limits(rules)
 }
 
 test "no limit lets a free case be charged for, or a rate be changed" {
-  var entry = rice(), limits = example_rules()
-  limits.allowed.line_total = 100
+  var entry = rice(), rules = example_rules()
+  rules.allowed.line_total = 100
   if each(true, false) { entry.item.is_free = true } else { entry.lines[0].rates.iva = 0.16 }
-  expect not entry.is_within_limits(limits)
+  expect not entry.is_within_limits(rules)
 }

@@ -7,17 +7,17 @@ import ./rules { Rules }
 import ./runs { goods, invoice_text, line_text, run }
 import ./samples { describe, example_rules, given, invoice_of, sold }
 
-fn joined_layout(invoice: Invoice, limits: Rules) -> Layout {
-  pieces = layout.pieces_of(conversion.convert(invoice, limits))
-  Layout.of(pieces, places(pieces, invoice, limits.rounding))
+fn joined_layout(invoice: Invoice, rules: Rules) -> Layout {
+  pieces = layout.pieces_of(conversion.convert(invoice, rules))
+  Layout.of(pieces, places(pieces, invoice, rules.rounding))
 }
 
 fn rows_for(
   lines: [old_system.Line],
   discounts: [Discount] = [],
-  limits: Rules = example_rules(),
+  rules: Rules = example_rules(),
 ) -> List<Text> {
-  joined_layout(invoice_of(lines, discounts), limits).rows
+  joined_layout(invoice_of(lines, discounts), rules).rows
     .map(row => "{row.sku} {describe([row.line])}")
 }
 
@@ -26,15 +26,15 @@ test "rows stay apart if their tax would round another way, unless it's rounded 
   lines = [sold(1, "JABON", 98.99), sold(1, "JABON", 98.99), sold(1, "VASOS", 99.01)]
   expect rows_for(lines) == ["JABON 1 x 85.34", "JABON 1 x 85.34", "VASOS 1 x 85.35"]
 
-  var limits = example_rules()
-  limits.rounding.tax = :per_invoice
-  expect rows_for(lines, limits: limits) == ["JABON 2 x 85.34", "VASOS 1 x 85.35"]
+  var rules = example_rules()
+  rules.rounding.tax = :per_invoice
+  expect rows_for(lines, rules: rules) == ["JABON 2 x 85.34", "VASOS 1 x 85.35"]
 }
 
 test "weights stay apart if their amount would round another way" {
-  var limits = example_rules()
-  limits.rounding.tax = each(:per_line, :per_invoice)
-  expect rows_for(List.filled(2, sold(0.125, "QUESO", 189.96)), limits: limits)
+  var rules = example_rules()
+  rules.rounding.tax = each(:per_line, :per_invoice)
+  expect rows_for(List.filled(2, sold(0.125, "QUESO", 189.96)), rules: rules)
     == ["QUESO 0.125 x 189.96", "QUESO 0.125 x 189.96"]
 }
 
@@ -50,11 +50,11 @@ test "a row that can't be joined doesn't hold up the others, and may be joined l
 }
 
 test "three rows become one, though no two of them could" {
-  var limits = example_rules()
-  limits.rounding.price_decimals = 4
+  var rules = example_rules()
+  rules.rounding.price_decimals = 4
   lines = [sold(5, "CERVEZA", 28.53), sold(6, "CERVEZA", 28.53), sold(20, "CERVEZA", 28.53)]
-  expect rows_for(lines, limits: limits) == ["CERVEZA 31 x 19.4426"]
-  expect rows_for(each(lines[..2], lines[1..], [lines[0], lines[2]]), limits: limits).size == 2
+  expect rows_for(lines, rules: rules) == ["CERVEZA 31 x 19.4426"]
+  expect rows_for(each(lines[..2], lines[1..], [lines[0], lines[2]]), rules: rules).size == 2
 }
 
 test "free cases are joined to each other, and not to what was paid for" {
@@ -133,11 +133,11 @@ test "every row passes the checks, and no two that are left would as one" (
 ) {
   set_time_limit(120s)
   var rng = random.new(seed)
-  limits = Rules { ..example_rules(), rounding }
+  rules = Rules { ..example_rules(), rounding }
   invoice = draw_invoice(edit rng)
-  if not (conversion.convert(invoice, limits) succeeds) { return }
+  if not (conversion.convert(invoice, rules) succeeds) { return }
 
-  rows = joined_layout(invoice, limits).rows
+  rows = joined_layout(invoice, rules).rows
   for at, row in rows {
     expect row.is_faithful(invoice, rounding)
     for other in rows[..at] {

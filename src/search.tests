@@ -7,7 +7,7 @@ import ./entry { Entry }
 import ./money { Measure, Quantity, UnitPrice }
 import ./new_system { Rounding, TaxRounding }
 import ./old_system { Discount, Invoice }
-import ./rules { Allowed, Part, Product }
+import ./rules { Allowed, Part, Parts, Product }
 import ./samples { example_rules, first_parts, invoice_of, sold }
 
 // Returns every way to write `quantity` units as exactly `count` lines.
@@ -33,12 +33,12 @@ fn every_division(
   divisions
 }
 
-fn nearest_price(item: Item, limits: Rules) -> UnitPrice {
+fn nearest_price(item: Item, rules: Rules) -> UnitPrice {
   if item.old_price is some(price) {
-    return item.product.rates.pretax_price(price, 1, limits.rounding)
+    return item.product.rates.pretax_price(price, 1, rules.rounding)
   }
 
-  item.product.rates.pretax_price(item.listed, item.quantity, limits.rounding)
+  item.product.rates.pretax_price(item.listed, item.quantity, rules.rounding)
 }
 
 // README.md's bound on the prices of a split line: all but one of its parts have at most half of
@@ -56,23 +56,23 @@ fn is_within_bounds(lines: [Line], nearest: UnitPrice, rounding: Rounding) -> Bo
 }
 
 // Returns every allowed pricing of up to `most_lines` lines, which share the discount by amount.
-fn every_pricing(item: Item, limits: Rules, most_lines: Int) -> List<Entry> {
+fn every_pricing(item: Item, rules: Rules, most_lines: Int) -> List<Entry> {
   rates = item.product.rates
-  mode = limits.rounding.mode
-  nearest = nearest_price(item, limits)
+  mode = rules.rounding.mode
+  nearest = nearest_price(item, rules)
   if item.is_free or (item.paid() == 0 and item.listed > 0) {
     line = Line { quantity: item.quantity, unit_price: nearest, rates }
     return [Entry { item, lines: [Line { ..line, discount: line.amount(mode) }] }]
   }
 
-  step = limits.rounding.price_step()
-  reach = limits.allowed.unit_price.units / step.units
+  step = rules.rounding.price_step()
+  reach = rules.allowed.unit_price.units / step.units
   prices =
     List.filled_by(2 * reach + 1, at => nearest + step * (at - reach)).filter(price => price >= 0)
   var pricings = List<Entry>()
   for count in 1..=most_lines {
     for lines in every_division(item.quantity, count, prices, rates) {
-      if not is_within_bounds(lines, nearest, limits.rounding) { continue }
+      if not is_within_bounds(lines, nearest, rules.rounding) { continue }
       for direction in [Round.floor, :ceiling] {
         discount = rates.pretax_amount(item.discount(), direction)
         amounts = lines.map(line => line.amount(mode).units)
@@ -83,7 +83,7 @@ fn every_pricing(item: Item, limits: Rules, most_lines: Int) -> List<Entry> {
           lines: List.filled_by(count, at => Line { ..lines[at], discount: shares[at] }),
         }
 
-        if pricing.is_faithful(limits) { pricings.push(pricing) }
+        if pricing.is_faithful(rules) { pricings.push(pricing) }
       }
     }
   }
@@ -93,36 +93,34 @@ fn every_pricing(item: Item, limits: Rules, most_lines: Int) -> List<Entry> {
 
 // README.md's order of preference: splits, then centavos moved, then distance from the nearest
 // price.
-fn cost_of(entries: [Entry], limits: Rules) -> (Int, Money, UnitPrice) {
+fn cost_of(entries: [Entry], rules: Rules) -> (Int, Money, UnitPrice) {
   (
     entries.sum(each => each.lines.size - 1),
-    entries.sum(each => (each.charge(limits.rounding).gross() - each.item.paid()).abs()),
+    entries.sum(each => (each.charge(rules.rounding).gross() - each.item.paid()).abs()),
     entries.sum(
-      each => each.lines.sum(line => (line.unit_price - nearest_price(each.item, limits)).abs())
+      each => each.lines.sum(line => (line.unit_price - nearest_price(each.item, rules)).abs())
     ),
   )
 }
 
 // Returns the best of all the conversions that come to the invoice's total.
-fn best_match(invoice: Invoice, limits: Rules, most_lines: Int) -> List<Entry>? {
-  var unpacked = items.unpack(invoice, limits)
-  discounts.spread(edit unpacked, invoice, limits)
+fn best_match(invoice: Invoice, rules: Rules, most_lines: Int) -> List<Entry>? {
+  var unpacked = items.unpack(invoice, rules)
+  discounts.spread(edit unpacked, invoice, rules)
   var conversions: List<List<Entry>> = [[]]
   for item in unpacked {
     // Pricings that are charged the same can stand in for each other, so only the best is kept.
     var best = Map<new_system.Totals, Entry>()
-    for pricing in every_pricing(item, limits, most_lines) {
-      edit kept = best.get_or_insert(pricing.charge(limits.rounding), pricing)
-      if cost_of([pricing], limits) < cost_of([kept], limits) { kept = pricing }
+    for pricing in every_pricing(item, rules, most_lines) {
+      edit kept = best.get_or_insert(pricing.charge(rules.rounding), pricing)
+      if cost_of([pricing], rules) < cost_of([kept], rules) { kept = pricing }
     }
 
     conversions = conversions.flat_map(start => best.values().map(pricing => start + [pricing]))
   }
 
-  conversions.retain(
-    entries => entry.recalculate(entries, limits.rounding).gross() == invoice.total
-  )
-  conversions.min_by(entries => cost_of(entries, limits))
+  conversions.retain(entries => entry.recalculate(entries, rules.rounding).gross() == invoice.total)
+  conversions.min_by(entries => cost_of(entries, rules))
 }
 
 const usual_rates: List<Rates> = [
@@ -159,7 +157,7 @@ fn draw_quantity(edit rng: random.Rng, most: Int, is_weighed: Bool) -> Quantity 
 fn draw_rules(edit rng: random.Rng, tax: TaxRounding, scope: Scope) -> Rules {
   pooled = usual_rates[rng.below(usual_rates.size)]
   other = usual_rates[rng.below(usual_rates.size)]
-  var catalog = Map<Text, rules.Parts>()
+  var catalog = Map<Text, Parts>()
   for (sku, rates) in [("A", pooled), ("B", pooled), ("C", other)] {
     quantity_decimals = if scope.is_weighed { 3 } else { 0 }
     product = Product { sku, rates, is_discountable: sku != "B", quantity_decimals }
@@ -193,13 +191,13 @@ fn draw_line(edit rng: random.Rng, sku: Str, scope: Scope) -> old_system.Line {
   line
 }
 
-fn draw_invoice(edit rng: random.Rng, limits: Rules, scope: Scope) -> Invoice {
+fn draw_invoice(edit rng: random.Rng, rules: Rules, scope: Scope) -> Invoice {
   lines = List.filled_by(1 + rng.below(scope.old_lines), at => {
     sku = ["A", "B", "C", "AC"][rng.below(if at == 0 { 4 } else { 3 })]
     draw_line(edit rng, sku, scope)
   })
 
-  unpacked = items.unpack(invoice_of(lines), limits)
+  unpacked = items.unpack(invoice_of(lines), rules)
   room = unpacked.filter(item => item.product.is_discountable).sum(item => item.paid())
   amount = if rng.below(2) == 0 { 0 } else { rng.below(room.units + 1) }
   invoice_of(lines, [Discount { name: "a", amount: Money.units(amount) }])
@@ -210,18 +208,18 @@ fn compare_with_brute_force(seed: u32, counted: Scope) {
   var rng = random.new(seed)
   for (tax, is_weighed) in TaxRounding.all.flat_map(tax => [(tax, false), (tax, true)]) {
     scope = Scope { ..counted, is_weighed }
-    limits = draw_rules(edit rng, tax, scope)
-    invoice = draw_invoice(edit rng, limits, scope)
-    least = best_match(invoice, limits, scope.most_lines).map(best => cost_of(best, limits))
-    found = conversion.convert(invoice, limits) catch refusal {
+    rules = draw_rules(edit rng, tax, scope)
+    invoice = draw_invoice(edit rng, rules, scope)
+    least = best_match(invoice, rules, scope.most_lines).map(best => cost_of(best, rules))
+    found = conversion.convert(invoice, rules) catch refusal {
       expect least is none and refusal is :no_match(_) | :no_price(..) | :not_at_nothing(..)
       continue
     }
 
     if found.all(each => each.lines.size <= scope.most_lines) {
-      expect least == cost_of(found, limits)
+      expect least == cost_of(found, rules)
     } else if least is some(cost) {
-      expect cost_of(found, limits) <= cost  // It used more lines than brute force tried.
+      expect cost_of(found, rules) <= cost  // It used more lines than brute force tried.
     }
   }
 }
@@ -280,21 +278,21 @@ test "so is a weighed line" (seed: u32) {
 
 fn compare_one_line(seed: u32, scope: Scope) {
   var rng = random.new(seed)
-  limits = draw_rules(edit rng, :per_line, scope)
-  invoice = draw_invoice(edit rng, limits, scope)
-  var unpacked = items.unpack(invoice, limits)
-  discounts.spread(edit unpacked, invoice, limits)
+  rules = draw_rules(edit rng, :per_line, scope)
+  invoice = draw_invoice(edit rng, rules, scope)
+  var unpacked = items.unpack(invoice, rules)
+  discounts.spread(edit unpacked, invoice, rules)
   item = unpacked[0]
-  offered = candidates.for_item(item, limits).map(way => Entry { item, lines: way.lines })
-  expect least_costs(offered, limits)
-    == least_costs(every_pricing(item, limits, scope.most_lines), limits)
+  offered = candidates.for_item(item, rules).map(way => Entry { item, lines: way.lines })
+  expect least_costs(offered, rules)
+    == least_costs(every_pricing(item, rules, scope.most_lines), rules)
 }
 
-fn least_costs(pricings: [Entry], limits: Rules) -> Map<Money, (Int, Money, UnitPrice)> {
+fn least_costs(pricings: [Entry], rules: Rules) -> Map<Money, (Int, Money, UnitPrice)> {
   var by_total = Map<Money, (Int, Money, UnitPrice)>()
   for pricing in pricings {
-    cost = cost_of([pricing], limits)
-    edit least = by_total.get_or_insert(pricing.charge(limits.rounding).gross(), cost)
+    cost = cost_of([pricing], rules)
+    edit least = by_total.get_or_insert(pricing.charge(rules.rounding).gross(), cost)
     if cost < least { least = cost }
   }
 
@@ -302,18 +300,18 @@ fn least_costs(pricings: [Entry], limits: Rules) -> Map<Money, (Int, Money, Unit
 }
 
 test "a long pool is matched, though its lines' rounding adds up to over five pesos" {
-  var limits = example_rules()
-  limits.rounding.tax = :per_invoice
-  expect conversion.convert(invoice_of(List.filled(1500, sold(1, "JABON", 99))), limits) succeeds
+  var rules = example_rules()
+  rules.rounding.tax = :per_invoice
+  expect conversion.convert(invoice_of(List.filled(1500, sold(1, "JABON", 99))), rules) succeeds
 }
 
 test "one pool can make up what another is far short of" {
-  var limits = example_rules()
-  limits.rounding.tax = :per_invoice
-  limits.allowed.unit_price = 0
+  var rules = example_rules()
+  rules.rounding.tax = :per_invoice
+  rules.allowed.unit_price = 0
 
   // The soap comes to 9899.44, and the chips to 127.56.
   lines = List.filled(100, sold(1, "JABON", 99)) + List.filled(127, sold(1, "PAPAS", 1))
-  expect conversion.convert(invoice_of(lines), limits) succeeds
-  expect conversion.convert(invoice_of(lines[2..]), limits) fails :no_match(_)
+  expect conversion.convert(invoice_of(lines), rules) succeeds
+  expect conversion.convert(invoice_of(lines[2..]), rules) fails :no_match(_)
 }
