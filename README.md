@@ -158,9 +158,12 @@ a number or a phone number. The full-width forms of those signs count too. Insid
 a `'` after a comma, a semicolon, a tab, a line break or an opening quote, where a spreadsheet might
 start a new cell, even if it has one there already. import.csv has no marks.
 
-An id gets the mark for no other reason, so `E1234`, `00123` and `'A-1` read the same in all three files,
-and `=1+1` is `'=1+1` in the clerks' two. A spreadsheet may still show `00123` as 123, unless that column
-is opened as text. A product code, a note or a reason also gets the mark if a spreadsheet would change it,
+So the id `=1+1` is `'=1+1` in the clerks' two files. An id also gets a mark before `sep=` where a
+spreadsheet might start a new cell inside it, as in `T;'sep=12`. One with a mark inside may get another in
+front if it starts with `'` or `sep=`. Any other id, such as `E1234`, `00123` or `'A-1`, reads the same in
+all three files. A spreadsheet may still show `00123` as 123, unless that column is opened as text.
+
+A product code, a note or a reason also gets the mark if a spreadsheet would change it,
 as it would `007`, `1E5` or `TRUE`, or if it starts with a `'` that could be taken for one.
 
 ## What's proved

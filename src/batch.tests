@@ -15,6 +15,14 @@ test "an invoice that's set aside is explained and kept, and the rest go on" {
   ]
 }
 
+test "with no invoices, the CSV files have only their headings" {
+  results = run("\n")
+  expect (results.accepted, results.set_aside) == (0, 0) and results.originals == ""
+  for file in [results.imported, results.account, results.reasons] {
+    expect file.headings.has("invoice") and file.rows.is_empty()
+  }
+}
+
 type Kind = matched | unmatched | negative | garbled | blank
 data InputLine { id: Id, kind: Kind }
 type InputLines = List<InputLine> where it.size <= 8

@@ -92,6 +92,11 @@ test "a line is split only if moving centavos isn't enough" {
   expect converted(invoice, rules) == ["JABON 28 x 8.62, 2 x 8.63", "ARROZ 1 x 30"]
 }
 
+test "a line is split in three if two parts can't reach its total" {
+  expect converted(invoice_of([sold(100, "JABON", 10)]), example_rules())
+    == ["JABON 86 x 8.62, 7 x 8.62, 7 x 8.63"]
+}
+
 test "when tax is rounded per invoice, lines with the same rates are matched together" {
   // By themselves, these lines are each 86.21 + 13.79. Taxed together they'd come to 300.01.
   invoice = invoice_of(List.filled(3, sold(1, "JABON", 100)))

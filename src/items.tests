@@ -1,3 +1,4 @@
+import ./runs { invoice_text, line_text, run }
 import ./samples { example_rules, given, invoice_of, sold }
 
 fn unpacked(lines: [old_system.Line]) -> List<Text> {
@@ -72,4 +73,18 @@ test "what's too large to calculate is refused" {
   expect unpacked([given(trillion, "JABON", 1_000_000_000_000)]) fails :too_large
   expect unpacked([given(trillion, "JABON", 1), sold(1, "ARROZ", 0.01)]) fails :too_large
   expect unpacked([sold(trillion, "FIESTA", 0.01)]) fails :too_large
+}
+
+test "a clerk is told of a centavo over a trillion pesos, and of an unknown code" {
+  trillion = "1000000000000.00"
+  over = [line_text("1", "ARROZ", trillion, `,"free":true`), line_text("1", "ARROZ", "0.01")]
+  input = invoice_text("T-7", [line_text("1", "ARROZ", trillion)], trillion)
+    + invoice_text("T-8", over, "0.01")
+    + invoice_text("T-9", [line_text("1", "jabon", "116.00")], "116.00")
+  results = run(input)
+  expect results.imported.cells("invoice") == ["T-7"]
+  expect results.reasons.cells("invoice reason") == [
+    "T-8 | it lists over a trillion pesos, or over a trillion units on one line",
+    "T-9 | jabon isn't a product or a bundle in the rules",
+  ]
 }

@@ -38,6 +38,10 @@ test "weights stay apart if their amount would round another way" {
     == ["QUESO 0.125 x 189.96", "QUESO 0.125 x 189.96"]
 }
 
+test "lines with one old price stay apart if they get different new ones" {
+  expect rows_for(List.filled(2, sold(1, "JABON", 99))) == ["JABON 1 x 85.34", "JABON 1 x 85.35"]
+}
+
 test "a line that was split at one price isn't put back together" {
   expect rows_for([sold(2, "JABON", 49.50)]) == ["JABON 1 x 42.67", "JABON 1 x 42.67"]
 }
@@ -241,5 +245,24 @@ test "each part of a split line has its own row in the note" {
   expect results.account.cells("note") == [
     "new line 1 is shared and includes 28 at 8.62, new line 2 is shared and includes 2 at 8.63",
     "new line 1 is shared and includes 2 at 8.62, new line 2 is shared and includes 23 at 8.63",
+  ]
+}
+
+test "free cases get a row of their own, and so does a line of 0.00 beside a discount" {
+  rice = [
+    line_text("10", "ARROZ", "30.00"),
+    line_text("1", "ARROZ", "30.00", `,"free":true`),
+    line_text("5", "ARROZ", "30.00"),
+    line_text("2", "ARROZ", "30.00", `,"free":true`),
+  ]
+  cheese = [line_text("0.001", "QUESO", "4.00"), line_text("1", "QUESO", "4.00")]
+  input = invoice_text("T-5", rice[..] + cheese, "454.00")
+    + invoice_text("T-6", cheese, "3.00", `,"discounts":[{"name":"pronto pago","amount":1.00}]`)
+  expect run(input, join: true).imported.cells(goods) == [
+    "T-5 | ARROZ | 15 | 30.00 | 0.00",
+    "T-5 | ARROZ | 3 | 30.00 | 90.00",
+    "T-5 | QUESO | 1.001 | 4.00 | 0.00",
+    "T-6 | QUESO | 0.001 | 4.00 | 0.00",
+    "T-6 | QUESO | 1 | 4.00 | 1.00",
   ]
 }

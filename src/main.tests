@@ -5,6 +5,7 @@ import server/scenarios {
   run_command, set_disk_fault, start_command, wait, write_file,
 }
 import unix
+import ./runs { one_soap }
 import ./samples { rules_text }
 
 const invoices: [u8] = embed "../example/invoices.jsonl"
@@ -60,6 +61,18 @@ test "the exit code is 0 if nothing is set aside" with scenarios {
   with_tool(() => {
     expect run_command("- --rules rules --out out", input: input)
       == CommandResult { stdout: "{accepted} accepted, 0 set aside\n" }
+  })
+}
+
+test "standard input may have a byte-order mark, CR LF and a blank line" with scenarios {
+  input = "\u{feff}{one_soap("T-1", "116.00")}\n{one_soap("T-2", "99.00")}".replace("\n", "\r\n")
+  with_tool(() => {
+    expect run_command("- --rules rules --out out", input: input)
+      == CommandResult { exit_code: 1, stdout: "1 accepted, 1 set aside\n" }
+    expect read_file("out/import.csv") is some(imported) and imported.lines()[1].starts_with("T-1,")
+    expect read_file("out/set-aside.csv") is some(reasons)
+      and reasons.lines()[1..]
+        == ["3,T-2,no prices within the allowed adjustment were found that come to 99.00"]
   })
 }
 

@@ -59,6 +59,21 @@ test "a signed number has no mark, and a formula after a separator has its own" 
   expect readings_of(id) == [id, shown, shown]
 }
 
+test "an id gets a mark before sep= only where a new cell might start inside it" {
+  (id, shown) = each(("T;sep=12", "T;'sep=12"), ("T,SEP=1", "T,'SEP=1"), ("sep=12", "sep=12"))
+  expect readings_of(id) == [id, shown, shown]
+}
+
+test "an id that starts with ' or sep= gets a mark in front only if it has one inside" {
+  (id, shown) = each(
+    ("'T-10", "'T-10"),
+    ("T;=11", "T;'=11"),
+    ("'T;=11", "''T;'=11"),
+    ("sep=1;=2", "'sep=1;'=2"),
+  )
+  expect readings_of(id) == [id, shown, shown]
+}
+
 test "the other columns keep their marks" {
   var rules = example_rules()
   rules.catalog["007"] = rules.catalog["JABON"]
