@@ -28,10 +28,6 @@ pub data Row {
 
 pub Row is csv.Csv
 
-// The columns as far as `quantity`. A sheet for people would otherwise put a ' before the id 00123,
-// which a clerk then couldn't look up, and before 2.5, which a spreadsheet couldn't add up.
-pub const first_columns: List<csv.ColumnFormat> = [:general, :general, :words, :words, :general]
-
 pub spec fn Row.adds_up(self) -> Bool {
   @listed - @free - @discount == @paid
     and @paid + @moved == @new_total

@@ -5,7 +5,7 @@ import csv
 import ./accepted
 import ./account
 import ./import_file
-import ./records { IdKey, Record, are_in_order, byte_order_mark, key_of, records_in }
+import ./records { IdKey, Record, are_in_order, key_of, records_in }
 import ./refusal { Refusal }
 import ./rules { Rules }
 import ./sheet { Sheet }
@@ -16,9 +16,9 @@ pub data Outcome { accepted: Int, set_aside: Int, files: List<OutputFile> }
 data SetAsideRow is csv.Csv { input_line: Int, invoice: Text?, reason: Text }
 
 type Outputs {
-  imported: Sheet<import_file.Row> = sheet.start(csv.Writer.for_programs(',')),
-  account: Sheet<account.Row> = sheet.start(csv.Writer.for_people(',', account.first_columns)),
-  reasons: Sheet<SetAsideRow> = sheet.start(csv.Writer.for_people(',', [:general, :general])),
+  imported: Sheet<import_file.Row> = sheet.for_import(),
+  account: Sheet<account.Row> = sheet.for_clerks(),
+  reasons: Sheet<SetAsideRow> = sheet.for_clerks(),
   originals: List<u8> = [],
   set_aside_count: Int = 0,
 }
@@ -190,13 +190,9 @@ fn Outputs.set_aside(edit self, record: Record, refusal: Refusal) {
 
 fn Outputs.into_files(take self) -> List<OutputFile> {
   [
-    OutputFile { name: "import.csv", contents: @imported.into_text().into_bytes() },
-    OutputFile { name: "account.csv", contents: for_clerks(@account.into_text(), id_column: 0) },
-    OutputFile { name: "set-aside.csv", contents: for_clerks(@reasons.into_text(), id_column: 1) },
+    OutputFile { name: "import.csv", contents: @imported.into_bytes() },
+    OutputFile { name: "account.csv", contents: @account.into_bytes() },
+    OutputFile { name: "set-aside.csv", contents: @reasons.into_bytes() },
     OutputFile { name: "set-aside.jsonl", contents: @originals },
   ]
-}
-
-fn for_clerks(text: Str, id_column: Size) -> List<u8> {
-  concat([byte_order_mark, sheet.with_only_formulas_marked(text, id_column)])
 }

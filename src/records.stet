@@ -3,8 +3,8 @@ import ./damaged_line
 import ./old_system { Invoice }
 import ./refusal { Refusal }
 
-// Excel needs this at the start of a file, or it garbles accents.
-pub const byte_order_mark = "\u{feff}"
+// Some programs put this at the start of a file. It's no part of the first invoice.
+const byte_order_mark = "\u{feff}"
 
 pub type Contents = invoice(Invoice) | unreadable(Refusal)
 

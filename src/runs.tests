@@ -56,7 +56,7 @@ pub fn run(input: [u8], rules: Rules = example_rules(), join: Bool = false) -> R
   }
 }
 
-fn CsvFile.of(text: Str) -> CsvFile {
+pub fn CsvFile.of(text: Str) -> CsvFile {
   var reader = csv.named_reader(text, ',')
   rows = reader.read_all()
   CsvFile { text, headings: reader.names, rows }

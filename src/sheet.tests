@@ -1,6 +1,7 @@
 // Which cells of the clerks' files get a ' in front.
 import json
-import ./runs { one_soap, run }
+import ./account
+import ./runs { CsvFile, one_soap, run }
 import ./samples { example_rules }
 
 test "a spreadsheet can't run an id as a formula" {
@@ -79,4 +80,26 @@ test "the other columns keep their marks" {
   rules.catalog["007"] = rules.catalog["JABON"]
   input = one_soap("A\\n", "116") + one_soap("'007", "116").replace("JABON", "007")
   expect run(input, rules).account.cells("invoice old_line old_sku")[1] == "'007 | 1 | '007"
+}
+
+// The formats go by heading, so a field that's renamed would otherwise lose its marks unseen.
+test "a spreadsheet is kept from changing codes and notes, but not ids or quantities" {
+  var account_sheet = for_clerks<account.Row>()
+  account_sheet.add([
+    account.Row {
+      invoice: "007",
+      old_sku: "007",
+      sku: "007",
+      quantity: "2.5",
+      note: "007",
+      moved: -0.01,
+      new_total: 0,
+      net: 0,
+      ieps: 0,
+      iva: 0,
+    },
+  ])
+  file = CsvFile.of(account_sheet.into_bytes().utf8_lossy())
+  expect file.cells("old_sku sku note") == ["'007 | '007 | '007"]
+  expect file.cells("invoice quantity moved") == ["007 | 2.5 | -0.01"]
 }
