@@ -57,15 +57,20 @@ pub fn reach(rules: Rules) -> Amount { min(rules.allowed.line_total, max_move) }
 // Returns the best candidate for each total that the item can be brought to.
 pub fn for_item(item: Item, rules: Rules) -> List<Candidate> {
   target = Target.of(item, rules)
-  if item.is_free_case() { return [target.given_away()] }
-  if target.paid == 0 { return [target.at_nothing() else return []] }
+  match item.kind() {
+    :marked_free | :used_up => [target.given_away()]
+    :zero_line => if target.at_nothing() is some(only) { [only] } else { [] }
+    :paid_for => target.best_for_each_total()
+  }
+}
 
+fn Target.best_for_each_total(self) -> List<Candidate> {
   // What was paid for may not become free.
-  lowest = max(target.paid - target.allowed.line_total, 0.01)
-  highest = target.paid + target.allowed.line_total
+  lowest = max(@paid - @allowed.line_total, 0.01)
+  highest = @paid + @allowed.line_total
   var found = List<Candidate>()
   for centavos in lowest.units..=highest.units {
-    if target.best_for(Money.units(centavos)) is some(best) { found.push(best) }
+    if @best_for(Money.units(centavos)) is some(best) { found.push(best) }
   }
 
   found

@@ -16,6 +16,7 @@ pub spec fn is_excluded(item: Item, invoice: Invoice, index: Int) -> Bool {
   line = invoice.lines.get(item.old_line) else return true
   discount = invoice.discounts.get(index) else return true
   line.free
+    or (not item.is_free and item.listed == 0)
     or not item.product.is_discountable
     or (discount.only is some(skus) and not skus.has(line.sku))
 }
@@ -220,7 +221,7 @@ fn spread_in_order(before: [Item], invoice: Invoice, order: [Int], rules: Rules)
 
 pub fn qualifies(item: Item, invoice: Invoice, discount: Discount) -> Bool {
   line = invoice.lines[item.old_line]
-  if line.free or not item.product.is_discountable { return false }
+  if line.free or item.is_zero_line() or not item.product.is_discountable { return false }
   skus = discount.only else return true
   skus.has(line.sku)
 }

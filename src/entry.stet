@@ -55,10 +55,16 @@ pub fn Entry.has_no_crumbs(self) -> Bool {
     and (@lines.size == 1 or @lines.all(line => line.quantity >= 1))
 }
 
-// A free case is discounted in full. Anything else keeps its own discount, without the tax.
+// A free case, or a line that discounts used up, is discounted in full. A line of 0.00 has no
+// discount, and any other has its own share without the tax.
 pub fn Entry.keeps_discount(self, mode: Round) -> Bool {
+  // The search goes by `kind` too, so these claims tell the kinds apart without it.
   claim if result and not @item.is_free and @item.centavos_paid() != 0 { @passes_on_discount() }
   claim if result and @item.is_free {
+    every line in @lines { formulas.net(line, mode) == 0 }
+  }
+
+  claim if result and @item.listed > 0 and @item.centavos_paid() == 0 {
     every line in @lines { formulas.net(line, mode) == 0 }
   }
 
@@ -66,12 +72,15 @@ pub fn Entry.keeps_discount(self, mode: Round) -> Bool {
     every line in @lines { line.discount == 0 }
   }
 
-  if not @lines.all(line => 0 <= line.discount <= line.amount(mode)) { return false }
-  if not @item.is_free and @item.shares.is_empty() { return @lines.all(line => line.discount == 0) }
-  if not @item.is_free and @item.listed == 0 { return false }
-  if @item.paid() == 0 { return @lines.all(line => line.net(mode) == 0) }
-  if @item.is_free { return false }
+  @lines.all(line => 0 <= line.discount <= line.amount(mode)) and match @item.kind() {
+    :marked_free | :used_up => @item.paid() == 0 and @lines.all(line => line.net(mode) == 0)
+    :zero_line => @item.shares.is_empty() and @lines.all(line => line.discount == 0)
+    :paid_for => @has_share_without_tax()
+  }
+}
 
+// It may be rounded either way.
+fn Entry.has_share_without_tax(self) -> Bool {
   rates = @item.product.rates
   rates.pretax_amount(@item.discount(), :floor)
     <= @lines.sum(line => line.discount)

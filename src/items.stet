@@ -10,7 +10,7 @@ pub data Item {
   old_line: Size,  // the index of the line that it came from
   product: Product,
   quantity: Quantity,
-  listed: Money,  // its part of that line's amount, including tax and before any discount
+  listed: Amount,  // its part of that line's amount, including tax and before any discount
   old_price: Amount? = none,  // of one unit or kilo, unless it's in a bundle
   is_free: Bool = false,
   shares: List<Share> = [],
@@ -18,6 +18,29 @@ pub data Item {
 
 // An item's part of one of the invoice's discounts, which is given by its index.
 pub data Share { discount: Size, amount: Money }
+
+// What an item cost the customer, which decides how it's priced and what discount it carries.
+pub type Kind =
+  | marked_free
+  | zero_line  // a line of 0.00 that isn't marked free
+  | used_up    // discounts took all that there was to pay
+  | paid_for
+
+pub fn Item.kind(self) -> Kind {
+  if @is_free { return :marked_free }
+  if @is_zero_line() { return :zero_line }
+  if @paid() == 0 { :used_up } else { :paid_for }
+}
+
+// Unlike `kind`, this doesn't add up the shares, so it's cheap to ask for each discount.
+pub fn Item.is_zero_line(self) -> Bool { not @is_free and @listed == 0 }
+
+// A free case keeps its price, and is discounted in full.
+pub fn Item.is_free_case(self) -> Bool {
+  claim result == (@is_free or (@listed > 0 and @centavos_paid() == 0))
+
+  @kind() is :marked_free | :used_up
+}
 
 pub fn Item.discount(self) -> Money { @shares.sum(share => share.amount) }
 
@@ -50,9 +73,6 @@ pub spec fn Item.millionths_nearest(self, rounding: Rounding) -> Int {
     none => formulas.nearest_price(@listed.units, @quantity, @product.rates, rounding)
   }
 }
-
-// Whether it's marked free, or discounts used it up. A line of 0.00 has nothing to use up.
-pub fn Item.is_free_case(self) -> Bool { @is_free or (@listed > 0 and @paid() == 0) }
 
 // Whether its share of a bundle is over a trillion pesos a kilo, which no line's price may be.
 pub fn Item.is_too_dear(self) -> Bool {

@@ -23,6 +23,19 @@ test "all of a free bundle is free" {
     == ["0: 12 CERVEZA 6.00 free", "0: 3 PAPAS 3.00 free", "0: 1 VASOS 1.00 free"]
 }
 
+test "an item is marked free, a line of 0.00, used up or paid for" {
+  (line, discount, kind): (old_system.Line, Money, Kind) = each(
+    (given(1, "QUESO", 4), 0, :marked_free),
+    (given(0.001, "QUESO", 4), 0, :marked_free),
+    (sold(0.001, "QUESO", 4), 0, :zero_line),
+    (sold(1, "QUESO", 4), 4, :used_up),
+    (sold(1, "QUESO", 4), 3.99, :paid_for),
+  )
+  var item = copy unpack(invoice_of([line]), example_rules())[0]
+  if discount > 0 { item.shares.push(Share { discount: 0, amount: discount }) }
+  expect item.kind() == kind
+}
+
 test "an unknown code is refused" {
   expect unpacked([sold(1, "jabon", 10)]) fails :unknown_sku("jabon")
 }

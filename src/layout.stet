@@ -9,9 +9,9 @@ import ./old_system { Invoice }
 // One of an item's new lines.
 pub data Piece { item: Item, line: Line }
 
-// Whether the discount with this index may fall on the piece. None may on a line of 0.00.
+// Whether the discount with this index may fall on the piece.
 pub fn Piece.qualifies(self, invoice: Invoice, index: Size) -> Bool {
-  @item.listed > 0 and discounts.qualifies(@item, invoice, invoice.discounts[index])
+  discounts.qualifies(@item, invoice, invoice.discounts[index])
 }
 
 // Whether it's marked free, or else is over 0.00, and has a share of a discount or qualifies for

@@ -14,7 +14,7 @@ pub fn find_lines(items: [Item], rules: Rules) -> List<List<Line>> {
   ways = items.map(item => candidates.for_item(item, rules))
   if ways.find_where(found => found.is_empty()) is some(at) {
     item = items[at]
-    if item.paid() == 0 { fail Refusal.not_at_nothing(item.old_line, item.product.sku) }
+    if item.is_zero_line() { fail Refusal.not_at_nothing(item.old_line, item.product.sku) }
     fail Refusal.no_price(item.old_line, item.product.sku, item.paid(), candidates.reach(rules))
   }
 
