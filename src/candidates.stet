@@ -2,11 +2,12 @@
 import ./cost { Cost }
 import ./items { Item }
 import ./money {
-  Amount, Measure, Money, Quantity, UnitPrice, billionths_per_centavo, exact_amount, is_whole,
-  units_per_centavo,
+  Amount, Measure, Money, Quantity, UnitPrice, billionths_per_centavo, ceil_div, exact_amount,
+  is_whole, units_per_centavo,
 }
-import ./new_system { Line, Rates, Rounding, Totals }
-import ./rules { Allowed, Rules }
+import ./new_system { Line, Totals }
+import ./rules { Rules }
+import ./unit_prices { Prices }
 
 // The search moves a line no further than this, even if the rules allow it, since its work grows
 // with the square of the distance.
@@ -33,15 +34,12 @@ pub data Candidate { lines: List<Line>, charge: Totals, cost: Cost }
 // What an item's new lines should come close to.
 data Target {
   quantity: Quantity,
-  rates: Rates,
   paid: Money,
-  price: UnitPrice,
+  prices: Prices,
   small_parts: List<Line> = [],
   paired_parts: List<Line> = [],
   split_prices: List<UnitPrice> = [],
   discounts: List<Money>,  // the item's discount without its tax, rounded each way
-  allowed: Allowed,
-  rounding: Rounding,
 }
 
 // The search for one total. `chosen` has the undiscounted lines that are being tried so far.
@@ -56,18 +54,30 @@ pub fn reach(rules: Rules) -> Amount { min(rules.allowed.line_total, max_move) }
 
 // Returns the best candidate for each total that the item can be brought to.
 pub fn for_item(item: Item, rules: Rules) -> List<Candidate> {
-  target = Target.of(item, rules)
+  prices = Prices.of(item, rules)
   match item.kind() {
-    :marked_free | :used_up => [target.given_away()]
-    :zero_line => if target.at_nothing() is some(only) { [only] } else { [] }
-    :paid_for => target.best_for_each_total()
+    :marked_free | :used_up => [discounted_in_full(item.quantity, prices)]
+    :zero_line => if priced_at_nothing(item.quantity, prices) is some(only) { [only] } else { [] }
+    :paid_for => Target.of(item, prices).best_for_each_total(reach(rules))
   }
 }
 
-fn Target.best_for_each_total(self) -> List<Candidate> {
+fn discounted_in_full(quantity: Quantity, prices: Prices) -> Candidate {
+  var line = prices.line(quantity, prices.nearest)
+  line.discount = line.amount(prices.rounding.mode)
+  Candidate { lines: [line], charge: Totals {}, cost: Cost {} }
+}
+
+// A line of 0.00 gets no discount, so its price alone has to leave it at nothing.
+fn priced_at_nothing(quantity: Quantity, prices: Prices) -> Candidate? {
+  line = try prices.line_for(quantity, 0)
+  Candidate { lines: [line], charge: Totals {}, cost: Cost { price_change: prices.change(line) } }
+}
+
+fn Target.best_for_each_total(self, most_moved: Money) -> List<Candidate> {
   // What was paid for may not become free.
-  lowest = max(@paid - @allowed.line_total, 0.01)
-  highest = @paid + @allowed.line_total
+  lowest = max(@paid - most_moved, 0.01)
+  highest = @paid + most_moved
   var found = List<Candidate>()
   for centavos in lowest.units..=highest.units {
     if @best_for(Money.units(centavos)) is some(best) { found.push(best) }
@@ -81,7 +91,7 @@ fn Target.best_for_each_total(self) -> List<Candidate> {
 fn Target.best_for(self, total: Money) -> Candidate? {
   var attempt = Attempt { total }
   for line_count in 1..=@quantity.to_int(:down).clamp(1, 3) {
-    (low, high) = @rates.net_range(total, line_count, @rounding) else continue
+    (low, high) = @prices.rates.net_range(total, line_count, @prices.rounding) else continue
     least = low + @discounts[0]
     most = high + @discounts[@discounts.size - 1]
     parts = if line_count == 3 { @paired_parts } else { @small_parts }
@@ -92,64 +102,16 @@ fn Target.best_for(self, total: Money) -> Candidate? {
   attempt.best
 }
 
-fn Target.of(item: Item, rules: Rules) -> Target {
+fn Target.of(item: Item, prices: Prices) -> Target {
   rates = item.product.rates
   var discounts: List<Money> = [rates.pretax_amount(item.discount(), :floor)]
   discounts.push_unique(rates.pretax_amount(item.discount(), :ceiling))
-  var target = Target {
-    quantity: item.quantity,
-    rates,
-    paid: item.paid(),
-    price: item.nearest_price(rules.rounding),
-    discounts,
-    allowed: Allowed { ..rules.allowed, line_total: reach(rules) },
-    rounding: rules.rounding,
-  }
-
+  var target = Target { quantity: item.quantity, paid: item.paid(), prices, discounts }
   target.small_parts = target.list_small_parts()
   target.paired_parts = target.list_paired_parts()
   target.split_prices = target.list_split_prices()
   target
 }
-
-fn Target.line(self, quantity: Quantity, unit_price: UnitPrice) -> Line {
-  Line { quantity, unit_price, rates: @rates }
-}
-
-fn Target.given_away(self) -> Candidate {
-  var line = @line(@quantity, @price)
-  line.discount = line.amount(@rounding.mode)
-  Candidate { lines: [line], charge: Totals {}, cost: Cost {} }
-}
-
-// A line of 0.00 gets no discount, so its price alone has to leave it at nothing.
-fn Target.at_nothing(self) -> Candidate? {
-  line = try @line_for(@quantity, 0)
-  Candidate { lines: [line], charge: Totals {}, cost: Cost { price_change: @change(line) } }
-}
-
-// Returns the lowest and highest unit prices that are allowed and that the new system can hold.
-fn Target.price_range(self) -> (UnitPrice, UnitPrice) {
-  change = @allowed.unit_price - @allowed.unit_price % @rounding.price_step()
-  (max(@price - change, 0), @price + change)
-}
-
-fn Target.change(self, line: Line) -> UnitPrice { (line.unit_price - @price).abs() }
-
-// Returns the least and the most that the rest can hold before its amounts are rounded, in
-// billionths of a peso.
-fn Rest.unrounded(self, rounding: Rounding) -> (i128, i128) {
-  // With two decimals, a whole quantity's amount is never rounded.
-  is_exact = rounding.price_decimals == 2 and is_whole(@quantity)
-  slack = if is_exact { 0 } else { @line_count * billionths_per_centavo / 2 }
-  (loss, gain) = rounding.error_in_half_centavos()
-  (
-    i128(@least.units) * billionths_per_centavo - gain * slack,
-    i128(@most.units) * billionths_per_centavo + loss * slack,
-  )
-}
-
-fn ceil_div(amount: i128, divisor: i128) -> i128 { -(-amount).floor_div(divisor) }
 
 // Returns none if the part wouldn't leave a unit for each of the other lines, or if it has the
 // fraction and an earlier part took that.
@@ -166,16 +128,16 @@ fn Rest.without(self, part: Line, mode: Round) -> Rest? {
 // one or two, which are worked back from the amount that's left.
 fn Target.complete(self, edit attempt: Attempt, rest: Rest, small_parts: [Line]) {
   // Some price has to change by at least this much.
-  (least, most) = rest.unrounded(@rounding)
-  at_nearest = exact_amount(@price, rest.quantity)
+  (least, most) = @prices.unrounded(rest.quantity, rest.least, rest.most, rest.line_count)
+  at_nearest = exact_amount(@prices.nearest, rest.quantity)
   shortfall = max(max(least - at_nearest, at_nearest - most), 0)
   needed = UnitPrice.units(Int(shortfall / rest.quantity.units))
-  so_far = attempt.chosen.sum(line => @change(line))
-  if needed > @allowed.unit_price or not attempt.would_gain(so_far + needed) { return }
+  so_far = attempt.chosen.sum(line => @prices.change(line))
+  if needed > @prices.leeway or not attempt.would_gain(so_far + needed) { return }
 
   if rest.line_count == 1 {
     for centavos in rest.least.units..=rest.most.units {
-      if @line_for(rest.quantity, Money.units(centavos)) is some(last) {
+      if @prices.line_for(rest.quantity, Money.units(centavos)) is some(last) {
         @try_lines(edit attempt, [last])
       }
     }
@@ -188,8 +150,8 @@ fn Target.complete(self, edit attempt: Attempt, rest: Rest, small_parts: [Line])
   }
 
   for at, part in small_parts {
-    if not attempt.would_gain(so_far + @change(part)) { break }
-    after = rest.without(part, @rounding.mode) else continue
+    if not attempt.would_gain(so_far + @prices.change(part)) { break }
+    after = rest.without(part, @prices.rounding.mode) else continue
     attempt.chosen.push(part)
     @complete(edit attempt, after, small_parts[at..])
     _ = attempt.chosen.pop()
@@ -200,32 +162,6 @@ fn Target.complete(self, edit attempt: Attempt, rest: Rest, small_parts: [Line])
 fn Attempt.would_gain(self, price_change: UnitPrice) -> Bool {
   rival = @best else return true
   price_change < rival.cost.price_change
-}
-
-// Returns the line that has this amount at the nearest allowed price, if any has. With six
-// decimals, thousands of prices can give the same amount.
-fn Target.line_for(self, quantity: Quantity, amount: Money) -> Line? {
-  (least, most) = Rest { line_count: 1, quantity, least: amount, most: amount }.unrounded(@rounding)
-  step = @rounding.price_step()
-  per_step = exact_amount(step, quantity)
-  most_steps = most.floor_div(per_step)
-
-  // Most amounts fall between two prices, and wide division is slow.
-  if most_steps * per_step < least { return none }
-
-  (cheapest, dearest) = @price_range()
-  low = max(step * Int(ceil_div(least, per_step)), cheapest)
-  high = min(step * Int(most_steps), dearest)
-  if low > high { return none }
-
-  // A price at the very edge may round the other way, so its neighbors are tried too.
-  nearest = @price.clamp(low, high)
-  for price in [nearest, nearest - step, nearest + step] {
-    line = @line(quantity, price)
-    if low <= price <= high and line.amount(@rounding.mode) == amount { return line }
-  }
-
-  none
 }
 
 // Returns the sizes that a small part may have, in rising order. None is over half of the line.
@@ -249,23 +185,23 @@ fn each_fraction(quantity: Quantity, visit: fn(Measure)) {
 
 // Returns the small parts that may be split off, with those at the nearest prices first.
 fn Target.list_small_parts(self) -> List<Line> {
-  step = @rounding.price_step()
-  (cheapest, dearest) = @price_range()
+  step = @prices.rounding.price_step()
+  (cheapest, dearest) = @prices.range()
   var parts = List<Line>()
   for quantity in @small_quantities() {
-    at_nearest = @line(quantity, @price).amount(@rounding.mode)
+    at_nearest = @prices.line(quantity, @prices.nearest).amount(@prices.rounding.mode)
     for distance in -max_other_amounts..=max_other_amounts {
       // Step by prices or by centavos, whichever changes the amount more.
       if exact_amount(step, quantity) >= billionths_per_centavo {
-        price = @price + step * distance
-        if cheapest <= price <= dearest { parts.push(@line(quantity, price)) }
-      } else if @line_for(quantity, at_nearest + Money.units(distance)) is some(part) {
+        price = @prices.nearest + step * distance
+        if cheapest <= price <= dearest { parts.push(@prices.line(quantity, price)) }
+      } else if @prices.line_for(quantity, at_nearest + Money.units(distance)) is some(part) {
         parts.push(part)
       }
     }
   }
 
-  parts.sort_by_int(part => @change(part).units)
+  parts.sort_by_int(part => @prices.change(part).units)
   parts
 }
 
@@ -274,17 +210,17 @@ fn Target.list_paired_parts(self) -> List<Line> {
   var parts = List<Line>()
   each_fraction(@quantity, fraction => {
     var alike = @small_parts.filter(part => part.quantity % 1 == fraction)
-    alike.sort_by_int(part => @change(part).units * part.quantity.units)
+    alike.sort_by_int(part => @prices.change(part).units * part.quantity.units)
     parts.extend(alike.first_items(max_paired_parts))
   })
 
-  parts.sort_by_int(part => @change(part).units)
+  parts.sort_by_int(part => @prices.change(part).units)
   parts
 }
 
 // Visits pairs of lines of any size, at two of `split_prices`, that might make up the rest.
 fn Target.each_split(self, rest: Rest, visit: fn(Line, Line)) {
-  (least, most) = rest.unrounded(@rounding)
+  (least, most) = @prices.unrounded(rest.quantity, rest.least, rest.most, rest.line_count)
   for at, price in @split_prices {
     if exact_amount(price, rest.quantity) > most { return }
 
@@ -299,7 +235,7 @@ fn Target.each_split(self, rest: Rest, visit: fn(Line, Line)) {
         last = Int(min((most - base).floor_div(gap), rest.quantity.to_int(:down) - 1))
         for count in first..=last by max(billionths_per_centavo / (20 * gap), 1) {
           raised = Measure(count) + fraction
-          visit(@line(rest.quantity - raised, price), @line(raised, higher))
+          visit(@prices.line(rest.quantity - raised, price), @prices.line(raised, higher))
         }
       })
     }
@@ -308,13 +244,13 @@ fn Target.each_split(self, rest: Rest, visit: fn(Line, Line)) {
 
 // Returns the prices that two large parts may have, in rising order.
 fn Target.list_split_prices(self) -> List<UnitPrice> {
-  step = @rounding.price_step()
-  var prices: List<UnitPrice> = [@price - step, @price + step]
+  step = @prices.rounding.price_step()
+  var prices: List<UnitPrice> = [@prices.nearest - step, @prices.nearest + step]
   for centavos in -max_split_change..=max_split_change {
-    prices.push(@price + UnitPrice.units(centavos * units_per_centavo))
+    prices.push(@prices.nearest + UnitPrice.units(centavos * units_per_centavo))
   }
 
-  (cheapest, dearest) = @price_range()
+  (cheapest, dearest) = @prices.range()
   var allowed = prices.map(price => price.clamp(cheapest, dearest)).sorted()
   allowed.dedup()
   allowed
@@ -323,12 +259,13 @@ fn Target.list_split_prices(self) -> List<UnitPrice> {
 // Tries these lines and the chosen ones with each discount, which they share by their amounts.
 // They're kept if they come to the total, and their prices are nearer than the best so far.
 fn Target.try_lines(self, edit attempt: Attempt, last: [Line]) {
-  price_change = last.sum(line => @change(line)) + attempt.chosen.sum(line => @change(line))
+  price_change =
+    last.sum(line => @prices.change(line)) + attempt.chosen.sum(line => @prices.change(line))
   if not attempt.would_gain(price_change) { return }
 
   undiscounted = last + attempt.chosen
   cost = Cost { splits: undiscounted.size - 1, moved: (attempt.total - @paid).abs(), price_change }
-  amounts = undiscounted.map(line => line.amount(@rounding.mode).units)
+  amounts = undiscounted.map(line => line.amount(@prices.rounding.mode).units)
   for discount in @discounts {
     if discount.units >= amounts.sum() { continue }
 
@@ -337,8 +274,8 @@ fn Target.try_lines(self, edit attempt: Attempt, last: [Line]) {
     for first in 0..turns {
       var lines = copy undiscounted
       lines.rotate_left(first)
-      if discount > 0 { share_out(discount, edit lines, @rounding.mode) }
-      charge = new_system.recalculate(lines, @rounding)
+      if discount > 0 { share_out(discount, edit lines, @prices.rounding.mode) }
+      charge = new_system.recalculate(lines, @prices.rounding)
       if charge.gross() == attempt.total {
         lines.sort_by(line => line.unit_price)
         attempt.best = Candidate { lines, charge, cost }

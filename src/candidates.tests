@@ -1,4 +1,5 @@
-import ./rules { Product }
+import ./new_system { Rates }
+import ./rules { Allowed, Product }
 import ./samples { describe, example_rules, first_parts }
 
 fn soap(quantity: money.Quantity, listed: Money, discount: Money = 0) -> Item {
@@ -153,8 +154,10 @@ test "a line of under one unit is priced too" {
   expect ways(soap(0.5, 58), allowing(0.02, 0)) == ["0.5 x 100 = 58.00"]
 }
 
+fn target_of(item: Item, rules: Rules) -> Target { Target.of(item, Prices.of(item, rules)) }
+
 test "of two large parts, either may have the fraction" {
-  target = Target.of(soap(200.5, 2325.80), allowing(0.01, 0))
+  target = target_of(soap(200.5, 2325.80), allowing(0.01, 0))
   rest = Rest { line_count: 2, quantity: 200.5, least: 2006, most: 2006 }
   var pairs = List<Text>()
   target.each_split(rest, (first, second) => pairs.push(describe([first, second])))
@@ -162,7 +165,7 @@ test "of two large parts, either may have the fraction" {
 }
 
 test "the fraction doesn't crowd out the whole parts of a split in three" {
-  target = Target.of(soap(60.5, 116), allowing(0.02, 0))
+  target = target_of(soap(60.5, 116), allowing(0.02, 0))
   expect target.small_parts.size == 250 and target.paired_parts.size == 250
 }
 
@@ -177,12 +180,13 @@ type Leeway = Int where 0 <= it <= 5
 
 test "up to 50 units are divided in every way" {
   quantity = Measure(each(1..51)) + Measure.units(each(0, 1, 999))
-  target = Target.of(soap(quantity, 116), allowing(0.000001, 0, decimals: 6))
+  target = target_of(soap(quantity, 116), allowing(0.000001, 0, decimals: 6))
 
   // Of any two parts, one has at most half of the units. Three prices are allowed.
   for count in first_parts(quantity).filter(part => 2 * part <= quantity) {
     for steps in -1..=1 {
-      amount = target.line(count, target.price + UnitPrice.units(steps)).amount(:half_up)
+      amount =
+        target.prices.line(count, target.prices.nearest + UnitPrice.units(steps)).amount(:half_up)
       expect target.small_parts.any(
         part => part.quantity == count and part.amount(:half_up) == amount
       )

@@ -25,6 +25,9 @@ pub fn exact_amount(price: UnitPrice, quantity: Measure) -> i128 {
   i128(price.units) * quantity.units
 }
 
+// The library's own is only for an Int.
+pub fn ceil_div(amount: i128, divisor: i128) -> i128 { -(-amount).floor_div(divisor) }
+
 pub fn is_whole(quantity: Measure) -> Bool { quantity % 1 == 0 }
 
 // Whether the quantity's value needs at most this many decimals.
