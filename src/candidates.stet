@@ -1,32 +1,15 @@
 // Lists the ways to price one item in the new system, within the allowed adjustment.
 import ./cost { Cost }
 import ./items { Item }
-import ./money {
-  Amount, Measure, Money, Quantity, UnitPrice, billionths_per_centavo, ceil_div, exact_amount,
-  is_whole, units_per_centavo,
-}
+import ./money { Amount, Measure, Money, Quantity, UnitPrice, exact_amount }
 import ./new_system { Line, Totals }
 import ./rules { Rules }
+import ./splits { Splits, most_parts }
 import ./unit_prices { Prices }
 
 // The search moves a line no further than this, even if the rules allow it, since its work grows
 // with the square of the distance.
 const max_move: Money = 0.50
-
-// A small part of a split line has at most this many whole units. The rounding of a 16% or 8% tax
-// repeats every 25 centavos, so larger parts would seldom reach a new total.
-const max_small_part = 25
-
-// A small part is tried at its nearest price, and at this many amounts on each side of that.
-const max_other_amounts = 10
-
-// Three lines take pairs of small parts, and a total that's out of reach tries every pair. So only
-// this many are paired, which is all of them with two decimals and the example's limits. As many
-// again may hold a weighed line's fraction.
-const max_paired_parts = 125
-
-// Two large parts are tried at prices up to this many centavos from the nearest price.
-const max_split_change = 5
 
 // `charge` is what the new system would charge for an invoice that had only these lines.
 pub data Candidate { lines: List<Line>, charge: Totals, cost: Cost }
@@ -36,9 +19,7 @@ data Target {
   quantity: Quantity,
   paid: Money,
   prices: Prices,
-  small_parts: List<Line> = [],
-  paired_parts: List<Line> = [],
-  split_prices: List<UnitPrice> = [],
+  splits: Splits,
   discounts: List<Money>,  // the item's discount without its tax, rounded each way
 }
 
@@ -86,15 +67,14 @@ fn Target.best_for_each_total(self, most_moved: Money) -> List<Candidate> {
   found
 }
 
-// Fewer lines are always better, so more are only tried for a total that fewer can't reach. Some
-// ordinary totals need three, such as 100 units at 10.00 with 16% IVA.
+// Fewer lines are always better, so more are only tried for a total that fewer can't reach.
 fn Target.best_for(self, total: Money) -> Candidate? {
   var attempt = Attempt { total }
-  for line_count in 1..=@quantity.to_int(:down).clamp(1, 3) {
+  for line_count in 1..=most_parts(@quantity) {
     (low, high) = @prices.rates.net_range(total, line_count, @prices.rounding) else continue
     least = low + @discounts[0]
     most = high + @discounts[@discounts.size - 1]
-    parts = if line_count == 3 { @paired_parts } else { @small_parts }
+    parts = @splits.small_parts_for(line_count)
     @complete(edit attempt, Rest { line_count, quantity: @quantity, least, most }, parts)
     if attempt.best is not none { break }
   }
@@ -106,11 +86,8 @@ fn Target.of(item: Item, prices: Prices) -> Target {
   rates = item.product.rates
   var discounts: List<Money> = [rates.pretax_amount(item.discount(), :floor)]
   discounts.push_unique(rates.pretax_amount(item.discount(), :ceiling))
-  var target = Target { quantity: item.quantity, paid: item.paid(), prices, discounts }
-  target.small_parts = target.list_small_parts()
-  target.paired_parts = target.list_paired_parts()
-  target.split_prices = target.list_split_prices()
-  target
+  splits = Splits.of(item.quantity, prices)
+  Target { quantity: item.quantity, paid: item.paid(), prices, splits, discounts }
 }
 
 // Returns none if the part wouldn't leave a unit for each of the other lines, or if it has the
@@ -146,7 +123,9 @@ fn Target.complete(self, edit attempt: Attempt, rest: Rest, small_parts: [Line])
   }
 
   if rest.line_count == 2 {
-    @each_split(rest, (first, second) => @try_lines(edit attempt, [first, second]))
+    @splits.each_large_pair(rest.quantity, least, most, @prices, (first, second) => {
+      @try_lines(edit attempt, [first, second])
+    })
   }
 
   for at, part in small_parts {
@@ -162,98 +141,6 @@ fn Target.complete(self, edit attempt: Attempt, rest: Rest, small_parts: [Line])
 fn Attempt.would_gain(self, price_change: UnitPrice) -> Bool {
   rival = @best else return true
   price_change < rival.cost.price_change
-}
-
-// Returns the sizes that a small part may have, in rising order. None is over half of the line.
-fn Target.small_quantities(self) -> List<Quantity> {
-  var quantities = List<Quantity>()
-  for count in 1..=min(@quantity.to_int(:down) / 2, max_small_part) {
-    each_fraction(@quantity, fraction => {
-      quantity = Measure(count) + fraction
-      if 2 * quantity <= @quantity { quantities.push(quantity) }
-    })
-  }
-
-  quantities
-}
-
-// Visits what a part may have beyond its whole units: none of the line's fraction, or all of it.
-fn each_fraction(quantity: Quantity, visit: fn(Measure)) {
-  visit(0)
-  if not is_whole(quantity) { visit(quantity % 1) }
-}
-
-// Returns the small parts that may be split off, with those at the nearest prices first.
-fn Target.list_small_parts(self) -> List<Line> {
-  step = @prices.rounding.price_step()
-  (cheapest, dearest) = @prices.range()
-  var parts = List<Line>()
-  for quantity in @small_quantities() {
-    at_nearest = @prices.line(quantity, @prices.nearest).amount(@prices.rounding.mode)
-    for distance in -max_other_amounts..=max_other_amounts {
-      // Step by prices or by centavos, whichever changes the amount more.
-      if exact_amount(step, quantity) >= billionths_per_centavo {
-        price = @prices.nearest + step * distance
-        if cheapest <= price <= dearest { parts.push(@prices.line(quantity, price)) }
-      } else if @prices.line_for(quantity, at_nearest + Money.units(distance)) is some(part) {
-        parts.push(part)
-      }
-    }
-  }
-
-  parts.sort_by_int(part => @prices.change(part).units)
-  parts
-}
-
-// Returns the small parts whose amounts change the least, with those at the nearest prices first.
-fn Target.list_paired_parts(self) -> List<Line> {
-  var parts = List<Line>()
-  each_fraction(@quantity, fraction => {
-    var alike = @small_parts.filter(part => part.quantity % 1 == fraction)
-    alike.sort_by_int(part => @prices.change(part).units * part.quantity.units)
-    parts.extend(alike.first_items(max_paired_parts))
-  })
-
-  parts.sort_by_int(part => @prices.change(part).units)
-  parts
-}
-
-// Visits pairs of lines of any size, at two of `split_prices`, that might make up the rest.
-fn Target.each_split(self, rest: Rest, visit: fn(Line, Line)) {
-  (least, most) = @prices.unrounded(rest.quantity, rest.least, rest.most, rest.line_count)
-  for at, price in @split_prices {
-    if exact_amount(price, rest.quantity) > most { return }
-
-    // Raise some units to a higher price, enough at a time to add a twentieth of a centavo. After
-    // a whole centavo, the parts would tend to round just as they did before.
-    for higher in @split_prices[at + 1..] {
-      if exact_amount(higher, rest.quantity) <= least { continue }
-      gap = Int(exact_amount(higher - price, 1))
-      each_fraction(rest.quantity, fraction => {
-        base = exact_amount(price, rest.quantity - fraction) + exact_amount(higher, fraction)
-        first = Int(max(ceil_div(least - base, gap), 1))
-        last = Int(min((most - base).floor_div(gap), rest.quantity.to_int(:down) - 1))
-        for count in first..=last by max(billionths_per_centavo / (20 * gap), 1) {
-          raised = Measure(count) + fraction
-          visit(@prices.line(rest.quantity - raised, price), @prices.line(raised, higher))
-        }
-      })
-    }
-  }
-}
-
-// Returns the prices that two large parts may have, in rising order.
-fn Target.list_split_prices(self) -> List<UnitPrice> {
-  step = @prices.rounding.price_step()
-  var prices: List<UnitPrice> = [@prices.nearest - step, @prices.nearest + step]
-  for centavos in -max_split_change..=max_split_change {
-    prices.push(@prices.nearest + UnitPrice.units(centavos * units_per_centavo))
-  }
-
-  (cheapest, dearest) = @prices.range()
-  var allowed = prices.map(price => price.clamp(cheapest, dearest)).sorted()
-  allowed.dedup()
-  allowed
 }
 
 // Tries these lines and the chosen ones with each discount, which they share by their amounts.

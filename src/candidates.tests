@@ -1,19 +1,4 @@
-import ./new_system { Rates }
-import ./rules { Allowed, Product }
-import ./samples { describe, example_rules, first_parts }
-
-fn soap(quantity: money.Quantity, listed: Money, discount: Money = 0) -> Item {
-  product = Product { sku: "JABON", rates: Rates { iva: 0.16 }, is_discountable: true }
-  shares: List<items.Share> = [items.Share { discount: 0, amount: discount }]
-  Item { old_line: 0, product, quantity, listed, shares }
-}
-
-fn allowing(unit_price: UnitPrice, line_total: Money, decimals: Int = 2) -> Rules {
-  var changed = example_rules()
-  changed.allowed = Allowed { unit_price, line_total }
-  changed.rounding.price_decimals = decimals
-  changed
-}
+import ./samples { allowing, describe, first_parts, soap }
 
 // Describes the candidates that have this many lines, in order of their totals.
 fn ways(item: Item, rules: Rules, lines: Int = 1) -> List<Text> {
@@ -154,21 +139,6 @@ test "a line of under one unit is priced too" {
   expect ways(soap(0.5, 58), allowing(0.02, 0)) == ["0.5 x 100 = 58.00"]
 }
 
-fn target_of(item: Item, rules: Rules) -> Target { Target.of(item, Prices.of(item, rules)) }
-
-test "of two large parts, either may have the fraction" {
-  target = target_of(soap(200.5, 2325.80), allowing(0.01, 0))
-  rest = Rest { line_count: 2, quantity: 200.5, least: 2006, most: 2006 }
-  var pairs = List<Text>()
-  target.each_split(rest, (first, second) => pairs.push(describe([first, second])))
-  expect pairs.has("100.5 x 10, 100 x 10.01") and pairs.has("101 x 10, 99.5 x 10.01")
-}
-
-test "the fraction doesn't crowd out the whole parts of a split in three" {
-  target = target_of(soap(60.5, 116), allowing(0.02, 0))
-  expect target.small_parts.size == 250 and target.paired_parts.size == 250
-}
-
 test "whatever the rules allow, a line moves by up to 0.50" {
   totals = for_item(soap(24, 240), allowing(100, 100)).map(way => way.charge.gross())
   expect totals.size == 101 and totals.min() == 239.50 and totals.max() == 240.50
@@ -177,22 +147,6 @@ test "whatever the rules allow, a line moves by up to 0.50" {
 type Few = Int where 1 <= it <= 50
 type Grams = Int where 1 <= it <= 999
 type Leeway = Int where 0 <= it <= 5
-
-test "up to 50 units are divided in every way" {
-  quantity = Measure(each(1..51)) + Measure.units(each(0, 1, 999))
-  target = target_of(soap(quantity, 116), allowing(0.000001, 0, decimals: 6))
-
-  // Of any two parts, one has at most half of the units. Three prices are allowed.
-  for count in first_parts(quantity).filter(part => 2 * part <= quantity) {
-    for steps in -1..=1 {
-      amount =
-        target.prices.line(count, target.prices.nearest + UnitPrice.units(steps)).amount(:half_up)
-      expect target.small_parts.any(
-        part => part.quantity == count and part.amount(:half_up) == amount
-      )
-    }
-  }
-}
 
 test "with two decimals, every total that one or two lines can reach is found" (
   units: Few,

@@ -1,13 +1,22 @@
 // Rules and invoices for the tests to share.
 import time
-import ./money { Amount, Measure, Money, Quantity, quantity_text }
-import ./new_system
+import ./items { Item, Share }
+import ./money { Amount, Measure, Money, Quantity, UnitPrice, quantity_text }
+import ./new_system { Rates }
 import ./old_system { Discount, Invoice, Line }
-import ./rules { Rules }
+import ./rules { Allowed, Product, Rules }
 
 pub const rules_text: [u8] = embed "../example/rules.json"
 
 pub fn example_rules() -> Rules { rules.parse(rules_text) }
+
+// The example's rules, with this allowed adjustment and this many decimals in a price.
+pub fn allowing(unit_price: UnitPrice, line_total: Money, decimals: Int = 2) -> Rules {
+  var changed = example_rules()
+  changed.allowed = Allowed { unit_price, line_total }
+  changed.rounding.price_decimals = decimals
+  changed
+}
 
 pub fn sold(quantity: Quantity, sku: Str, price: Amount) -> Line { Line { sku, quantity, price } }
 
@@ -30,6 +39,13 @@ pub fn invoice_of(lines: [Line], discounts: [Discount] = []) -> Invoice {
     discounts,
     total: charged - discounts.sum(discount => discount.amount),
   }
+}
+
+// An item with 16% IVA, as the search is given it.
+pub fn soap(quantity: Quantity, listed: Money, discount: Money = 0) -> Item {
+  product = Product { sku: "JABON", rates: Rates { iva: 0.16 }, is_discountable: true }
+  shares: List<Share> = [Share { discount: 0, amount: discount }]
+  Item { old_line: 0, product, quantity, listed, shares }
 }
 
 // Returns each size that one part of a split line may have: whole units, with or without the whole
