@@ -1,8 +1,9 @@
-// Lists the ways to price one item in the new system, within the allowed adjustment.
+// Searches for the ways to price one item in the new system, within the allowed adjustment.
 import ./cost { Cost }
 import ./items { Item }
 import ./money { Amount, Measure, Money, Quantity, UnitPrice, exact_amount }
 import ./new_system { Line, Totals }
+import ./pretax_discount { PretaxDiscount }
 import ./rules { Rules }
 import ./splits { Splits, most_parts }
 import ./unit_prices { Prices }
@@ -14,13 +15,13 @@ const max_move: Money = 0.50
 // `charge` is what the new system would charge for an invoice that had only these lines.
 pub data Candidate { lines: List<Line>, charge: Totals, cost: Cost }
 
-// What an item's new lines should come close to.
+// What a paid item's new lines should come close to, and what they may be made of.
 data Target {
   quantity: Quantity,
   paid: Money,
   prices: Prices,
   splits: Splits,
-  discounts: List<Money>,  // the item's discount without its tax, rounded each way
+  discount: PretaxDiscount,
 }
 
 // The search for one total. `chosen` has the undiscounted lines that are being tried so far.
@@ -55,6 +56,16 @@ fn priced_at_nothing(quantity: Quantity, prices: Prices) -> Candidate? {
   Candidate { lines: [line], charge: Totals {}, cost: Cost { price_change: prices.change(line) } }
 }
 
+fn Target.of(item: Item, prices: Prices) -> Target {
+  Target {
+    quantity: item.quantity,
+    paid: item.paid(),
+    prices,
+    splits: Splits.of(item.quantity, prices),
+    discount: PretaxDiscount.of(item),
+  }
+}
+
 fn Target.best_for_each_total(self, most_moved: Money) -> List<Candidate> {
   // What was paid for may not become free.
   lowest = max(@paid - most_moved, 0.01)
@@ -72,33 +83,14 @@ fn Target.best_for(self, total: Money) -> Candidate? {
   var attempt = Attempt { total }
   for line_count in 1..=most_parts(@quantity) {
     (low, high) = @prices.rates.net_range(total, line_count, @prices.rounding) else continue
-    least = low + @discounts[0]
-    most = high + @discounts[@discounts.size - 1]
+    least = low + @discount.least
+    most = high + @discount.most
     parts = @splits.small_parts_for(line_count)
     @complete(edit attempt, Rest { line_count, quantity: @quantity, least, most }, parts)
     if attempt.best is not none { break }
   }
 
   attempt.best
-}
-
-fn Target.of(item: Item, prices: Prices) -> Target {
-  rates = item.product.rates
-  var discounts: List<Money> = [rates.pretax_amount(item.discount(), :floor)]
-  discounts.push_unique(rates.pretax_amount(item.discount(), :ceiling))
-  splits = Splits.of(item.quantity, prices)
-  Target { quantity: item.quantity, paid: item.paid(), prices, splits, discounts }
-}
-
-// Returns none if the part wouldn't leave a unit for each of the other lines, or if it has the
-// fraction and an earlier part took that.
-fn Rest.without(self, part: Line, mode: Round) -> Rest? {
-  line_count = @line_count - 1
-  quantity = @quantity - part.quantity
-  if quantity < Measure(line_count) or part.quantity % 1 > @quantity % 1 { return none }
-
-  amount = part.amount(mode)
-  Rest { line_count, quantity, least: @least - amount, most: @most - amount }
 }
 
 // Tries the ways to choose the rest of the lines. Each is one of `small_parts`, apart from the last
@@ -137,50 +129,32 @@ fn Target.complete(self, edit attempt: Attempt, rest: Rest, small_parts: [Line])
   }
 }
 
+// Returns none if the part wouldn't leave a unit for each of the other lines, or if it has the
+// fraction and an earlier part took that.
+fn Rest.without(self, part: Line, mode: Round) -> Rest? {
+  line_count = @line_count - 1
+  quantity = @quantity - part.quantity
+  if quantity < Measure(line_count) or part.quantity % 1 > @quantity % 1 { return none }
+
+  amount = part.amount(mode)
+  Rest { line_count, quantity, least: @least - amount, most: @most - amount }
+}
+
 // Whether lines whose prices change by this much would be better than the best so far.
 fn Attempt.would_gain(self, price_change: UnitPrice) -> Bool {
   rival = @best else return true
   price_change < rival.cost.price_change
 }
 
-// Tries these lines and the chosen ones with each discount, which they share by their amounts.
-// They're kept if they come to the total, and their prices are nearer than the best so far.
+// Keeps these lines and the chosen ones if they come to the total once they're discounted, and
+// their prices are nearer than the best so far.
 fn Target.try_lines(self, edit attempt: Attempt, last: [Line]) {
   price_change =
     last.sum(line => @prices.change(line)) + attempt.chosen.sum(line => @prices.change(line))
   if not attempt.would_gain(price_change) { return }
 
-  undiscounted = last + attempt.chosen
-  cost = Cost { splits: undiscounted.size - 1, moved: (attempt.total - @paid).abs(), price_change }
-  amounts = undiscounted.map(line => line.amount(@prices.rounding.mode).units)
-  for discount in @discounts {
-    if discount.units >= amounts.sum() { continue }
-
-    // In a tie, the earlier line gets the odd centavo, so each line has a turn at being first.
-    turns = if has_tie(discount, amounts) { amounts.size } else { 1 }
-    for first in 0..turns {
-      var lines = copy undiscounted
-      lines.rotate_left(first)
-      if discount > 0 { share_out(discount, edit lines, @prices.rounding.mode) }
-      charge = new_system.recalculate(lines, @prices.rounding)
-      if charge.gross() == attempt.total {
-        lines.sort_by(line => line.unit_price)
-        attempt.best = Candidate { lines, charge, cost }
-        return
-      }
-    }
-  }
-}
-
-// Whether two of the lines would have the same claim to an odd centavo of the discount.
-fn has_tie(discount: Money, amounts: [Int]) -> Bool {
-  if discount == 0 { return false }
-  remainders = amounts.map(amount => i128(discount.units) * amount % amounts.sum())
-  remainders.any(remainder => remainder > 0 and remainders.count(other => other == remainder) > 1)
-}
-
-fn share_out(discount: Money, edit lines: List<Line>, mode: Round) {
-  amounts = lines.map(line => line.amount(mode).units)
-  shares = discount.split_by_weights(amounts) else panic("some amount is positive")
-  for at, share in shares { lines[at].discount = share }
+  (lines, charge) =
+    @discount.shared_to_reach(attempt.total, last + attempt.chosen, @prices.rounding) else return
+  cost = Cost { splits: lines.size - 1, moved: (attempt.total - @paid).abs(), price_change }
+  attempt.best = Candidate { lines, charge, cost }
 }
