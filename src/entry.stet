@@ -33,7 +33,7 @@ pub spec fn Entry.passes_on_discount(self) -> Bool {
   opaque
   given = @lines.sum(line => line.discount).units
   formulas.with_exact_tax(given - 1, @item.product.rates)
-    < @item.shares.sum(share => share.amount).units * 1_000_000_000_000
+    < @item.shares.sum(share => share.amount).units * formulas.exact_scale
     < formulas.with_exact_tax(given + 1, @item.product.rates)
 }
 

@@ -65,6 +65,9 @@ pub spec fn total(lines: [Line], rounding: Rounding) -> Int {
   }
 }
 
+// `with_exact_tax` is in trillionths, so an amount is multiplied by this to be compared with it.
+pub const exact_scale = 1_000_000_000_000
+
 // What a pretax amount comes to if its taxes aren't rounded, in trillionths of its own unit.
 pub spec fn with_exact_tax(pretax: Int, rates: Rates) -> Int {
   pretax * ((1_000_000 + rates.ieps.units) * (1_000_000 + rates.iva.units))
@@ -83,7 +86,7 @@ pub spec fn price_step(rounding: Rounding) -> Int {
 
 pub spec fn without_tax(gross: Int, rates: Rates, mode: Round) -> Int {
   opaque
-  rounded(gross * 1_000_000_000_000, with_exact_tax(1, rates), mode)
+  rounded(gross * exact_scale, with_exact_tax(1, rates), mode)
 }
 
 // The pretax price of one unit, in millionths of a peso, rounded to the new system's decimals.
@@ -91,5 +94,5 @@ pub spec fn nearest_price(gross: Int, quantity: Quantity, rates: Rates, rounding
   opaque
   step = price_step(rounding)
   one_step = with_exact_tax(quantity.units * step, rates)
-  step * rounded(gross * 10_000_000 * 1_000_000_000_000, one_step, :half_up)
+  step * rounded(gross * 10_000_000 * exact_scale, one_step, :half_up)
 }

@@ -1,10 +1,18 @@
 // Unpacks an old invoice's lines into items, each of which is a single product.
 import ./formulas
-import ./money { Amount, Money, Quantity, UnitPrice, fits_decimals, is_in_proportion }
+import ./money {
+  Amount, Money, Quantity, UnitPrice, billionths_per_centavo, exact_amount, fits_decimals,
+  is_in_proportion, max_pesos,
+}
 import ./new_system { Rounding }
 import ./old_system { Invoice }
 import ./refusal { Refusal }
 import ./rules { Part, Product, Rules, decimals_for, is_loose }
+
+// README.md's limits, as the claims state them. They're written apart from money.stet's, which the
+// code goes by, so that one slip can't change both.
+const trillion_pesos_in_centavos = 1_000_000_000_000 * 100
+const trillion_units_in_thousandths = 1_000_000_000_000 * 1000
 
 pub data Item {
   old_line: Size,  // the index of the line that it came from
@@ -76,7 +84,8 @@ pub spec fn Item.millionths_nearest(self, rounding: Rounding) -> Int {
 
 // Whether its share of a bundle is over a trillion pesos a kilo, which no line's price may be.
 pub fn Item.is_too_dear(self) -> Bool {
-  @old_price is none and i128(@listed.units) > i128(@quantity.units) * 100_000_000_000
+  @old_price is none
+    and i128(@listed.units) * billionths_per_centavo > exact_amount(max_pesos, @quantity)
 }
 
 // How much of the part the line holds, in thousandths. One of the two quantities is always whole.
@@ -114,7 +123,7 @@ spec fn Item.is_as_listed(self) -> Bool { @listed >= 0 and @shares.is_empty() }
 spec fn can_unpack(line: old_system.Line, rules: Rules) -> Bool {
   rules.catalog.get(line.sku) is some(parts)
     and fits_decimals(line.quantity, decimals_for(line.sku, parts))
-    and every part in parts { held(line, part) <= 1_000_000_000_000_000 }
+    and every part in parts { held(line, part) <= trillion_units_in_thousandths }
 }
 
 pub fn unpack(invoice: Invoice, rules: Rules) -> List<Item> {
@@ -126,7 +135,7 @@ pub fn unpack(invoice: Invoice, rules: Rules) -> List<Item> {
     or fails :wrong_amount(..)
     or fails :too_large
   claim succeeds
-    == (invoice.lines.sum(line => line.centavos()) <= 100_000_000_000_000
+    == (invoice.lines.sum(line => line.centavos()) <= trillion_pesos_in_centavos
       and every line in invoice.lines { line.has_fair_amount() and can_unpack(line, rules) })
 
   claim if succeeds {
@@ -169,7 +178,7 @@ pub fn unpack(invoice: Invoice, rules: Rules) -> List<Item> {
 
 fn amount_of(line: old_system.Line, old_line: Size) -> Amount {
   claim succeeds or fails :wrong_amount(..) or fails :too_large
-  claim succeeds == (line.has_fair_amount() and line.centavos() <= 100_000_000_000_000)
+  claim succeeds == (line.has_fair_amount() and line.centavos() <= trillion_pesos_in_centavos)
   claim if succeeds { result.units == line.centavos() }
 
   amount = line.amount else rounded_amount(line, :half_up)
@@ -249,7 +258,7 @@ fn unpack_line(line: old_system.Line, old_line: Size, listed: Amount, rules: Rul
 fn quantity_held(line: old_system.Line, part: Part) -> Quantity? {
   proved require money.is_whole(line.quantity) or part.quantity == 1
 
-  claim (result is not none) == (held(line, part) <= 1_000_000_000_000_000)
+  claim (result is not none) == (held(line, part) <= trillion_units_in_thousandths)
   claim if result is some(quantity) {
     quantity.units == held(line, part)
       and quantity.units * 1000 == line.quantity.units * part.quantity.units

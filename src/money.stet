@@ -17,8 +17,12 @@ pub const billionths_per_centavo = 10_000_000
 
 // A UnitPrice can't hold ten trillion pesos, so input is limited to one trillion. That leaves room
 // for the search to try higher prices.
-pub type Amount = Money where 0 <= it <= 1_000_000_000_000
-pub type Quantity = Measure where 0 < it <= 1_000_000_000_000
+pub const max_pesos = 1_000_000_000_000
+pub type Amount = Money where 0 <= it <= max_pesos
+
+// A line may hold up to a trillion pieces or kilos.
+const max_quantity = 1_000_000_000_000
+pub type Quantity = Measure where 0 < it <= max_quantity
 
 // Returns the price times the quantity before it's rounded, in billionths of a peso.
 pub fn exact_amount(price: UnitPrice, quantity: Measure) -> i128 {

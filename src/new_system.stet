@@ -2,7 +2,8 @@
 import ./formulas
 import ./money { Fraction, Money, Quantity, UnitPrice, billionths_per_centavo }
 
-const trillion = 1_000_000_000_000
+// A factor is the product of two numbers in millionths, so this is a factor of 1.
+const factor_scale = 1_000_000 * 1_000_000
 
 // A rate is a fraction. The limit catches a percentage that was given by mistake, such as 8 or 16.
 pub type Rate = Fraction where 0 <= it <= 5
@@ -83,10 +84,10 @@ pub fn Rates.pretax_amount(self, gross: Money, mode: Round) -> Money {
 
   // With its tax put back, it's less than one taxed centavo from `gross`.
   claim formulas.with_exact_tax(result.units - 1, self)
-    < gross.units * 1_000_000_000_000
+    < gross.units * formulas.exact_scale
     < formulas.with_exact_tax(result.units + 1, self)
 
-  gross.mul_div(trillion, @factor(), mode) else panic("taking out tax can't overflow")
+  gross.mul_div(factor_scale, @factor(), mode) else panic("taking out tax can't overflow")
 }
 
 // Returns the nearest pretax unit price that the new system can hold, for `quantity` units that
@@ -98,12 +99,12 @@ pub fn Rates.pretax_price(self, gross: Money, quantity: Quantity, rounding: Roun
   claim 2
       * (
         formulas.with_exact_tax(result.units * quantity.units, self)
-          - gross.units * 10_000_000 * 1_000_000_000_000
+          - gross.units * 10_000_000 * formulas.exact_scale
       ).abs()
     <= formulas.with_exact_tax(formulas.price_step(rounding) * quantity.units, self)
 
   step = rounding.price_step()
-  exact = i128(gross.units) * billionths_per_centavo * trillion
+  exact = i128(gross.units) * billionths_per_centavo * factor_scale
   step * Int(divide(exact, i128(@factor()) * quantity.units * step.units, :half_up))
 }
 
@@ -121,10 +122,10 @@ pub fn Rates.net_range(self, gross: Money, line_count: Int, rounding: Rounding) 
 
   // A tax is rounded unless its rate is whole, and IVA is charged on what IEPS was rounded by.
   ieps_error = if @ieps % 1 != 0 { (1 + @iva).units * 1_000_000 } else { 0 }
-  iva_error = if @iva % 1 != 0 { trillion } else { 0 }
+  iva_error = if @iva % 1 != 0 { factor_scale } else { 0 }
   slack = times_taxed * (ieps_error + iva_error) / 2
   (loss, gain) = rounding.error_in_half_centavos()
-  exact = i128(gross.units) * trillion
+  exact = i128(gross.units) * factor_scale
   low = Int(divide(exact - gain * slack, @factor(), :ceiling))
   high = Int(divide(exact + loss * slack, @factor(), :floor))
   if low > high { return none }

@@ -1,10 +1,10 @@
 // Reads the rules file: how the new system rounds, what may be adjusted, and what is sold.
 import json { Json }
-import ./money { Amount, Quantity, QuantityDecimals, UnitPrice }
+import ./money { Amount, Quantity, QuantityDecimals, UnitPrice, max_pesos }
 import ./new_system { Rates, Rounding }
 import ./refusal
 
-pub type PriceChange = UnitPrice where 0 <= it <= 1_000_000_000_000
+pub type PriceChange = UnitPrice where 0 <= it <= max_pesos
 
 // The allowed adjustment. Each limit applies in both directions.
 pub data Allowed {
@@ -24,7 +24,7 @@ pub fn Product.permits(self, quantity: Quantity) -> Bool {
 }
 
 // Up to a trillion pesos, in thousandths of a centavo.
-pub type Worth = Int where 0 <= it <= 100_000_000_000_000_000
+pub type Worth = Int where 0 <= it <= max_pesos * 100 * 1000
 
 // One of the products that a code stands for. A bundle's price is shared out by `weight`.
 pub data Part { product: Product, quantity: Quantity, weight: Worth }
