@@ -88,7 +88,7 @@ fn entry_row(invoice: Invoice, entry: Entry, charge: Totals, take note: Text) ->
     sku: item.product.sku,
     quantity: quantity_text(item.quantity),
     listed: item.listed,
-    free: item.given_away(),
+    free: item.free_amount(),
     discount: item.discount(),
     paid: item.paid(),
     moved: charge.gross() - item.paid(),

@@ -4,7 +4,7 @@ import ./new_system { Rates, Rounding }
 import ./old_system { Discount }
 import ./rules { Allowed, Part, Product }
 import ./runs { goods, invoice_text, line_text, run }
-import ./samples { amount_of, describe, example_rules, given, invoice_of, sold }
+import ./samples { expected_amount, describe, example_rules, given, invoice_of, sold }
 
 fn converted(invoice: Invoice, rules: Rules) -> List<Text> {
   convert(invoice, rules).map(entry => "{entry.item.product.sku} {describe(entry.lines)}")
@@ -47,7 +47,7 @@ test "the nearest price never disproves the reason" (dozens: u8, centavos: u16, 
   named = reason.cut_text(" within ").1.map(rest => rest.cut(' ').0)
   ruled_out = decimal.read(named else "", 2) else allowed.line_total.units
   rates = Rates { iva: 0.16 }
-  paid = amount_of(line)
+  paid = expected_amount(line)
   unit_price = rates.pretax_price(paid, line.quantity, rules.rounding)
   nearest = new_system.Line { quantity: line.quantity, unit_price, rates }
   expect (new_system.recalculate([nearest], rules.rounding).gross() - paid).abs().units > ruled_out
@@ -218,7 +218,7 @@ fn Sale.line(self) -> old_system.Line {
 }
 
 fn is_tiny(line: old_system.Line) -> Bool {
-  not line.free and line.price > 0 and amount_of(line) == 0
+  not line.free and line.price > 0 and expected_amount(line) == 0
 }
 
 test "under any rules, an invoice passes the checks or is refused" (

@@ -73,7 +73,7 @@ spec fn are_nested(items: [Item], invoice: Invoice) -> Bool {
   }
 }
 
-spec fn amount_of(invoice: Invoice, index: Int) -> Int {
+spec fn discount_centavos(invoice: Invoice, index: Int) -> Int {
   discount = invoice.discounts.get(index) else return 0
   discount.amount.units
 }
@@ -81,7 +81,7 @@ spec fn amount_of(invoice: Invoice, index: Int) -> Int {
 // How much of these discounts has to come out of the items that qualify for `outer`.
 spec fn demand_on(items: [Item], invoice: Invoice, indexes: [Int], outer: Int) -> Int {
   indexes.sum(inner => if is_within(items, invoice, inner, outer) {
-    amount_of(invoice, inner)
+    discount_centavos(invoice, inner)
   } else {
     0
   })
@@ -101,7 +101,7 @@ spec fn none_below_zero(items: [Item]) -> Bool { items.all(item => item.centavos
 // Spreads the discounts in the order listed, or if one doesn't fit that way, narrowest first.
 pub fn spread(edit items: List<Item>, invoice: Invoice, rules: Rules) {
   claim only_shares_differ(old items, items)
-  claim if (old items).all(item => item.paid() >= 0) { items.all(item => item.paid() >= 0) }
+  claim if none_below_zero(old items) { none_below_zero(items) }
   claim every at, item in items {
     if has_stray_share(item, invoice) { has_stray_share((old items)[at], invoice) }
   }
@@ -191,10 +191,10 @@ fn spread_in_order(before: [Item], invoice: Invoice, order: [Int], rules: Rules)
   var items = copy before
   for at, index in order {
     invariant total_discount(items).units
-      == total_discount(before).units + order[..at].sum(each => amount_of(invoice, each))
+      == total_discount(before).units + order[..at].sum(each => discount_centavos(invoice, each))
     invariant every other in 0..invoice.discounts.size {
       spread_of(items, other).units - spread_of(before, other).units
-        == if order[..at].has(other) { amount_of(invoice, other) } else { 0 }
+        == if order[..at].has(other) { discount_centavos(invoice, other) } else { 0 }
     }
 
     // This bounds the room that's left for each discount, from above and below.
@@ -233,7 +233,7 @@ fn balances_for(items: [Item], invoice: Invoice, discount: Discount) -> List<Mon
 
 fn spread_one(edit items: List<Item>, invoice: Invoice, index: Size) {
   claim only_shares_differ(old items, items)
-  claim if (old items).all(item => item.paid() >= 0) { items.all(item => item.paid() >= 0) }
+  claim if none_below_zero(old items) { none_below_zero(items) }
   claim every at, item in items {
     if has_stray_share(item, invoice) { has_stray_share((old items)[at], invoice) }
   }

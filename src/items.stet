@@ -52,7 +52,8 @@ pub fn Item.is_free_case(self) -> Bool {
 
 pub fn Item.discount(self) -> Money { @shares.sum(share => share.amount) }
 
-pub fn Item.given_away(self) -> Money {
+// Returns what it would have cost, if it's marked free.
+pub fn Item.free_amount(self) -> Money {
   if @is_free { @listed } else { 0 }
 }
 
@@ -60,7 +61,7 @@ pub fn Item.given_away(self) -> Money {
 pub fn Item.paid(self) -> Money {
   claim result.units == @centavos_paid()
 
-  @listed - @given_away() - @discount()
+  @listed - @free_amount() - @discount()
 }
 
 pub spec fn Item.centavos_paid(self) -> Int {
@@ -168,7 +169,7 @@ pub fn unpack(invoice: Invoice, rules: Rules) -> List<Item> {
       == invoice.lines[..index].sum(done => if done.free { 0 } else { done.centavos() })
 
     prove listed_so_far.units + line.centavos() <= invoice.lines.sum(each => each.centavos())
-    listed = amount_of(line, index)
+    listed = checked_amount(line, index)
     listed_so_far = Amount.of(listed_so_far + listed) else fail Refusal.too_large
     items.append(unpack_line(line, index, listed, rules))
   }
@@ -176,7 +177,8 @@ pub fn unpack(invoice: Invoice, rules: Rules) -> List<Item> {
   items
 }
 
-fn amount_of(line: old_system.Line, old_line: Size) -> Amount {
+// Returns the line's amount, and refuses a printed one that its quantity and price don't give.
+fn checked_amount(line: old_system.Line, old_line: Size) -> Amount {
   claim succeeds or fails :wrong_amount(..) or fails :too_large
   claim succeeds == (line.has_fair_amount() and line.centavos() <= trillion_pesos_in_centavos)
   claim if succeeds { result.units == line.centavos() }

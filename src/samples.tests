@@ -24,13 +24,14 @@ pub fn given(quantity: Quantity, sku: Str, price: Amount) -> Line {
   Line { sku, quantity, price, free: true }
 }
 
-pub fn amount_of(line: Line) -> Money {
+// A line's amount, worked out apart from the code's own.
+pub fn expected_amount(line: Line) -> Money {
   line.amount else Money.units(Int((i128(line.price.units) * line.quantity.units + 500) / 1000))
 }
 
 // Returns an invoice whose total agrees with its lines and discounts.
 pub fn invoice_of(lines: [Line], discounts: [Discount] = []) -> Invoice {
-  charged = lines.filter(line => not line.free).sum(line => amount_of(line))
+  charged = lines.filter(line => not line.free).sum(line => expected_amount(line))
   Invoice {
     id: "A-1",
     date: time.Date.of(2026, 11, 3) else panic("that's a date"),

@@ -14,14 +14,14 @@ spec fn reach_into(items: [Item], invoice: Invoice, indexes: [Int], outer: Int) 
   indexes.sum(index => if are_apart(items, invoice, index, outer) {
     0
   } else {
-    amount_of(invoice, index)
+    discount_centavos(invoice, index)
   })
 }
 
 // Whether the discounts before this one in the order could leave too little for it.
 spec fn is_crowded_out(items: [Item], invoice: Invoice, order: [Int], at: Int) -> Bool {
   index = order.get(at) else return false
-  reach_into(items, invoice, order[..at], index) + amount_of(invoice, index)
+  reach_into(items, invoice, order[..at], index) + discount_centavos(invoice, index)
     > room_for(items, invoice, index)
 }
 
@@ -56,7 +56,8 @@ proof fn spreading_one(
 ) {
   require has_spread(first, before, invoice, done)
   require only_shares_differ(before, after) and takes_only_from(before, after, invoice, index)
-  require total_discount(after).units == total_discount(before).units + amount_of(invoice, index)
+  require total_discount(after).units
+    == total_discount(before).units + discount_centavos(invoice, index)
 
   claim has_spread(first, after, invoice, done + [index])
 
@@ -90,7 +91,7 @@ proof fn taken_from(
 proof fn all_spread(before: [Item], after: [Item], invoice: Invoice, order: [Int]) {
   require is_permutation(order, range_list(0, invoice.discounts.size))
 
-  claim order.sum(index => amount_of(invoice, index))
+  claim order.sum(index => discount_centavos(invoice, index))
     == invoice.discounts.sum(discount => discount.amount).units
   claim every index in 0..invoice.discounts.size { order.has(index) }
   claim if has_spread(before, after, invoice, order) { not is_overdrawn(before, invoice) }
