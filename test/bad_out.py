@@ -3,10 +3,9 @@
 import os
 import resource
 import subprocess
-import sys
 
-sys.dont_write_bytecode = True
-from recalculate import make_invoice, make_line, make_rules, write_json_lines
+from made_up import make_invoice, make_line, make_rules
+from program import command, write_inputs
 
 
 def run(out):
@@ -15,12 +14,10 @@ def run(out):
         return resource.getrusage(resource.RUSAGE_CHILDREN).ru_utime
 
     start = seconds_so_far()
-    command = [os.environ["PROGRAM"], "invoices.jsonl", "--rules", "rules.json", "--out", out]
-    return subprocess.run(command, capture_output=True), seconds_so_far() - start
+    return subprocess.run(command(out), capture_output=True), seconds_so_far() - start
 
 
-write_json_lines("rules.json", [make_rules()])
-write_json_lines("invoices.jsonl", [make_invoice(number, [make_line()]) for number in range(20_000)])
+write_inputs([make_invoice(number, [make_line()]) for number in range(20_000)], make_rules())
 converted, converting = run("used")
 assert converted.returncode in (0, 1), converted
 

@@ -2,13 +2,13 @@
 """Audits what $PROGRAM gives with --join against what it gives for the same invoices without it."""
 import itertools
 import re
-import sys
 from collections import defaultdict, namedtuple
 from decimal import Decimal
 
-sys.dont_write_bytecode = True
-from recalculate import (
-    SKUS, audit, charge, convert, make_invoice, make_rules, rng, smallest_quantity)
+from auditing import audit, charge
+from made_up import (
+    SKUS, TAX_ROUNDINGS, make_invoice, make_rules, rng, rules_for_each_rounding, smallest_quantity)
+from program import convert
 
 # The basket's products have the prices that they have in it, so that their rows meet.
 PRICES = {"basket": "138.24", "cheese": "189.97", "sweets": "120", "general": "37",
@@ -92,9 +92,8 @@ def compare(invoices, rules):
                          rules["rounding"])
 
 
-for tax in ["per_line", "per_invoice"]:
-    for mode in ["half_up", "half_even", "half_down", "up", "down"]:
-        for decimals in [2, 4, 6]:
-            compare([make_repeating_invoice(number, rng.randint(2, 12), rng.sample(list(PRICES), 3))
-                     for number in range(100)], make_rules(mode, decimals, tax))
+for tax in TAX_ROUNDINGS:
+    for rules in rules_for_each_rounding(tax):
+        compare([make_repeating_invoice(number, rng.randint(2, 12), rng.sample(list(PRICES), 3))
+                 for number in range(100)], rules)
     compare([make_repeating_invoice(1, 5000, list(PRICES))], make_rules(tax=tax))

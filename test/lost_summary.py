@@ -1,8 +1,9 @@
 #!/usr/bin/env python3
 """Once the results are saved, the exit code says so, even if the summary can't be printed."""
-import json
 import os
 import subprocess
+
+from program import command, write_inputs
 
 RULES = {
     "rounding": {"mode": "half_up", "price_decimals": 2, "tax": "per_line"},
@@ -10,16 +11,15 @@ RULES = {
     "taxes": {}, "products": {},
 }
 
-with open("rules.json", "w") as file:
-    json.dump(RULES, file)
+write_inputs([], RULES)
 
 unread, closed_pipe = os.pipe()
 os.close(unread)
 for name, stdout in [("closed", closed_pipe), ("full", os.open("/dev/full", os.O_WRONLY))]:
     for invoices, expected in [(b"", 0), (b"oops\n", 1)]:
         out = f"{name}{expected}"
-        command = [os.environ["PROGRAM"], "-", "--rules", "rules.json", "--out", out]
-        run = subprocess.run(command, input=invoices, stdout=stdout, stderr=subprocess.PIPE)
+        run = subprocess.run(command(out, invoices="-"), input=invoices, stdout=stdout,
+                             stderr=subprocess.PIPE)
         assert run.returncode == expected, (name, run)
         assert b"the results are saved" in run.stderr, (name, run)
         with open(f"{out}/set-aside.jsonl", "rb") as file:
