@@ -22,7 +22,6 @@ Reading invoices:
 - Blank lines are skipped, but count in `input_line`. A byte-order mark and CR LF are allowed. A file with no invoices gives CSV files with only headings, and exit code 0.
 - A quantity may have an exponent or be in quotes.
 - Returns, withholdings and IEPS by the liter aren't supported. The rules can only give a tax as a rate.
-- A run knows nothing of earlier runs, so it finds a repeated id only within its own file.
 - On a line that can't be read, an id in digits counts as it's written, with any minus sign, and one such as `12.0` or `1e3` counts by its value. A text runs to the next quote that isn't escaped, so a line that starts `{"id":"A-{"id":"B-2"` counts under both `A-{` and `B-2`, and is listed under `A-{`. A byte that isn't UTF-8 is read as �.
 
 Converting:

@@ -1,13 +1,67 @@
 # netlines
 
-Converts old invoices, with their tax-inclusive prices, bundles, free cases and discounts at the
-bottom, into lines with pretax unit prices and line discounts. When the new system recalculates a
-converted invoice, it gets what the customer paid, to the centavo. An invoice that can't be matched
-is set aside.
+netlines moves a Mexican distributor's invoices from an old billing system to a new one. The old invoices
+have prices that include tax, mixed bundles, free cases and discounts at the bottom. The new system takes
+only pretax unit prices and line discounts, and works out the taxes and the total for itself, so just
+taking the tax out of each price would often change the total.
+
+netlines finds lines for which the new system gets what the customer paid, to the centavo. It gives clerks
+a file to import and an account of every centavo that it moved. An invoice that it can't match is set
+aside, with the reason.
+
+## A first run
+
+Build the program, and give it a file of invoices, a file of rules and a new folder for the results.
+The rules hold the tax rates, the products, the rounding and how far a price may be adjusted.
 
     $ stet build
     $ tmp/main example/invoices.jsonl --rules example/rules.json --out tmp/results
     2 accepted, 1 set aside
+
+The second of those three invoices is for a soap at 99.00, which includes 16% IVA, and a bag of rice at
+30.00, which has no tax:
+
+    $ sed -n 2p example/invoices.jsonl
+    {"id":"A-1002","date":"2026-11-03","customer":"Tienda Lupita","lines":[{"sku":"JABON","quantity":1,"price":99.00},{"sku":"ARROZ","quantity":1,"price":30.00}],"total":129.00}
+
+It becomes these two rows:
+
+    $ grep -e ^invoice -e A-1002 tmp/results/import.csv
+    invoice,date,customer,invoice_total,line,sku,quantity,unit_price,discount,ieps_rate,iva_rate
+    A-1002,2026-11-03,Tienda Lupita,129.00,1,JABON,1,85.34,0.00,0.000000,0.160000
+    A-1002,2026-11-03,Tienda Lupita,129.00,2,ARROZ,1,30.01,0.00,0.000000,0.000000
+
+No pretax price brings the soap to 99.00, since 85.34 comes to 98.99 and 85.35 to 99.01. So the rice takes
+up the missing centavo, and the total is still 129.00. The `moved` column of account.csv shows -0.01 for
+the soap and 0.01 for the rice.
+
+### When an invoice is set aside
+
+A clerk first reads the reason in set-aside.csv:
+
+    $ tail -n 1 tmp/results/set-aside.csv
+    3,A-1003,no prices within the allowed adjustment were found that come to 99.00
+
+A-1003 has the same soap by itself, so no other line can take up the centavo. It has no mistake to correct,
+and someone has to decide how to enter it by hand.
+
+If the reason names a mistake, the clerk corrects the copy in set-aside.jsonl, and runs just that file
+into another new folder. This invoice has a mistyped code:
+
+    $ tmp/main example/mistyped.jsonl --rules example/rules.json --out tmp/mistyped
+    0 accepted, 1 set aside
+    $ tail -n 1 tmp/mistyped/set-aside.csv
+    1,A-1004,jabon isn't a product or a bundle in the rules
+    $ sed s/jabon/JABON/ tmp/mistyped/set-aside.jsonl > tmp/corrected.jsonl
+    $ tmp/main tmp/corrected.jsonl --rules example/rules.json --out tmp/corrected
+    1 accepted, 0 set aside
+
+Don't run the whole of the original file again after importing it. A run knows nothing of earlier ones,
+so it would give the accepted invoices a second time.
+
+## The command
+
+    tmp/main INVOICES --rules FILE --out FOLDER [--join]
 
 With `--join`, an invoice's rows of one product and price [become one](#joining-rows), where they can.
 
@@ -61,7 +115,7 @@ out.
 
 ## The rules
 
-See [example/rules.json](example/rules.json).
+The rules are one JSON object, as in [example/rules.json](example/rules.json).
 
 | Field | Meaning |
 |-|-|
@@ -106,9 +160,8 @@ figures from that order. No other order is tried, so discounts whose lines only 
 refused though some other sharing would fit. If they fit as listed, that stands, even if no prices are
 then found.
 
-Some totals can't be reached at all. One unit at 99.00 with 16% IVA is set aside, since 85.34 comes to
-98.99 and 85.35 to 99.01. The search is also bounded, so it could miss an unusual match. Whatever the
-rules allow:
+Some totals can't be reached at all, as A-1003 shows. The search is also bounded, so it could miss an
+unusual match. Whatever the rules allow:
 - It moves a line by at most 0.50, and keeps the running total within about 5.00 of the old one.
 - It splits a line in three at most. All but one of the parts are tried at the nearest price, and at
   the next ten amounts up and down that the allowed prices give. For a split in three, only the 125
@@ -156,102 +209,64 @@ In account.csv and set-aside.csv, a cell gets a `'` in front if a spreadsheet co
 That's one that starts with `=`, `@`, a tab or a line break, or with a `+` or `-` that doesn't just begin
 a number or a phone number. The full-width forms of those signs count too. Inside a cell, such a sign gets
 a `'` after a comma, a semicolon, a tab, a line break or an opening quote, where a spreadsheet might
-start a new cell, even if it has one there already. import.csv has no marks.
+start a new cell, even if it has one there already. import.csv has no marks, so a spreadsheet would
+run an id or a customer in it that starts with `=`.
 
 So the id `=1+1` is `'=1+1` in the clerks' two files. An id also gets a mark before `sep=` where a
 spreadsheet might start a new cell inside it, as in `T;'sep=12`. One with a mark inside may get another in
 front if it starts with `'` or `sep=`. Any other id, such as `E1234`, `00123` or `'A-1`, reads the same in
 all three files. A spreadsheet may still show `00123` as 123, unless that column is opened as text.
 
-A product code, a note or a reason also gets the mark if a spreadsheet would change it,
-as it would `007`, `1E5` or `TRUE`, or if it starts with a `'` that could be taken for one.
+A product code, a note or a reason also gets the mark if a spreadsheet would change it, as it would `007`,
+`1E5` or `TRUE`, or if it starts with a `'` that could be taken for one.
 
 ## What's proved
 
-The proofs run from an invoice and the rules, once their JSON is read, to the rows that are handed to
-the CSV writer. They hold for every run that finishes. They don't rule out that the program stops on a
-fault of its own, and then it saves nothing.
+The proofs cover every input, from the point where its JSON has been read to the rows that are handed to
+the CSV writer. They hold for every run that finishes. The program could still stop on a fault of its
+own, and then it saves nothing.
 
-**Proved for every input:**
-- Each line of the input that isn't blank ends up in exactly one place. Either it's imported once,
-  whole and with its account, or it's set aside with one reason and handed back as it came. Nothing
-  else is imported, and a repeated id never is, in any of its spellings. Which spellings count as the
-  same, and finding the ids on a line that can't be read, are only tested.
-  (src/records.stet, src/batch.stet)
-- The recalculation and the removal of tax follow the formulas above, in every rounding mode, per line
-  and per invoice. src/formulas.stet states them apart from the code. (src/new_system.stet)
-- Each product and bundle has the rates, decimals, contents and right to discounts that the rules give
-  it. (src/rules.stet)
-- A line's amount is the one that it gives, or else its quantity times its price, rounded half up. A
-  line is refused if that amount is a centavo or more off, or its quantity has too many decimals.
-- Unpacking bundles keeps each product's quantity to the gram, and every centavo that was listed.
-  (src/items.stet)
-- Discounts are spread in full, only on lines that qualify, and take no line below nothing, in
-  either order. The second order is used only if the first doesn't fit. (src/discounts.stet)
-- Each line's share of a bundle or a discount is in proportion, to within a centavo.
-- The rows to import hold just the lines that passed the checks below, under the right product and
-  invoice, and each quantity and price reads back exactly from its text. (src/import_file.stet)
-- Each of those lines is on one row, and a row's quantity and discount are the sums of its lines'.
-  (src/layout.stet)
-- `--join` sets no invoice aside, and with joining off, no lines are joined. That only the option turns
-  it on is only tested. (src/accepted.stet)
-- Each row of the account shows its own line's amounts in the right columns, and adds up.
-  (src/account.stet)
-- A run writes only through the library's call that saves a whole folder, and never lets it replace one,
-  empty or not. That the call then leaves an existing folder as it was is only tested. (src/main.stet)
-- No invoice is converted until that call has been tried. That trying it finds a bad `--out` is only
-  tested. (src/main.stet)
+**These are proved:**
+- Each line of the input that isn't blank is either imported once, whole and with its account, or set
+  aside with one reason and handed back as it came. Nothing else is imported, and a repeated id never is.
+- The recalculation and the removal of tax follow the formulas above, with the rates that the rules give.
+- A line's amount is as described above. Unpacking bundles keeps every gram and every centavo.
+- Discounts are spread in full, only on lines that qualify, and take no line below nothing. Each share of
+  a bundle or a discount is in proportion, to within a centavo.
+- Each row of the account shows its own line's amounts, and adds up.
+- `--join` sets no invoice aside.
+- The program writes only through a library call that saves a whole folder. It never lets that call
+  replace one, and tries it before converting anything.
 
-**Checked on every invoice,** since neither the search for prices nor the choice of rows to join is
-proved. If a check failed, the whole run would stop.
+**These are checked on every invoice,** since neither the search for prices nor the choice of rows to join
+is proved. It's proved that no invoice is accepted without passing, and a failure would stop the run.
+- Its rows come to the old total, and hold the old quantity of each product in the permitted decimals.
+  Its account comes to both totals, and `moved` adds up to zero.
+- Prices and line totals are within the allowed adjustment, and lines are split only by whole units. A line
+  costs nothing just when nothing was paid for it, though one part of a split line may cost nothing.
+- A free case, or a line that discounts used up, is discounted in full. A line of 0.00 that isn't marked
+  free has no discount. Any other has its own share without the tax, to within a centavo.
+- A joined row is charged the same net amount, IEPS and IVA as its lines. If it holds a free case, it costs
+  nothing. Any other row with a discount holds only goods that qualified for all of it.
 
-It's proved that no invoice is accepted unless its new lines pass these checks (src/conversion.stet):
-- Recalculating the new lines gives the old total.
-- Splitting a line keeps its quantity, and leaves no part under 1 and at most one with a fraction. No
-  line has more decimals than its product permits.
-- A line's discount is its own share without the tax, to within a centavo. A free case, or a line that
-  discounts used up, is discounted in full instead. A line of 0.00 that isn't marked free has none.
-- Prices and line totals are within the allowed adjustment. A line costs nothing just when nothing was
-  paid for it, though one part of a split line may cost nothing.
+**That a good invoice is accepted is proved only in part.** It's proved that other invoices can keep one out
+only by sharing its id, and that its amounts and total are found wrong only if they are. If every two
+discounts have either no qualifying line in common, or one's lines all among the other's, it's proved that
+they're found too large only if the lines can't bear them, in whatever order they're listed.
 
-Each row of the import is checked too (src/layout.stet):
-- Its lines all have its product and price, and it stands where the first of them stood.
-- It's charged the same net amount, IEPS and IVA as its lines.
-- If it holds a free case, or a line that discounts used up, it costs nothing. Any other row with a
-  discount holds only goods that qualified for all of it.
+**These are only tested:**
+- The search finds a match if there's one within its bounds, and takes the best. It's compared with brute
+  force on invoices of up to four lines, with up to 8 units on a line that's split in three, 50 on one
+  that's split in two, and 200 otherwise.
+- A line of 0.00, a code in an `only` list or a bundle's price per kilo is refused only when it should be.
+- A whole quantity is converted alike, whether it's weighed or counted.
+- The right spellings of an id count as the same, and the ids on a line that can't be read are found.
+- Only `--join` turns joining on, it leaves no two rows that could be joined, and a note names the right row.
+- Odd centavos go to the right lines, discounts are spread in just the order described, and a total is
+  divided rightly into net, IEPS and IVA.
+- A bad `--out` is found before converting, and an existing folder is left as it was.
+- JSON is read rightly, and the CSV text, its marks, the saved files, the exit codes, and the words and
+  figures in notes and reasons are as described.
 
-From those checks, this is proved of each accepted invoice, joined or not (src/accepted.stet):
-- Its rows, as the new system reads them, come to the old total.
-- They hold the old quantity of each product, in the decimals that it permits.
-- A row has a discount only if some old line of that product was marked free, or was over 0.00 and
-  qualified for one.
-- Its account comes to both totals, and `moved` adds up to zero.
-
-**That a good invoice is accepted is proved only in part.**
-- It's proved that other invoices can keep one out only by sharing its id, that unpacking refuses only
-  an unknown code, too many decimals, a wrong amount or a size over the limits, and that a total is
-  found wrong only if it is.
-- With tax rounded per line, it's proved that the step that combines prices overlooks no combination of
-  those that it's given, within the 5.00 bound.
-- If every two discounts have either no qualifying line in common, or one's lines all among the other's,
-  it's proved that the order listed never decides whether they fit. One is then found too large only
-  if some discount, with the others that lie within its lines, is more than those lines come to.
-- That the codes in a discount's `only` list are refused only if they're unknown is only tested, and
-  so is the limit on a bundle's price per kilo.
-- Finding prices and handing them to that step are only tested. So are combining them when tax is
-  rounded per invoice, and taking the best match. src/search.tests compares whole invoices with brute
-  force, within the bounds above. They have up to four lines, and up to 8 units on a line that's split
-  in three, 50 on one that's split in two, and 200 otherwise, both counted and weighed.
-- That a line of 0.00 is refused only if no allowed price leaves it at nothing is only tested.
-- That a whole quantity of a weighed product is converted as a counted one is, is only tested.
-
-**Also only tested:**
-- That `--join` leaves no two rows that could be joined, and that a note names the right row.
-- Who gets an odd centavo, the exact order in which discounts are spread, including ties, and the
-  figures given for one that's too large.
-- That the recalculation divides its total rightly into net, IEPS and IVA, and that the account's row
-  for rounding does.
-- The wording of notes and reasons, and that a quantity has no trailing zeros.
-- Reading JSON, turning rows into CSV, which cells get a `'`, saving the files, and the exit codes.
-
-test/recalculate.py and test/join.py audit the built program's files with arithmetic of their own.
+`stet prove --list-claims` lists the exact claims. `stet test --scripts` runs the tests, including scripts
+that audit the built program's files with arithmetic of their own.

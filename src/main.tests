@@ -9,6 +9,7 @@ import ./runs { one_soap }
 import ./samples { rules_text }
 
 const invoices: [u8] = embed "../example/invoices.jsonl"
+const mistyped: [u8] = embed "../example/mistyped.jsonl"
 const usual = "invoices --rules rules --out out"
 
 fn with_tool(scene: fn()) {
@@ -53,6 +54,17 @@ test "the account and what's set aside are saved beside the import" with scenari
       == "\u{feff}input_line,invoice,reason\r\n"
         + "3,A-1003,no prices within the allowed adjustment were found that come to 99.00\r\n"
     expect read_file_bytes("out/set-aside.jsonl") == concat([invoices.lines()[2], "\n"])
+  })
+}
+
+test "an invoice that's set aside can be corrected and run again" with scenarios {
+  with_tool(() => {
+    expect run_command("- --rules rules --out out", input: mistyped)
+      == CommandResult { exit_code: 1, stdout: "0 accepted, 1 set aside\n" }
+    handed_back = read_file("out/set-aside.jsonl") else panic("it's missing")
+    write_file("corrected", handed_back.replace("jabon", "JABON"))
+    expect run_command("corrected --rules rules --out again")
+      == CommandResult { stdout: "1 accepted, 0 set aside\n" }
   })
 }
 
