@@ -246,8 +246,9 @@ is proved. It's proved that no invoice is accepted without passing, and a failur
   costs nothing just when nothing was paid for it, though one part of a split line may cost nothing.
 - A free case, or a line that discounts used up, is discounted in full. A line of 0.00 that isn't marked
   free has no discount. Any other has its own share without the tax, to within a centavo.
-- A joined row is charged the same net amount, IEPS and IVA as its lines. If it holds a free case, it costs
-  nothing. Any other row with a discount holds only goods that qualified for all of it.
+- A joined row is charged the same net amount, IEPS and IVA as its lines. If it holds a free case, or a
+  line that discounts used up, it costs nothing. Any other row with a discount holds only goods that
+  qualified for all of it.
 
 **That a good invoice is accepted is proved only in part.** It's proved that other invoices can keep one out
 only by sharing its id, and that its amounts and total are found wrong only if they are. If every two
