@@ -10,21 +10,31 @@ test "damage to one invoice leaves the next alone" (position: u8, new_byte: u8?)
   expect results.imported.cells("invoice").has("next")
 }
 
-fn imports_twin_of(line: [u8]) -> Bool {
-  run(concat([line, "\n", one_soap("1001", "116")])).accepted > 0
+// Returns the ids that are imported when a good invoice 1001 follows this line.
+fn imported_with_twin(line: [u8]) -> List<Text> {
+  run(concat([line, "\n", one_soap("1001", "116")])).imported.cells("invoice")
 }
 
 test "whatever comes before an id, it keeps that id out" (position: u8, junk: List<u8>) {
   other = one_soap("B", "116").bytes
   cut = other[..Int(position) % other.size]
-  expect not imports_twin_of(concat([cut, junk, one_soap("1001", "116")]))
+  imported = imported_with_twin(concat([cut, junk, one_soap("1001", "116")]))
+
+  // A line break in the junk may leave B whole, on a line of its own.
+  expect imported.is_empty() or (junk.has('\n') and imported == ["B"])
+}
+
+test "a whole invoice before a repeated id is imported only if it has its own line" {
+  input = one_soap("B", "116") + one_soap("1001", "116")
+  expect imported_with_twin(input) == ["B"]
+  expect imported_with_twin(input.replace("\n", "")).is_empty()
 }
 
 test "whatever follows an id, it keeps that id out" (position: u8, junk: List<u8>, is_cut: Bool) {
   (start, some(rest)) = one_soap("1001", "232").bytes.cut(',') else panic("it has a comma")
   at = Int(position) % rest.size
   end = if is_cut { at } else { rest.size }
-  expect not imports_twin_of(concat([start, ",", rest[..at], junk, rest[at..end]]))
+  expect imported_with_twin(concat([start, ",", rest[..at], junk, rest[at..end]])).is_empty()
 }
 
 test "an id counts wherever an invoice on the line gives it" {
@@ -41,7 +51,7 @@ test "an id counts wherever an invoice on the line gives it" {
   )
   id = each(`"id":"1001"`, `"id" : 1001`, `"id":1.001e3`, `"\u0069d":"\u0031001"`)
   later = each("", `}`, `.`, `,"id":"B"}`)
-  expect not imports_twin_of(concat([before, `{`, earlier, id, later]))
+  expect imported_with_twin(concat([before, `{`, earlier, id, later])).is_empty()
 }
 
 test "a line that isn't UTF-8 is set aside under its id, and keeps its twin out" {
@@ -135,15 +145,14 @@ test "a damaged line counts under just the ids that it shows" (scraps: List<Scra
 }
 
 test "what only looks like an invoice's id keeps nothing out" {
-  expect imports_twin_of(
-    each(
-      `{"customer":"\"id\":\"1001\"","id":"B"}`,
-      `{"customer":"id","1001":0}`,
-      `{"id":"10011"}`,
-      `{"id":"1001`,
-      `{"id":1001.5}`,
-      `{"id":1001e1}`,
-      `{"paid":"1001"}`,
-    )
+  line = each(
+    `{"customer":"\"id\":\"1001\"","id":"B"}`,
+    `{"customer":"id","1001":0}`,
+    `{"id":"10011"}`,
+    `{"id":"1001`,
+    `{"id":1001.5}`,
+    `{"id":1001e1}`,
+    `{"paid":"1001"}`,
   )
+  expect imported_with_twin(line) == ["1001"]
 }
